@@ -1,0 +1,45 @@
+// Points, outlines and placements in the plane of the painting. Lengths are in millimeters.
+//
+// An outline is a list of points that's closed from the last back to the first. Its edge k runs
+// from point k to the next.
+
+import vectors
+
+pub type Point = vectors.Vec2<F64>
+
+pub fn point(x: F64, y: F64) -> Point { vectors.vec2(x, y) }
+
+// A rotation about the origin, in radians from the x axis toward the y axis, and then a shift.
+// Unlike a matrix, it has no way to mirror or scale a piece.
+pub data Placement { rotation: F64, shift: Point }
+
+// Returns the rotation's cosine and sine, as `rotate` takes them.
+pub fn Placement.cos_sin(self) -> Point { point(@rotation.cos(), @rotation.sin()) }
+
+pub fn Placement.apply(self, points: [Point]) -> List<Point> {
+  cos_sin = @cos_sin()
+  points.map(each => each.rotate(cos_sin) + @shift)
+}
+
+// Returns the angle through which one direction turns to become another, from -pi to pi.
+pub fn angle_between(from: Point, to: Point) -> F64 { from.cross(to).atan2(from.dot(to)) }
+
+// Returns the point at which an outline's edge ends.
+pub fn edge_end(outline: [Point], edge: Int) -> Point { outline[(edge + 1) % outline.size] }
+
+pub fn perimeter(outline: [Point]) -> F64 {
+  var total = 0.0
+  for edge, start in outline { total += (edge_end(outline, edge) - start).length() }
+  total
+}
+
+// Returns the area inside an outline, which is negative if the outline runs clockwise.
+pub fn signed_area(outline: [Point]) -> F64 {
+  // Measuring from the first point keeps the precision of a piece that's far from the origin.
+  var doubled = 0.0
+  for edge, start in outline {
+    doubled += (start - outline[0]).cross(edge_end(outline, edge) - outline[0])
+  }
+
+  doubled / 2.0
+}

@@ -1,0 +1,22 @@
+import math { pi }
+import random
+import ./shapes { rectangle, star }
+
+expect perimeter(rectangle(1.0, 2.0, 3.0, 4.0)) == 14.0
+expect signed_area(rectangle(1e9, 1e9, 3.0, 4.0)) == 12.0
+expect signed_area(rectangle(1.0, 2.0, 3.0, 4.0).reversed()) == -12.0
+expect angle_between(point(2.0, 0.0), point(0.0, -1.0)).is_near(-pi / 2.0, 1e-12)
+
+test "a placement rotates first, and then shifts" {
+  placed = Placement { rotation: pi / 2.0, shift: point(10.0, 20.0) }.apply([point(3.0, 1.0)])
+  expect (placed[0] - point(9.0, 23.0)).length() < 1e-12
+}
+
+test "no placement mirrors or stretches an outline" (seed: u32, degrees: i16, x: i16, y: i16) {
+  var rng = random.new(seed)
+  outline = star(edit rng, 9)
+  placement = Placement { rotation: F64(degrees).to_radians(), shift: point(F64(x), F64(y)) }
+  placed = placement.apply(outline)
+  expect signed_area(placed).is_near(signed_area(outline), 1e-6)
+  expect perimeter(placed).is_near(perimeter(outline), 1e-6)
+}
