@@ -1,0 +1,89 @@
+// The measurements that the workstation supplies, and why they may be refused.
+
+import ./geometry { Point, perimeter, signed_area }
+import ./overlap { crosses_itself }
+import ./paint { Color }
+import ./settings { Setting, Settings }
+
+// Every fragment's measurements, in packed arrays. Fragments are numbered from 0.
+pub data Fragments {
+  // The outlines, one after another, in millimeters. Each is seen from the painted side, may run
+  // either way round, and is closed from its last point back to its first.
+  points: [Point],
+  // For each point, the paint just inside it.
+  colors: [Color],
+  // For each fragment, the index of its first point. Its outline ends where the next one starts.
+  starts: [u32],
+  // For each fragment, its thickness in millimeters.
+  thicknesses: [F64],
+}
+
+pub table Flaw   | description: Str {
+  too_few_points | "has fewer than three points"
+  not_finite     | "has a point that isn't finite"
+  bad_thickness  | "has a thickness that isn't a finite number over 0"
+  too_long       | "needs more than max_samples samples, so check its units and sample_spacing"
+  crosses_itself | "has an outline that crosses itself"
+  no_area        | "has an outline with no area"
+}
+
+pub data FlawedFragment { fragment: Int, flaw: Flaw }
+
+pub type Problem = sizes_differ | bad_starts | bad_setting(Setting) | bad_fragment(FlawedFragment)
+
+pub Problem is Shown {
+  fn text(self) -> Text {
+    match self {
+      :sizes_differ => "there must be a color for each point, and a thickness for each start"
+      :bad_starts => "the starts must rise from 0, and stay within the points"
+      :bad_setting(setting) => "the setting {setting.name} is out of range"
+      :bad_fragment(flawed) => "fragment {flawed.fragment} {flawed.flaw.description}"
+    }
+  }
+}
+
+pub fn Fragments.count(self) -> Size { @starts.size }
+
+pub fn Fragments.outline(self, fragment: Int) -> [Point] {
+  @points[@starts[fragment]..@end(fragment)]
+}
+
+pub fn Fragments.edge_colors(self, fragment: Int) -> [Color] {
+  @colors[@starts[fragment]..@end(fragment)]
+}
+
+fn Fragments.end(self, fragment: Int) -> Int {
+  if fragment + 1 < @count() { @starts[fragment + 1] } else { @points.size }
+}
+
+// Returns the first reason that these fragments can't be matched with these settings.
+pub fn Fragments.problem(self, settings: Settings) -> Problem? {
+  for setting in Setting.all {
+    if not settings.is_in_range(setting) { return :bad_setting(setting) }
+  }
+
+  if @colors.size != @points.size or @thicknesses.size != @count() { return :sizes_differ }
+  if not @starts_divide_points() { return :bad_starts }
+  for fragment in 0..@count() {
+    if find_flaw(@outline(fragment), @thicknesses[fragment], settings) is some(flaw) {
+      return :bad_fragment(FlawedFragment { fragment, flaw })
+    }
+  }
+
+  none
+}
+
+fn Fragments.starts_divide_points(self) -> Bool {
+  last = @starts.last() else return @points.is_empty()
+  @starts[0] == 0 and @starts.is_sorted() and last <= @points.size
+}
+
+fn find_flaw(outline: [Point], thickness: F64, settings: Settings) -> Flaw? {
+  if outline.size < 3 { return :too_few_points }
+  if not outline.all(each => each.is_finite()) { return :not_finite }
+  if not 0.0 < thickness < F64.infinity() { return :bad_thickness }
+  if perimeter(outline) / settings.sample_spacing > F64(settings.max_samples) { return :too_long }
+  if crosses_itself(outline) { return :crosses_itself }
+  if signed_area(outline).round_to(6) == 0.0 { return :no_area }
+  none
+}
