@@ -1,0 +1,89 @@
+// Resamples an outline at even steps, so that two sides of a break can be compared sample by
+// sample.
+
+import ./geometry { Point, angle_between, edge_end, signed_area }
+import ./paint { Color, Lab }
+
+// A turn is measured between the chords that reach this many samples back and ahead.
+const turn_reach = 4
+
+pub data Sample {
+  position: Point,
+  // The unit vector that points out of the piece.
+  normal: Point = Point.zero(),
+  // In radians. It's positive where the piece is convex.
+  turn: F64 = 0.0,
+  paint: Lab,
+  // The edge of the caller's outline that the sample lies on.
+  edge: Int,
+}
+
+pub data Rim {
+  // These run counterclockwise. A crumb that's too small to measure a turn on has none.
+  samples: List<Sample>,
+  // Positions are measured from here, so that they're as precise anywhere on a tray.
+  origin: Point,
+  // Whether the samples run against the order of the caller's points.
+  is_reversed: Bool,
+}
+
+pub fn Rim.new(outline: [Point], colors: [Color], spacing: F64) -> Rim {
+  var samples = resample(outline.map(each => each - outline[0]), colors, spacing)
+  if samples.size <= 2 * turn_reach { samples.clear() }
+
+  // Only the order changes. Flipping an axis would also make it counterclockwise, but mirrored.
+  is_reversed = signed_area(outline) < 0.0
+  if is_reversed { samples.reverse() }
+
+  positions = samples.map(sample => sample.position)
+  for at, edit sample in samples {
+    sample.normal = -chord(positions, at - 1, at + 1).normalize_or_zero().perpendicular()
+    behind = chord(positions, at - turn_reach, at)
+    sample.turn = angle_between(behind, chord(positions, at, at + turn_reach))
+  }
+
+  Rim { samples, origin: outline[0], is_reversed }
+}
+
+pub fn Rim.size(self) -> Size { @samples.size }
+
+// Returns a sample by an index that may have gone round the rim, in either direction.
+pub fn Rim.at(self, index: Int) -> read Sample {
+  @samples[if 0 <= index < @size() { index } else { index.floor_mod(@size()) }]
+}
+
+fn chord(positions: [Point], from: Int, to: Int) -> Point {
+  positions[to.floor_mod(positions.size)] - positions[from.floor_mod(positions.size)]
+}
+
+// Walks the outline as a pair of dividers would. Measuring along the outline instead would count
+// each pixel's staircase and each grain of sand, and the two sides of a break would drift apart.
+fn resample(outline: [Point], colors: [Color], spacing: F64) -> List<Sample> {
+  paints = colors.map(color => color.lab())
+  var last = outline[0]
+  var samples: List<Sample> = [Sample { position: last, paint: paints[0], edge: 0 }]
+  for edge, start in outline {
+    end = edge_end(outline, edge)
+    while (end - last).length() >= spacing {
+      share = share_to_leave_circle(start - last, end - last, spacing)
+      last = start.mix(end, share)
+      paint = paints[edge].mix(paints[(edge + 1) % paints.size], share)
+      samples.push(Sample { position: last, paint, edge })
+    }
+  }
+
+  if (last - outline[0]).length() < spacing / 2.0 { _ = samples.pop() }
+  samples
+}
+
+// Returns how far from start to end, as a share of the way, a line leaves a circle about the
+// origin.
+fn share_to_leave_circle(start: Point, end: Point, radius: F64) -> F64 {
+  length = (end - start).length()
+  direction = (end - start) / length
+  aside = direction.cross(start)
+
+  // Where the line only grazes the circle, rounding can take this just below 0.
+  half_chord = max(radius * radius - aside * aside, 0.0).sqrt()
+  (half_chord - direction.dot(start)) / length
+}

@@ -1,0 +1,54 @@
+import math { pi }
+import random
+import ./geometry { point }
+import ./shapes { rectangle, star }
+
+const black = Color { red: 0, green: 0, blue: 0 }
+const white = Color { red: 255, green: 255, blue: 255 }
+
+fn black_rim(outline: [Point], spacing: F64) -> Rim {
+  Rim(outline, List.filled(outline.size, black), spacing)
+}
+
+test "samples are evenly spaced, all the way round, on the edges that they name" (seed: u32) {
+  var rng = random.new(seed)
+  outline = star(edit rng, 12)
+  spacing = 0.5 + 2.0 * rng.float()
+  rim = black_rim(outline, spacing)
+  for at, sample in rim.samples {
+    step = (rim.at(at + 1).position - sample.position).length()
+    expect step.is_near(spacing, if at + 1 < rim.size() { 1e-9 } else { spacing })
+
+    (start, end) = (outline[sample.edge], edge_end(outline, sample.edge))
+    spot = sample.position + rim.origin
+    expect ((spot - start).length() + (end - spot).length()).is_near((end - start).length(), 1e-9)
+  }
+}
+
+test "corners turn left and normals point out, whichever way the outline runs" {
+  corners = rectangle(100.0, 100.0, 30.0, 20.0)
+  rim = black_rim(each(corners, corners.reversed()), 1.0)
+  expect rim.size() == 100
+  expect rim.samples.count(sample => sample.turn.is_near(pi / 2.0, 1e-6)) == 4
+  for sample in rim.samples {
+    expect sample.turn > -1e-6
+    expect sample.normal.dot(sample.position + rim.origin - point(115.0, 110.0)) > 9.0
+  }
+}
+
+test "paint is blended between an edge's two points" {
+  rim = Rim(rectangle(0.0, 0.0, 20.0, 20.0), [black, white, white, white], 1.0)
+  expect rim.at(5).paint.x.is_near(25.0, 0.01) and rim.at(-5).paint.x.is_near(25.0, 0.01)
+}
+
+test "a staircase of pixels is as long as the slope that it stands for" {
+  var outline: List<Point> = [point(0.0, 0.0)]
+  for step in 0..300 {
+    outline.push(point(F64(300 - step), F64(step)) / 10.0)
+    outline.push(point(F64(300 - step), F64(step + 1)) / 10.0)
+  }
+
+  expect black_rim(outline, 1.0).size() == 102
+}
+
+expect black_rim(rectangle(0.0, 0.0, 2.0, 2.0), 1.0).size() == 0
