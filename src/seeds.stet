@@ -1,0 +1,138 @@
+// Finds stretches of two rims that turn in opposite ways, and so may be two sides of one break.
+//
+// Along a break, one rim's index rises as the other's falls, so their sum stays the same. Each
+// possible sum is an alignment. Each alignment is searched for its best run of samples, which is
+// the one with the greatest total gain.
+
+import ./rim { Rim }
+import ./settings { Settings }
+
+// Gains are in radians of turn. Two samples gain this much if they agree exactly.
+const agreement_gain: F32 = 0.08
+
+// Sharp turns are measured less exactly, and agree less often by chance, so they gain more.
+const sharpness_gain: F32 = 0.15
+
+// No pair of samples loses more than this, so that a good run survives a small chip.
+const max_loss: F32 = 0.2
+
+// The search goes this many samples past the first rim's end, to find a run that spans its start.
+const wrap_around = 32
+
+// Two rims get one seed for this many of their samples, as longer rims agree in more places.
+const samples_per_seed = 100
+
+// The first rim's sample `first + k` faces the second's `second - k`, for each k in `0..length`.
+pub data Seed { first: Int, second: Int, length: Int }
+
+// A rim's turns and paint in columns, so that many alignments can be compared at once. Each column
+// goes round twice, so that a whole lap from any sample is one slice.
+pub type Signature { turn: List<F32>, l: List<F32>, a: List<F32>, b: List<F32> }
+
+type Mark { turn: F32, l: F32, a: F32, b: F32 }
+
+// For each alignment, the gain of its best run, and the first rim's index at that run's last
+// sample.
+type BestRuns { gains: List<F32>, ends: List<u32> }
+
+pub fn Signature.new(rim: Rim, settings: Settings) -> Signature {
+  // The greatest color difference that's allowed cancels an agreement.
+  paint_weight = F64(agreement_gain) / settings.max_color_difference
+  twice = rim.samples + rim.samples
+  Signature {
+    turn: twice.map(sample => F32(sample.turn)),
+    l: twice.map(sample => F32(sample.paint.x * paint_weight)),
+    a: twice.map(sample => F32(sample.paint.y * paint_weight)),
+    b: twice.map(sample => F32(sample.paint.z * paint_weight)),
+  }
+}
+
+fn Signature.size(self) -> Size { @turn.size / 2 }
+
+fn Signature.mark(self, index: Int) -> Mark {
+  at = index.floor_mod(@size())
+  Mark { turn: @turn[at], l: @l[at], a: @a[at], b: @b[at] }
+}
+
+inline fn gain(first: Mark, second: Mark) -> F32 {
+  sharpness = (first.turn - second.turn).abs()
+  paint_loss = (first.l - second.l).abs() + (first.a - second.a).abs() + (first.b - second.b).abs()
+  total =
+    agreement_gain + sharpness_gain * sharpness - (first.turn + second.turn).abs() - paint_loss
+  if total > -max_loss { total } else { -max_loss }
+}
+
+// Returns the most promising runs, best first.
+pub fn find_seeds(first: Signature, second: Signature) -> List<Seed> {
+  if first.size() == 0 or second.size() == 0 { return [] }
+
+  var runs = best_runs(first, second), seeds = List<Seed>()
+  for _ in 0..=(first.size() + second.size()) / samples_per_seed {
+    best = runs.gains.find_max_by(each => each) else panic("the second rim has samples")
+    if runs.gains[best] == 0.0 { break }
+    seeds.push(run_ending_at(first, second, best, runs.ends[best], runs.gains[best]))
+
+    // The alignments beside it hold the same run, a little out of step.
+    for nearby in best - 2..=best + 2 { runs.gains[nearby.floor_mod(second.size())] = 0.0 }
+  }
+
+  seeds
+}
+
+fn best_runs(first: Signature, second: Signature) -> BestRuns {
+  var current = List.filled(second.size(), F32(0))
+  var best = BestRuns { gains: current, ends: List.filled(second.size(), u32(0)) }
+  for index in 0..first.size() + wrap_around {
+    extend_runs(
+      first.mark(index),
+      u32(index),
+      second,
+      edit current,
+      edit best.gains,
+      edit best.ends,
+    )
+  }
+
+  best
+}
+
+// Adds one sample of the first rim to the current run of every alignment.
+simd fn extend_runs(
+  mark: Mark,
+  index: u32,
+  second: Signature,
+  edit current: [F32],
+  edit gains: [F32],
+  edit ends: [u32],
+) {
+  require gains.size == current.size, ends.size == current.size
+
+  from = (-Int(index)).floor_mod(current.size)
+  to = from + current.size
+  turn = second.turn[from..to]
+  (l, a, b) = (second.l[from..to], second.a[from..to], second.b[from..to])
+  for k in 0..current.size {
+    total = current[k] + gain(mark, Mark { turn: turn[k], l: l[k], a: a[k], b: b[k] })
+    current[k] = if total > 0.0 { total } else { 0.0 }
+    ends[k] = if total > gains[k] { index } else { ends[k] }
+    gains[k] = if total > gains[k] { total } else { gains[k] }
+  }
+}
+
+// Walks back from a run's end until its gain is accounted for, apart from rounding.
+fn run_ending_at(
+  first: Signature,
+  second: Signature,
+  alignment: Int,
+  end: Int,
+  run_gain: F32,
+) -> Seed {
+  var length = 0, total = F32(0)
+  while total < 0.999 * run_gain and length < min(first.size(), second.size()) {
+    total += gain(first.mark(end - length), second.mark(alignment - end + length))
+    length += 1
+  }
+
+  start = end + 1 - length
+  Seed { first: start, second: alignment - start, length }
+}

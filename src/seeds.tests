@@ -1,0 +1,45 @@
+import ./slabs { Shard, broken_slab, somewhere_on_a_tray }
+
+fn signature_of(shard: Shard) -> Signature { Signature(shard.rim(), Settings {}) }
+
+test "a seed pairs samples that faced each other, wherever the outline begins" (
+  seed: u32,
+  start: u8,
+) {
+  (half, upper) = broken_slab(seed)
+  lower = half.starting_at(Int(start) % half.outline.size)
+  seeds = find_seeds(signature_of(lower), signature_of(upper.moved(somewhere_on_a_tray(seed))))
+
+  (best, first, second) = (seeds[0], lower.rim(), upper.rim())
+  expect best.length >= 30
+  middle = best.length / 2
+  here = first.at(best.first + middle).position + first.origin
+  there = second.at(best.second - middle).position + second.origin
+  expect (here - there).length() < 1.5
+}
+
+test "each alignment's best run is the one that trying every run finds" {
+  (lower, upper) = broken_slab(each(1, 2))
+  first = Signature(Rim(lower.outline, lower.colors, 4.0), Settings {})
+  second = Signature(Rim(upper.outline, upper.colors, 4.0), Settings {})
+  runs = best_runs(first, second)
+
+  limit = first.size() + wrap_around
+  for alignment in 0..second.size() {
+    var best = F32(0), best_end = 0
+    for start in 0..limit {
+      var total = F32(0)
+      for end in start..limit {
+        total += gain(first.mark(end), second.mark(alignment - end))
+        if total > best { (best, best_end) = (total, end) }
+      }
+    }
+
+    expect runs.gains[alignment] == best and runs.ends[alignment] == best_end
+  }
+}
+
+test "turns gain only if they're opposite" {
+  left = Mark { turn: 0.5, l: 0.0, a: 0.0, b: 0.0 }
+  expect gain(left, Mark { ..left, turn: -0.5 }) > 0.0 and gain(left, left) < 0.0
+}
