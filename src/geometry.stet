@@ -3,6 +3,7 @@
 // An outline is a list of points that's closed from the last back to the first. Its edge k runs
 // from point k to the next.
 
+import math { pi, tau }
 import vectors
 
 pub type Point = vectors.Vec2<F64>
@@ -19,6 +20,19 @@ pub fn Placement.cos_sin(self) -> Point { point(@rotation.cos(), @rotation.sin()
 pub fn Placement.apply(self, points: [Point]) -> List<Point> {
   cos_sin = @cos_sin()
   points.map(each => each.rotate(cos_sin) + @shift)
+}
+
+// Returns the placement with this rotation that takes one point to another.
+pub fn Placement.taking(from: Point, to: Point, rotation: F64) -> Placement {
+  Placement { rotation, shift: to - from.rotate(point(rotation.cos(), rotation.sin())) }
+}
+
+// Returns the placement that does this one and then the next. Its rotation is from -pi to pi.
+pub fn Placement.then(self, next: Placement) -> Placement {
+  Placement {
+    rotation: (@rotation + next.rotation + pi).floor_mod(tau) - pi,
+    shift: @shift.rotate(next.cos_sin()) + next.shift,
+  }
 }
 
 // Returns the angle through which one direction turns to become another, from -pi to pi.

@@ -1,4 +1,3 @@
-import math { pi }
 import random
 import ./shapes { rectangle, star }
 
@@ -19,4 +18,15 @@ test "no placement mirrors or stretches an outline" (seed: u32, degrees: i16, x:
   placed = placement.apply(outline)
   expect signed_area(placed).is_near(signed_area(outline), 1e-6)
   expect perimeter(placed).is_near(perimeter(outline), 1e-6)
+}
+
+test "two placements make one" (first: i16, second: i16) {
+  one = Placement { rotation: F64(first).to_radians(), shift: point(3.0, 4.0) }
+  other = Placement.taking(point(1.0, 2.0), point(-5.0, 9.0), F64(second).to_radians())
+  expect (other.apply([point(1.0, 2.0)])[0] - point(-5.0, 9.0)).length() < 1e-9
+
+  both = one.then(other)
+  spots = [point(7.0, -2.0)]
+  expect (both.apply(spots)[0] - other.apply(one.apply(spots))[0]).length() < 1e-9
+  expect -pi <= both.rotation <= pi
 }

@@ -51,4 +51,11 @@ pub fn Shard.starting_at(self, at: Int) -> Shard {
   Shard { ..self, outline: @outline[at..] + @outline[..at], colors: @colors[at..] + @colors[..at] }
 }
 
+// Returns an upper half that has lost a chip 3 mm deep from its break, between two values of x.
+pub fn Shard.chipped(self, from: Int, to: Int) -> Shard {
+  var outline = @outline
+  for x in from..to { outline[x].y += 3.0 }
+  Shard { ..self, outline }
+}
+
 pub fn Shard.rim(self) -> Rim { Rim(@outline, @colors, 1.0) }

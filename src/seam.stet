@@ -1,0 +1,183 @@
+// Grows a seed into a seam: places the second rim against the first, follows their contact as far
+// as it goes, and fits the placement to that contact again.
+
+import vectors { Vec3, vec3 }
+import ./geometry { Placement, Point }
+import ./rim { Rim }
+import ./seeds { Seed }
+import ./settings { Settings }
+
+const fitting_rounds = 5
+
+// A placement has three unknowns.
+const min_contacts = 3
+
+// Edges are in contact only if they face each other to within about 45 degrees. This is its cosine.
+const min_facing = 0.7
+
+// How strongly a fit resists moving. Nothing else stops a straight seam from sliding along itself.
+const damping = 0.005
+
+// Two samples that face each other. The gap is negative where one piece is inside the other.
+pub data Contact { first: Int, second: Int, gap: F64 }
+
+pub data Seam {
+  // Takes the second rim's positions to the first's.
+  placement: Placement,
+  // In the order of the first rim's samples. Indexes run on past a rim's ends, and don't wrap.
+  contacts: List<Contact>,
+}
+
+// Two rims that are being tried against each other.
+pub data Pair { first: read Rim, second: read Rim, settings: Settings }
+
+// Returns none if the rims have too little contact there.
+pub fn Pair.fit(self, seed: Seed) -> Seam? {
+  middle = Contact {
+    first: seed.first + seed.length / 2,
+    second: seed.second - seed.length / 2,
+    gap: 0.0,
+  }
+
+  var seam = @follow(@align(seed), middle)
+  for _ in 0..fitting_rounds {
+    if seam.contacts.size < min_contacts { return none }
+    seam = @follow(@tighten(seam), seam.middle())
+  }
+
+  if @is_long_enough(seam) { seam } else { none }
+}
+
+pub fn Pair.contact_length(self, seam: Seam) -> F64 {
+  F64(seam.contacts.size) * @settings.sample_spacing
+}
+
+// Returns 1 for edges that touch, a half at a quarter of max_gap, and little for a wider gap.
+pub fn Pair.closeness(self, contact: Contact) -> F64 {
+  relative_gap = 4.0 * contact.gap / @settings.max_gap
+  1.0 / (1.0 + relative_gap * relative_gap)
+}
+
+fn Pair.is_long_enough(self, seam: Seam) -> Bool {
+  seam.contacts.size >= min_contacts and @contact_length(seam) >= @settings.min_contact_length
+}
+
+fn Seam.middle(self) -> Contact { @contacts[@contacts.size / 2] }
+
+// Returns the placement that brings a seed's pairs of samples closest, by least squares. Solving
+// for an angle, and not for a matrix, means that a mirror image can't come out as the better fit.
+fn Pair.align(self, seed: Seed) -> Placement {
+  var first_sum = Point.zero(), second_sum = Point.zero(), dot = 0.0, cross = 0.0
+  for k in 0..seed.length {
+    (target, source) = (@first.at(seed.first + k).position, @second.at(seed.second - k).position)
+    first_sum += target
+    second_sum += source
+    dot += source.dot(target)
+    cross += source.cross(target)
+  }
+
+  (first_center, second_center) = (first_sum / F64(seed.length), second_sum / F64(seed.length))
+  rotation = (cross - second_sum.cross(first_center)).atan2(dot - second_sum.dot(first_center))
+  Placement.taking(second_center, first_center, rotation)
+}
+
+// Follows the contact both ways from a place where the rims are thought to meet.
+fn Pair.follow(self, placement: Placement, from: Contact) -> Seam {
+  var contacts = List<Contact>()
+  @walk(placement, from, 1, @second.size(), edit contacts)
+  used = if contacts.last() is some(last) { last.second + 1 - from.second } else { 0 }
+  contacts.reverse()
+  @walk(
+    placement,
+    Contact { ..from, second: from.second - 1 },
+    -1,
+    @second.size() - used,
+    edit contacts,
+  )
+  Seam { placement, contacts }
+}
+
+// Adds the contacts in one direction along the second rim, until a gap is too long to be a chip.
+fn Pair.walk(
+  self,
+  placement: Placement,
+  from: Contact,
+  direction: Int,
+  max_steps: Int,
+  edit contacts: List<Contact>,
+) {
+  cos_sin = placement.cos_sin()
+  var first = from.first, chip_length = 0.0
+
+  // Contact beyond a chip is kept only if it's over half as long as the chip. Otherwise any chance
+  // touch past the end of the break would become part of the seam.
+  var credit = 0, best_credit = 0, kept = contacts.size
+  for step in 0..max_steps {
+    second = from.second + direction * step
+    sample = @second.at(second)
+    position = sample.position.rotate(cos_sin) + placement.shift
+    first = nearest_sample(@first, position, first)
+    if @gap_to(first, position, sample.normal.rotate(cos_sin)) is some(gap) {
+      contacts.push(Contact { first, second, gap })
+      (chip_length, credit) = (0.0, credit + 2)
+      if credit > best_credit { (best_credit, kept) = (credit, contacts.size) }
+    } else {
+      (chip_length, credit) = (chip_length + @settings.sample_spacing, credit - 1)
+      if chip_length > @settings.max_chip_length { break }
+    }
+  }
+
+  contacts.truncate(kept)
+}
+
+// Returns the gap from a sample of the first rim to an edge, or none if they aren't in contact.
+fn Pair.gap_to(self, first: Int, position: Point, normal: Point) -> F64? {
+  sample = @first.at(first)
+  offset = position - sample.position
+  gap = offset.dot(sample.normal)
+  is_opposite = offset.cross(sample.normal).abs() <= @settings.sample_spacing
+  is_facing = -normal.dot(sample.normal) >= min_facing
+  if gap.abs() <= @settings.max_gap and is_opposite and is_facing { gap } else { none }
+}
+
+// Slides along a rim from `start` for as long as that gets nearer to the target.
+fn nearest_sample(rim: Rim, target: Point, start: Int) -> Int {
+  var nearest = start, least = (rim.at(start).position - target).length_squared()
+  for direction in [1, -1] {
+    loop {
+      next = (rim.at(nearest + direction).position - target).length_squared()
+      if not next < least { break }
+      (nearest, least) = (nearest + direction, next)
+    }
+  }
+
+  nearest
+}
+
+// Returns a placement with smaller gaps, by one step of weighted least squares. Wide gaps weigh
+// little, so a crumbled spot doesn't pull the sound parts of the seam into each other.
+fn Pair.tighten(self, seam: Seam) -> Placement {
+  pivot = @first.at(seam.middle().first).position
+
+  // The unknowns are a shift in x, a shift in y and a small rotation about the pivot.
+  var rows = [Vec3<F64>.zero(); 3], pull = Vec3<F64>.zero()
+  for contact in seam.contacts {
+    sample = @first.at(contact.first)
+    arm = sample.position - pivot
+    slope = vec3(sample.normal.x, sample.normal.y, arm.cross(sample.normal))
+    weight = @closeness(contact)
+    rows[0] += (slope * slope.x + vec3(damping, 0.0, 0.0)) * weight
+    rows[1] += (slope * slope.y + vec3(0.0, damping, 0.0)) * weight
+    rows[2] += (slope * slope.z + vec3(0.0, 0.0, damping * arm.length_squared())) * weight
+    pull -= slope * (contact.gap * weight)
+  }
+
+  step = solve(rows, pull)
+  seam.placement.then(Placement.taking(pivot, pivot + step.xy(), step.z))
+}
+
+// Solves three linear equations by Cramer's rule.
+fn solve(rows: [Vec3<F64>; 3], right: Vec3<F64>) -> Vec3<F64> {
+  [a, b, c] = rows
+  (b.cross(c) * right.x + c.cross(a) * right.y + a.cross(b) * right.z) / a.dot(b.cross(c))
+}
