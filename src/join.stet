@@ -1,0 +1,70 @@
+// A row of the table, and when two rows say the same thing.
+
+import ./geometry { Placement }
+
+// Some edges of a fragment's outline, where edge k runs from its point k to the next. Both ends are
+// included. If last_edge is less than first_edge, the stretch goes on past the outline's end.
+pub data Stretch { fragment: Int, first_edge: Int, last_edge: Int }
+
+// A possible join. Lengths are in millimeters.
+pub data Join {
+  // The fragment that stays where it is. It has the lower number.
+  fixed: Stretch,
+  moved: Stretch,
+  // Takes the moved fragment's points, as they were given, to their place beside the fixed one's.
+  placement: Placement,
+  // Higher is better. It's the contact length, marked down for gaps, for a change of color and for
+  // a seam so straight that it could slide.
+  score: F64,
+  // The length of the seam, without its chips.
+  contact_length: F64,
+  // The mean distance between the edges, along the contact.
+  mean_gap: F64,
+  // The mean CIE 1976 delta E across the contact.
+  color_difference: F64,
+  // The area in mm² that the two whole outlines share.
+  overlap: F64,
+}
+
+pub fn Stretch.has_edge(self, edge: Int) -> Bool {
+  if @first_edge <= @last_edge {
+    @first_edge <= edge <= @last_edge
+  } else {
+    edge >= @first_edge or edge <= @last_edge
+  }
+}
+
+pub fn Stretch.shares_edge(self, other: Stretch) -> Bool {
+  claim result
+    == (@fragment == other.fragment and any edge: Int { @has_edge(edge) and other.has_edge(edge) })
+
+  @fragment == other.fragment and (@has_edge(other.first_edge) or other.has_edge(@first_edge))
+}
+
+// Says whether two joins bring together any part of the same two stretches, in either order.
+pub fn Join.repeats(self, other: Join) -> Bool {
+  (@fixed.shares_edge(other.fixed) and @moved.shares_edge(other.moved))
+    or (@fixed.shares_edge(other.moved) and @moved.shares_edge(other.fixed))
+}
+
+pub spec fn has_no_repeats(joins: [Join]) -> Bool {
+  every i in 0..joins.size {
+    every j in 0..joins.size { i == j or not joins[i].repeats(joins[j]) }
+  }
+}
+
+// Sorts joins from the highest score down. Those that tie keep their order.
+pub fn rank(edit joins: [Join]) { joins.sort_with((a, b) => a.score > b.score) }
+
+// Drops each join that repeats a better one.
+pub fn without_repeats(take joins: List<Join>) -> List<Join> {
+  claim has_no_repeats(result)
+
+  rank(edit joins)
+  var kept = List<Join>()
+  for join in joins {
+    if not kept.any(better => better.repeats(join)) { kept.push(join) }
+  }
+
+  kept
+}
