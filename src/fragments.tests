@@ -59,6 +59,7 @@ test "a setting that's out of range is named" {
     (Settings { min_contact_length: bad }, Setting.min_contact_length),
     (Settings { max_color_difference: bad }, Setting.max_color_difference),
     (Settings { max_thickness_difference: bad }, Setting.max_thickness_difference),
+    (Settings { min_score: bad }, Setting.min_score),
     (Settings { max_samples: 0 }, Setting.max_samples),
   )
 

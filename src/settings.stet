@@ -16,6 +16,8 @@ pub data Settings {
   max_color_difference: F64 = 20.0,
   // Pieces whose thicknesses differ by more than this aren't compared. It may be 0 or infinity.
   max_thickness_difference: F64 = 3.0,
+  // Joins that score less than this aren't proposed. It may be 0, which is slower.
+  min_score: F64 = 15.0,
   // The most samples that one outline may need. Comparing two outlines takes the product of their
   // samples, so this catches a mistake in the units before it takes hours.
   max_samples: Int = 20_000,
@@ -29,6 +31,7 @@ pub type Setting =
   | min_contact_length
   | max_color_difference
   | max_thickness_difference
+  | min_score
   | max_samples
 
 // Every test here is false of a NaN.
@@ -41,6 +44,7 @@ pub fn Settings.is_in_range(self, setting: Setting) -> Bool {
     :min_contact_length => 0.0 < @min_contact_length < F64.infinity()
     :max_color_difference => 0.0 < @max_color_difference
     :max_thickness_difference => 0.0 <= @max_thickness_difference
+    :min_score => 0.0 <= @min_score < F64.infinity()
     :max_samples => 0 < @max_samples
   }
 }
