@@ -25,6 +25,7 @@ pub data Rim {
   origin: Point,
   // Whether the samples run against the order of the caller's points.
   is_reversed: Bool,
+  edge_count: Size,
 }
 
 pub fn Rim.new(outline: [Point], colors: [Color], spacing: F64) -> Rim {
@@ -42,7 +43,7 @@ pub fn Rim.new(outline: [Point], colors: [Color], spacing: F64) -> Rim {
     sample.turn = angle_between(behind, chord(positions, at, at + turn_reach))
   }
 
-  Rim { samples, origin: outline[0], is_reversed }
+  Rim { samples, origin: outline[0], is_reversed, edge_count: outline.size }
 }
 
 pub fn Rim.size(self) -> Size { @samples.size }
@@ -50,6 +51,15 @@ pub fn Rim.size(self) -> Size { @samples.size }
 // Returns a sample by an index that may have gone round the rim, in either direction.
 pub fn Rim.at(self, index: Int) -> read Sample {
   @samples[if 0 <= index < @size() { index } else { index.floor_mod(@size()) }]
+}
+
+// Returns the first and last of the caller's edges that lie under these samples and those between.
+pub fn Rim.edges_under(self, indexes: [Int]) -> (Int, Int) {
+  (some(low), some(high)) = (indexes.min(), indexes.max()) else panic("a seam has contacts")
+  (first, last) = (@at(low).edge, @at(high).edge)
+  comes_back = first == last and indexes.any(index => @at(index).edge != first)
+  if comes_back or high - low >= @size() { return (0, @edge_count - 1) }
+  if @is_reversed { (last, first) } else { (first, last) }
 }
 
 fn chord(positions: [Point], from: Int, to: Int) -> Point {

@@ -51,4 +51,15 @@ test "a staircase of pixels is as long as the slope that it stands for" {
   expect black_rim(outline, 1.0).size() == 102
 }
 
+test "samples are traced back to the caller's edges, in the caller's order" {
+  corners = rectangle(0.0, 0.0, 30.0, 20.0)
+  rim = black_rim(corners, 1.0)
+  expect rim.edges_under([5, 25]) == (0, 0) and rim.edges_under([60, 25]) == (0, 2)
+  expect rim.edges_under([-5, 5]) == (3, 0) and rim.edges_under([95, 105]) == (3, 0)
+  expect black_rim(corners.reversed(), 1.0).edges_under([5, 25]) == (2, 3)
+
+  // These go all the way round.
+  expect rim.edges_under([45, 90, 135]) == (0, 3) and rim.edges_under([45, 155]) == (0, 3)
+}
+
 expect black_rim(rectangle(0.0, 0.0, 2.0, 2.0), 1.0).size() == 0

@@ -48,6 +48,20 @@ pub fn Pair.fit(self, seed: Seed) -> Seam? {
   if @is_long_enough(seam) { seam } else { none }
 }
 
+// Draws the second rim straight back from a seam. Returns none if too little contact is left.
+pub fn Pair.draw_apart(self, seam: Seam, distance: F64) -> Seam? {
+  var outward = Point.zero()
+  for contact in seam.contacts { outward += @first.at(contact.first).normal }
+  shift = seam.placement.shift + outward.normalize_or_zero() * distance
+  drawn = @follow(Placement { ..seam.placement, shift }, seam.middle())
+  if @is_long_enough(drawn) { drawn } else { none }
+}
+
+// Returns a seam's placement in the caller's coordinates.
+pub fn Pair.placement(self, seam: Seam) -> Placement {
+  Placement.taking(@second.origin, @first.origin + seam.placement.shift, seam.placement.rotation)
+}
+
 pub fn Pair.contact_length(self, seam: Seam) -> F64 {
   F64(seam.contacts.size) * @settings.sample_spacing
 }

@@ -13,8 +13,9 @@ const agreement_gain: F32 = 0.08
 // Sharp turns are measured less exactly, and agree less often by chance, so they gain more.
 const sharpness_gain: F32 = 0.15
 
-// No pair of samples loses more than this, so that a good run survives a small chip.
-const max_loss: F32 = 0.2
+// Turns that disagree by more than this end a run, however good. The rims part company there, so
+// what agrees beyond it needs another placement.
+const max_disagreement: F32 = 0.8
 
 // The search goes this many samples past the first rim's end, to find a run that spans its start.
 const wrap_around = 32
@@ -57,9 +58,9 @@ fn Signature.mark(self, index: Int) -> Mark {
 inline fn gain(first: Mark, second: Mark) -> F32 {
   sharpness = (first.turn - second.turn).abs()
   paint_loss = (first.l - second.l).abs() + (first.a - second.a).abs() + (first.b - second.b).abs()
-  total =
-    agreement_gain + sharpness_gain * sharpness - (first.turn + second.turn).abs() - paint_loss
-  if total > -max_loss { total } else { -max_loss }
+  disagreement = (first.turn + second.turn).abs()
+  total = agreement_gain + sharpness_gain * sharpness - disagreement - paint_loss
+  if disagreement > max_disagreement { -F32.infinity() } else { total }
 }
 
 // Returns the most promising runs, best first.

@@ -2,6 +2,7 @@
 
 import math { tau }
 import random
+import ./fragments { Fragments }
 import ./geometry { Placement, Point, point }
 import ./paint { Color }
 import ./rim { Rim }
@@ -59,3 +60,24 @@ pub fn Shard.chipped(self, from: Int, to: Int) -> Shard {
 }
 
 pub fn Shard.rim(self) -> Rim { Rim(@outline, @colors, 1.0) }
+
+// Owns the arrays that a Fragments borrows.
+pub type Packed {
+  points: List<Point>,
+  colors: List<Color>,
+  starts: List<u32>,
+  thicknesses: List<F64>,
+}
+
+pub fn pack(shards: [Shard]) -> Packed {
+  Packed {
+    points: shards.flat_map(shard => shard.outline),
+    colors: shards.flat_map(shard => shard.colors),
+    starts: List.filled_by(shards.size, k => u32(shards[..k].sum(shard => shard.outline.size))),
+    thicknesses: shards.map(shard => shard.thickness),
+  }
+}
+
+pub fn Packed.fragments(self) -> Fragments {
+  Fragments { points: @points, colors: @colors, starts: @starts, thicknesses: @thicknesses }
+}

@@ -1,0 +1,115 @@
+// Decides which joins are proposed. The seeds and seams only suggest placements, and each one is
+// checked here against the outlines as the caller gave them.
+
+import parallel
+import ./fragments { Fragments }
+import ./geometry { Placement }
+import ./join { Join, Stretch, has_no_repeats, without_repeats }
+import ./overlap { shared_area }
+import ./rim { Rim }
+import ./score { rate }
+import ./seam { Pair, Seam }
+import ./seeds { Signature, find_seeds }
+import ./settings { Settings }
+
+// The closest fit of two worn edges has as much overlap as gap. So the pieces are drawn apart by
+// each of these shares of max_gap in turn, until the overlap is allowed.
+const clearances = [0.0, 0.03, 0.06, 0.12, 0.2, 0.3, 0.5]
+
+pub type Matcher {
+  fragments: Fragments,
+  settings: Settings,
+  rims: List<Rim>,
+  signatures: List<Signature>,
+}
+
+// The rules that each proposed join keeps.
+pub spec fn is_allowed(join: Join, fragments: Fragments, settings: Settings) -> Bool {
+  0 <= join.fixed.fragment < join.moved.fragment < fragments.count()
+    and join.overlap
+      == overlap_of(fragments, join.fixed.fragment, join.moved.fragment, join.placement)
+    and join.overlap <= settings.overlap_allowance
+    and join.score >= settings.min_score
+}
+
+fn overlap_of(fragments: Fragments, fixed: Int, moved: Int, placement: Placement) -> F64 {
+  shared_area(fragments.outline(fixed), placement.apply(fragments.outline(moved)))
+}
+
+pub fn Matcher.new(fragments: Fragments, settings: Settings) -> Matcher {
+  if fragments.problem(settings) is some(problem) { fail problem }
+
+  rims = parallel.filled_by(fragments.count(), fragment => {
+    Rim(fragments.outline(fragment), fragments.edge_colors(fragment), settings.sample_spacing)
+  })
+
+  signatures = rims.map(rim => Signature(rim, settings))
+  Matcher { fragments, settings, rims, signatures }
+}
+
+pub fn Matcher.joins_between(self, fixed: Int, moved: Int) -> List<Join> {
+  proved require 0 <= fixed < moved < @fragments.count()
+
+  claim every join in result {
+    join.fixed.fragment == fixed
+      and join.moved.fragment == moved
+      and is_allowed(join, @fragments, @settings)
+  }
+
+  claim has_no_repeats(result)
+
+  thickness_difference = (@fragments.thicknesses[fixed] - @fragments.thicknesses[moved]).abs()
+  if thickness_difference > @settings.max_thickness_difference { return [] }
+
+  var joins = List<Join>()
+  for seed in find_seeds(@signatures[fixed], @signatures[moved]) {
+    seam = @pair(fixed, moved).fit(seed) else continue
+    if @propose(fixed, moved, seam) is some(join) { joins.push(join) }
+  }
+
+  without_repeats(joins)
+}
+
+fn Matcher.pair(self, fixed: Int, moved: Int) -> Pair {
+  Pair { first: @rims[fixed], second: @rims[moved], settings: @settings }
+}
+
+// Returns the tightest join along a seam that's allowed, if there is one.
+fn Matcher.propose(self, fixed: Int, moved: Int, closest: Seam) -> Join? {
+  proved require 0 <= fixed < moved < @fragments.count()
+
+  claim if result is some(join) {
+    join.fixed.fragment == fixed
+      and join.moved.fragment == moved
+      and is_allowed(join, @fragments, @settings)
+  }
+
+  pair = @pair(fixed, moved)
+  for clearance in clearances {
+    seam = try pair.draw_apart(closest, clearance * @settings.max_gap)
+    rating = rate(pair, seam)
+    if not rating.score >= @settings.min_score { return none }
+
+    placement = pair.placement(seam)
+    overlap = overlap_of(@fragments, fixed, moved, placement)
+    if overlap <= @settings.overlap_allowance {
+      return Join {
+        fixed: @stretch(fixed, seam.contacts.map(contact => contact.first)),
+        moved: @stretch(moved, seam.contacts.map(contact => contact.second)),
+        placement,
+        score: rating.score,
+        contact_length: pair.contact_length(seam),
+        mean_gap: rating.mean_gap,
+        color_difference: rating.color_difference,
+        overlap,
+      }
+    }
+  }
+
+  none
+}
+
+fn Matcher.stretch(self, fragment: Int, samples: [Int]) -> Stretch {
+  (first_edge, last_edge) = @rims[fragment].edges_under(samples)
+  Stretch { fragment, first_edge, last_edge }
+}

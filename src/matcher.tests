@@ -1,0 +1,82 @@
+import random
+import ./geometry { point }
+import ./slabs { Shard, blue, broken_slab, pack, slab_width, somewhere_on_a_tray }
+
+fn joins_of(lower: Shard, upper: Shard, settings: Settings = Settings {}) -> List<Join> {
+  packed = pack([lower, upper])
+  Matcher(packed.fragments(), settings).joins_between(0, 1)
+}
+
+test "two halves are joined once, along their break, where they lay" (
+  seed: u32,
+  is_clockwise: Bool,
+) {
+  (lower, half) = broken_slab(seed)
+  upper = if is_clockwise {
+    Shard { outline: half.outline.reversed(), colors: half.colors.reversed() }
+  } else {
+    half
+  }
+
+  on_tray = upper.moved(somewhere_on_a_tray(seed))
+  [join] = joins_of(lower, on_tray) else panic("not one join")
+
+  for at, spot in join.placement.apply(on_tray.outline) {
+    expect (spot - upper.outline[at]).length() < 0.2
+  }
+
+  expect join.contact_length >= 78.0 and join.mean_gap < 0.05 and join.color_difference < 2.0
+  for (stretch, start) in [(join.fixed, 0), (join.moved, if is_clockwise { 4 } else { 0 })] {
+    expect stretch.has_edge(start + 3) and stretch.has_edge(start + slab_width - 4)
+    expect not stretch.has_edge((start + slab_width + 2) % upper.outline.size)
+  }
+}
+
+test "a mirror image isn't joined along the break" {
+  (lower, upper) = broken_slab(each(0..20))
+  mirrored = Shard { ..upper, outline: upper.outline.map(each => point(-each.x, each.y)) }
+  whole_break = Settings { min_score: 55.0 }
+  expect joins_of(lower, upper, whole_break).size == 1
+  expect joins_of(lower, mirrored, whole_break).is_empty()
+}
+
+test "a perfect seam is refused if the pieces collide somewhere else" {
+  (lower, upper) = broken_slab(1)
+
+  // An arm reaches round the lower half's right side, and 5 mm by 4 mm into it.
+  arm = [(90, 20), (90, -26), (75, -26), (75, -30), (95, -30), (95, 40), (0, 40)]
+  hooked = Shard {
+    outline: upper.outline[..=slab_width] + arm.map(((x, y)) => point(F64(x), F64(y))),
+    colors: upper.colors[..=slab_width] + arm.map(_ => blue),
+  }
+
+  generous = Settings { overlap_allowance: 22.0, min_score: 55.0 }
+  expect joins_of(lower, hooked, generous) is [join] and 19.5 < join.overlap < 22.0
+  expect joins_of(lower, hooked, Settings { ..generous, overlap_allowance: 19.0 }).is_empty()
+}
+
+test "worn edges are drawn apart until they keep the allowance" {
+  (lower, whole) = broken_slab(each(0..5))
+  var rng = random.new(7), upper = whole.chipped(20, 26)
+  for x in 0..=slab_width { upper.outline[x].y += 0.4 * rng.float() }
+
+  [close] = joins_of(lower, upper, Settings { min_contact_length: 60.0 }) else panic("not one join")
+  strict = Settings { overlap_allowance: 0.0, min_contact_length: 60.0, min_score: 5.0 }
+  [apart] = joins_of(lower, upper, strict) else panic("not one join")
+  expect close.overlap > 1.0 and apart.overlap == 0.0 and apart.mean_gap > close.mean_gap
+}
+
+test "a different thickness or color rules out a join, unless its limit is infinity" {
+  (lower, upper) = broken_slab(1)
+  expect joins_of(lower, Shard { ..upper, thickness: each(7.0, 13.0) }).size == 1
+
+  unlike = Shard { ..upper, thickness: each(6.9, 13.1) }
+  expect joins_of(lower, unlike).is_empty()
+  expect joins_of(lower, unlike, Settings { max_thickness_difference: F64.infinity() }).size == 1
+
+  repainted = Shard { ..upper, colors: upper.colors.map(_ => blue) }
+  whole_break = Settings { min_score: 55.0 }
+  expect joins_of(lower, repainted, whole_break).is_empty()
+  color_blind = Settings { ..whole_break, max_color_difference: F64.infinity() }
+  expect joins_of(lower, repainted, color_blind).size == 1
+}
