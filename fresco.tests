@@ -1,0 +1,103 @@
+import ./src/geometry { point }
+import ./src/join { Stretch }
+import ./src/slabs { Shard, broken_slab, ochre, pack, somewhere_on_a_tray }
+
+const nowhere = Stretch { fragment: -1, first_edge: 0, last_edge: 0 }
+
+const blank = Join {
+  fixed: nowhere,
+  moved: nowhere,
+  placement: Placement { rotation: 0.0, shift: Point.zero() },
+  score: 0.0,
+  contact_length: 0.0,
+  mean_gap: 0.0,
+  color_difference: 0.0,
+  overlap: 0.0,
+}
+
+// Fragments 0 and 1 belong together, as do 2 and 3, and 4 and 5.
+fn three_slabs() -> List<Shard> {
+  var shards = List<Shard>()
+  for seed in 0..3 {
+    (lower, upper) = broken_slab(seed)
+    for half in [lower, upper] { shards.push(half.moved(somewhere_on_a_tray(shards.size))) }
+  }
+
+  shards
+}
+
+fn pairs_of(joins: [Join]) -> List<(Int, Int)> {
+  joins.map(join => (join.fixed.fragment, join.moved.fragment))
+}
+
+test "the true joins head the table, and a short table keeps the best" {
+  packed = pack(three_slabs())
+  lenient = Settings { min_score: 0.0, min_contact_length: 10.0 }
+  all = ranked_joins(packed.fragments(), lenient)
+  expect all.size > 3 and pairs_of(all[..3]).sorted() == [(0, 1), (2, 3), (4, 5)]
+
+  var rows = List.filled(each(0, 2, all.size, all.size + 2), blank)
+  written = min(rows.size, all.size)
+  expect find_joins(packed.fragments(), lenient, edit rows) == Counts { written, found: all.size }
+  expect rows[..written] == all[..written] and rows[written..].all(row => row == blank)
+}
+
+test "a piece that would fit itself is joined only to its twin" {
+  // This break is the same when it's turned half round about its middle.
+  var piece = broken_slab(1).1
+  for x in 0..=80 { piece.outline[x].y = 4.0 * (F64(x - 40) / 5.0).sin() }
+
+  (alone, twins) = (pack([piece]), pack([piece, piece]))
+  expect ranked_joins(alone.fragments(), Settings {}).is_empty()
+  pairs = pairs_of(ranked_joins(twins.fragments(), Settings {}))
+  expect not pairs.is_empty() and pairs.all(pair => pair == (0, 1))
+}
+
+test "a refusal names the fragment, and leaves the table alone" {
+  var shards = three_slabs(), rows = [blank; 4]
+  shards[4].thickness = 0.0
+  packed = pack(shards)
+  expect find_joins(packed.fragments(), Settings {}, edit rows) fails :bad_fragment(_)
+  expect rows == [blank; 4]
+  expect packed.fragments().problem(Settings {}).map(describe)
+    == "fragment 4 has a thickness that isn't a finite number over 0"
+}
+
+test "any settings give an answer or a refusal" (numbers: [F64; 7], seed: u8) {
+  [spacing, overlap_allowance, max_gap, max_chip_length, min_contact_length, color, min_score] =
+    numbers
+  (lower, upper) = broken_slab(seed)
+  packed = pack([lower, upper])
+  settings = each(
+    Settings { sample_spacing: spacing.abs(), max_samples: 600 },
+    Settings { max_gap: max_gap.abs(), min_score: 0.0 },
+    Settings { max_color_difference: color.abs(), min_score: min_score.abs() },
+    Settings { overlap_allowance, max_gap, max_chip_length, min_contact_length, min_score: 0.0 },
+  )
+
+  var rows = [blank; 4]
+  counts = find_joins(packed.fragments(), settings, edit rows) catch _ { return }
+  expect rows[..counts.written].all(
+    join => join.score.is_finite() and join.placement.shift.is_finite()
+  )
+}
+
+test "any triangles give an answer or a refusal" (triangles: [[(i8, i8); 3]; 2], offset: F64) {
+  scale = each(1e-200, 0.01, 0.3, 1e100, 1e152)
+  packed = pack(triangles.map(corners => Shard {
+    outline: corners.map(((x, y)) => point(F64(x) * scale + offset, F64(y) * scale)),
+    colors: [ochre, ochre, ochre],
+  }))
+
+  settings = Settings {
+    sample_spacing: max(1.0, 3.0 * scale),
+    min_contact_length: 1.0,
+    min_score: 0.0,
+  }
+
+  var rows = [blank; 4]
+  counts = find_joins(packed.fragments(), settings, edit rows) catch _ { return }
+  expect rows[..counts.written].all(
+    join => join.score.is_finite() and join.placement.shift.is_finite()
+  )
+}
