@@ -85,11 +85,13 @@ fn Matcher.propose(self, fixed: Int, moved: Int, closest: Seam) -> Join? {
   }
 
   pair = @pair(fixed, moved)
-  for clearance in clearances {
-    seam = try pair.draw_apart(closest, clearance * @settings.max_gap)
-    rating = rate(pair, seam)
-    if not rating.score >= @settings.min_score { return none }
 
+  // It's the closest fit that's rated, or a strict allowance would mark down every true join.
+  rating = rate(pair, closest)
+  if not rating.score >= @settings.min_score { return none }
+
+  for clearance in clearances {
+    seam = pair.draw_apart(closest, clearance * @settings.max_gap)
     placement = pair.placement(seam)
     overlap = overlap_of(@fragments, fixed, moved, placement)
     if overlap <= @settings.overlap_allowance {
@@ -99,7 +101,7 @@ fn Matcher.propose(self, fixed: Int, moved: Int, closest: Seam) -> Join? {
         placement,
         score: rating.score,
         contact_length: pair.contact_length(seam),
-        mean_gap: rating.mean_gap,
+        mean_gap: seam.mean_gap(),
         color_difference: rating.color_difference,
         overlap,
       }

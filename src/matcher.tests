@@ -61,9 +61,10 @@ test "worn edges are drawn apart until they keep the allowance" {
   for x in 0..=slab_width { upper.outline[x].y += 0.4 * rng.float() }
 
   [close] = joins_of(lower, upper, Settings { min_contact_length: 60.0 }) else panic("not one join")
-  strict = Settings { overlap_allowance: 0.0, min_contact_length: 60.0, min_score: 5.0 }
+  strict = Settings { overlap_allowance: 0.0, min_contact_length: 60.0 }
   [apart] = joins_of(lower, upper, strict) else panic("not one join")
   expect close.overlap > 1.0 and apart.overlap == 0.0 and apart.mean_gap > close.mean_gap
+  expect apart.score == close.score
 }
 
 test "a different thickness or color rules out a join, unless its limit is infinity" {

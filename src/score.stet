@@ -10,13 +10,12 @@ const straight_share = 0.5
 // A seam whose normals have this variance, or wander by about 10 degrees, earns half of the rest.
 const half_locked_variance = 0.03
 
-pub data Rating { score: F64, mean_gap: F64, color_difference: F64 }
+pub data Rating { score: F64, color_difference: F64 }
 
 pub fn rate(pair: Pair, seam: Seam) -> Rating {
-  var gaps = 0.0, closeness = 0.0, colors = 0.0, normals = Point.zero()
+  var closeness = 0.0, colors = 0.0, normals = Point.zero()
   for contact in seam.contacts {
     sample = pair.first.at(contact.first)
-    gaps += contact.gap.abs()
     closeness += pair.closeness(contact)
     colors += color_difference(sample.paint, pair.second.at(contact.second).paint)
     normals += sample.normal
@@ -27,7 +26,6 @@ pub fn rate(pair: Pair, seam: Seam) -> Rating {
   color_factor = 1.0 - colors / count / pair.settings.max_color_difference
   Rating {
     score: pair.contact_length(seam) * gap_factor * color_factor * shape_factor(normals / count),
-    mean_gap: gaps / count,
     color_difference: colors / count,
   }
 }

@@ -16,10 +16,10 @@ fn rating(start: Int, gap: F64, color: Color) -> Rating {
 
 test "a gap, a change of color and a straight seam each lower the score" {
   perfect = rating(10, 0.0, ochre)
-  expect 25.0 < perfect.score < 30.0 and perfect.mean_gap == 0.0 and perfect.color_difference < 1e-9
+  expect 25.0 < perfect.score < 30.0 and perfect.color_difference < 1e-9
 
   gapped = rating(10, each(0.25, -0.25), ochre)
-  expect gapped.mean_gap == 0.25 and gapped.score.is_near(perfect.score / 4.0, 1e-9)
+  expect gapped.score.is_near(perfect.score / 4.0, 1e-9)
 
   faded = Color { ..ochre, blue: 80 }
   difference = color_difference(ochre.lab(), faded.lab())

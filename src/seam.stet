@@ -48,13 +48,16 @@ pub fn Pair.fit(self, seed: Seed) -> Seam? {
   if @is_long_enough(seam) { seam } else { none }
 }
 
-// Draws the second rim straight back from a seam. Returns none if too little contact is left.
-pub fn Pair.draw_apart(self, seam: Seam, distance: F64) -> Seam? {
+// Draws the second rim straight back from a seam.
+pub fn Pair.draw_apart(self, seam: Seam, distance: F64) -> Seam {
   var outward = Point.zero()
   for contact in seam.contacts { outward += @first.at(contact.first).normal }
-  shift = seam.placement.shift + outward.normalize_or_zero() * distance
-  drawn = @follow(Placement { ..seam.placement, shift }, seam.middle())
-  if @is_long_enough(drawn) { drawn } else { none }
+  step = outward.normalize_or_zero() * distance
+  contacts = seam.contacts.map(contact => {
+    Contact { ..contact, gap: contact.gap + step.dot(@first.at(contact.first).normal) }
+  })
+
+  Seam { placement: Placement { ..seam.placement, shift: seam.placement.shift + step }, contacts }
 }
 
 // Returns a seam's placement in the caller's coordinates.
@@ -74,6 +77,10 @@ pub fn Pair.closeness(self, contact: Contact) -> F64 {
 
 fn Pair.is_long_enough(self, seam: Seam) -> Bool {
   seam.contacts.size >= min_contacts and @contact_length(seam) >= @settings.min_contact_length
+}
+
+pub fn Seam.mean_gap(self) -> F64 {
+  @contacts.sum(contact => contact.gap.abs()) / F64(@contacts.size)
 }
 
 fn Seam.middle(self) -> Contact { @contacts[@contacts.size / 2] }

@@ -27,3 +27,9 @@ test "a seam ends at a chip that's too long, and is dropped if it's then too sho
   expect best_seam(lower, upper, short_chips) is some(seam) and 30 < seam.contacts.size < 50
   expect best_seam(lower, upper, Settings { ..short_chips, min_contact_length: 50.0 }) is none
 }
+
+test "a gap and an overlap don't cancel in the mean gap" {
+  contacts = [0.25, -0.25].map(gap => Contact { first: 0, second: 0, gap })
+  placement = Placement { rotation: 0.0, shift: Point.zero() }
+  expect Seam { placement, contacts }.mean_gap() == 0.25
+}
