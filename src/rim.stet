@@ -5,7 +5,7 @@ import ./geometry { Point, angle_between, edge_end, signed_area }
 import ./paint { Color, Lab }
 
 // A turn is measured between the chords that reach this many samples back and ahead.
-const turn_reach = 4
+const turn_reach = 3
 
 pub data Sample {
   position: Point,
@@ -37,10 +37,11 @@ pub fn Rim.new(outline: [Point], colors: [Color], spacing: F64) -> Rim {
   if is_reversed { samples.reverse() }
 
   positions = samples.map(sample => sample.position)
+  smooth = smoothed(positions)
   for at, edit sample in samples {
     sample.normal = -chord(positions, at - 1, at + 1).normalize_or_zero().perpendicular()
-    behind = chord(positions, at - turn_reach, at)
-    sample.turn = angle_between(behind, chord(positions, at, at + turn_reach))
+    behind = chord(smooth, at - turn_reach, at)
+    sample.turn = angle_between(behind, chord(smooth, at, at + turn_reach))
   }
 
   Rim { samples, origin: outline[0], is_reversed, edge_count: outline.size }
@@ -60,6 +61,14 @@ pub fn Rim.edges_under(self, indexes: [Int]) -> (Int, Int) {
   comes_back = first == last and indexes.any(index => @at(index).edge != first)
   if comes_back or high - low >= @size() { return (0, @edge_count - 1) }
   if @is_reversed { (last, first) } else { (first, last) }
+}
+
+// Turns are measured on a smoothed outline, since the camera's noise would swamp a gentle
+// turn.
+fn smoothed(positions: [Point]) -> List<Point> {
+  List.filled_by(positions.size, at => {
+    positions[at] + (chord(positions, at, at - 1) + chord(positions, at, at + 1)) / 3.0
+  })
 }
 
 fn chord(positions: [Point], from: Int, to: Int) -> Point {

@@ -155,7 +155,10 @@ fn Pair.walk(
 fn Pair.gap_to(self, first: Int, position: Point, normal: Point) -> F64? {
   sample = @first.at(first)
   offset = position - sample.position
-  gap = offset.dot(sample.normal)
+
+  // The samples are seldom in step. Along the mean of their normals, a curve doesn't count as a
+  // gap.
+  gap = offset.dot(sample.normal - normal) / 2.0
   is_opposite = offset.cross(sample.normal).abs() <= @settings.sample_spacing
   is_facing = -normal.dot(sample.normal) >= min_facing
   if gap.abs() <= @settings.max_gap and is_opposite and is_facing { gap } else { none }

@@ -8,10 +8,13 @@ import ./rim { Rim }
 import ./settings { Settings }
 
 // Gains are in radians of turn. Two samples gain this much if they agree exactly.
-const agreement_gain: F32 = 0.08
+const agreement_gain: F32 = 0.11
+
+// Straight edges agree with all others, so they gain only this, or they'd crowd out the true runs.
+const straight_gain: F32 = 0.05
 
 // Sharp turns are measured less exactly, and agree less often by chance, so they gain more.
-const sharpness_gain: F32 = 0.15
+const sharpness_gain: F32 = 0.05
 
 // Turns that disagree by more than this end a run, however good. The rims part company there, so
 // what agrees beyond it needs another placement.
@@ -59,7 +62,8 @@ inline fn gain(first: Mark, second: Mark) -> F32 {
   sharpness = (first.turn - second.turn).abs()
   paint_loss = (first.l - second.l).abs() + (first.a - second.a).abs() + (first.b - second.b).abs()
   disagreement = (first.turn + second.turn).abs()
-  total = agreement_gain + sharpness_gain * sharpness - disagreement - paint_loss
+  agreement = min(agreement_gain, straight_gain + sharpness / 2.0)
+  total = agreement + sharpness_gain * sharpness - disagreement - paint_loss
   if disagreement > max_disagreement { -F32.infinity() } else { total }
 }
 
@@ -71,13 +75,26 @@ pub fn find_seeds(first: Signature, second: Signature) -> List<Seed> {
   for _ in 0..=(first.size() + second.size()) / samples_per_seed {
     best = runs.gains.find_max_by(each => each) else panic("the second rim has samples")
     if runs.gains[best] == 0.0 { break }
-    seeds.push(run_ending_at(first, second, best, runs.ends[best], runs.gains[best]))
+    seed = run_ending_at(first, second, best, runs.ends[best], runs.gains[best])
+    seeds.push(seed)
 
-    // The alignments beside it hold the same run, a little out of step.
-    for nearby in best - 2..=best + 2 { runs.gains[nearby.floor_mod(second.size())] = 0.0 }
+    // Other alignments slide the same two stretches along each other. If those were kept, one pair
+    // of straight edges would use up all the seeds.
+    for alignment, end in runs.ends {
+      if is_within(end - seed.first, seed.length, first.size())
+          and is_within(seed.second - (alignment - end), seed.length, second.size()) {
+        runs.gains[alignment] = 0.0
+      }
+    }
   }
 
   seeds
+}
+
+// Says whether going this many samples round a rim from a run's start ends in the run, or just past
+// it.
+fn is_within(steps: Int, run_length: Int, rim_size: Size) -> Bool {
+  steps.floor_mod(rim_size) < run_length + 2
 }
 
 fn best_runs(first: Signature, second: Signature) -> BestRuns {

@@ -17,7 +17,7 @@ pub data Settings {
   // Pieces whose thicknesses differ by more than this aren't compared. It may be 0 or infinity.
   max_thickness_difference: F64 = 3.0,
   // Joins that score less than this aren't proposed. It may be 0, which is slower.
-  min_score: F64 = 15.0,
+  min_score: F64 = 12.0,
   // The most samples that one outline may need. Comparing two outlines takes the product of their
   // samples, so this catches a mistake in the units before it takes hours.
   max_samples: Int = 20_000,
