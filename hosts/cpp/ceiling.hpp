@@ -72,7 +72,6 @@ class Ceiling {
   };
 
   static constexpr int crack_steps = 128;
-  static constexpr int corner_loss = 6;  // The steps that crumble away at each end of a crack.
 
   std::mt19937 random_;
   Damage damage_;
@@ -123,6 +122,8 @@ class Ceiling {
     const double chip_middle = between(0.2, 0.8) * crack_steps, chip_radius = between(4, 12);
     const double chip_depth = random_() % 2 ? between(0.3, 1) * damage_.chip_depth : 0;
 
+    // Enough of each end crumbles away that two worn sides don't cross at a sharp corner.
+    const int corner_loss = std::max(6, int(12 * damage_.wear));
     std::vector<Complex> points;
     for (int at = corner_loss; at <= crack_steps - corner_loss; at++) {
       const double worn = damage_.wear * std::clamp(0.5 + wear[at], 0.0, 1.0);
