@@ -1,10 +1,9 @@
 // Proposes joins between the fragments of a broken fresco, from their outlines, edge colors and
 // thicknesses.
 
-import parallel
 import ./src/fragments { Fragments, Problem }
 import ./src/geometry { Placement, Point }
-import ./src/join { Join, has_no_repeats, rank }
+import ./src/join { Join, has_no_repeats, is_ranked, rank }
 import ./src/matcher { Matcher, is_allowed }
 import ./src/settings { Settings }
 
@@ -33,8 +32,13 @@ export fn find_joins(fragments: Fragments, settings: Settings, edit rows: [Join]
   }
 
   claim if succeeds { has_no_repeats(rows[..result.written]) }
+  claim if succeeds { is_ranked(rows[..result.written]) }
+
+  // A short table loses only the worst.
   claim if succeeds {
-    every row in 1..result.written { rows[row - 1].score >= rows[row].score }
+    ranked_joins(fragments, settings) returns all
+      and result.found == all.size
+      and identical(rows[..result.written], all[..result.written])
   }
 
   joins = ranked_joins(fragments, settings)
@@ -50,14 +54,14 @@ export fn place(placement: Placement, point: Point) -> Point { placement.apply([
 export fn describe(problem: Problem) -> Text { "{problem}" }
 
 fn ranked_joins(fragments: Fragments, settings: Settings) -> List<Join> {
-  matcher = Matcher(fragments, settings)
-  var joins = List<Join>()
-  for moved in 1..fragments.count() {
-    for found in parallel.filled_by(moved, fixed => matcher.joins_between(fixed, moved)) {
-      joins.extend(found)
-    }
+  claim fails == (fragments.problem(settings) is not none)
+  claim if succeeds {
+    every join in result { is_allowed(join, fragments, settings) }
   }
 
+  claim if succeeds { has_no_repeats(result) and is_ranked(result) }
+
+  var joins = Matcher(fragments, settings).all_joins()
   rank(edit joins)
   joins
 }

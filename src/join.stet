@@ -53,16 +53,54 @@ pub spec fn has_no_repeats(joins: [Join]) -> Bool {
   }
 }
 
+pub spec fn is_ranked(joins: [Join]) -> Bool {
+  every below in 0..joins.size {
+    every above in 0..below { joins[above].score >= joins[below].score }
+  }
+}
+
+spec fn has_no_nan_score(joins: [Join]) -> Bool {
+  every join in joins { not join.score.is_nan() }
+}
+
 // Sorts joins from the highest score down. Those that tie keep their order.
-pub fn rank(edit joins: [Join]) { joins.sort_with((a, b) => a.score > b.score) }
+pub fn rank(edit joins: [Join]) {
+  claim is_permutation(joins, old joins)
+  claim if has_no_repeats(old joins) { has_no_repeats(joins) }
+  claim if has_no_nan_score(old joins) { is_ranked(joins) }
+
+  joins.sort_with((a, b) => a.score > b.score)
+}
 
 // Drops each join that repeats a better one.
 pub fn without_repeats(take joins: List<Join>) -> List<Join> {
   claim has_no_repeats(result)
+  claim every row in result {
+    any join in old joins { identical(join, row) }
+  }
+
+  // No pair of stretches is lost, and none is left with a worse join than it had.
+  claim if has_no_nan_score(old joins) {
+    every join in old joins {
+      any row in result { row.repeats(join) and row.score >= join.score }
+    }
+  }
 
   rank(edit joins)
   var kept = List<Join>()
-  for join in joins {
+  for at, join in joins {
+    invariant if has_no_nan_score(old joins) {
+      every row in kept {
+        every later in at..joins.size { row.score >= joins[later].score }
+      }
+    }
+
+    invariant if has_no_nan_score(old joins) {
+      every done in joins[..at] {
+        any row in kept { row.repeats(done) and row.score >= done.score }
+      }
+    }
+
     if not kept.any(better => better.repeats(join)) { kept.push(join) }
   }
 

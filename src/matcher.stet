@@ -47,7 +47,49 @@ pub fn Matcher.new(fragments: Fragments, settings: Settings) -> Matcher {
   Matcher { fragments, settings, rims, signatures }
 }
 
-pub fn Matcher.joins_between(self, fixed: Int, moved: Int) -> List<Join> {
+pub fn Matcher.all_joins(self) -> List<Join> {
+  claim every join in result { is_allowed(join, @fragments, @settings) }
+  claim has_no_repeats(result)
+
+  var joins = List<Join>()
+  for moved in 0..@fragments.count() {
+    invariant has_no_repeats(joins)
+    invariant every join in joins {
+      join.moved.fragment < moved and is_allowed(join, @fragments, @settings)
+    }
+
+    joins.extend(@joins_to_earlier(moved))
+  }
+
+  joins
+}
+
+fn Matcher.joins_to_earlier(self, moved: Int) -> List<Join> {
+  proved require 0 <= moved < @fragments.count()
+
+  claim every join in result {
+    join.moved.fragment == moved and is_allowed(join, @fragments, @settings)
+  }
+
+  claim has_no_repeats(result)
+
+  found = parallel.filled_by(moved, fixed => @joins_between(fixed, moved))
+  var joins = List<Join>()
+  for fixed in 0..moved {
+    invariant has_no_repeats(joins)
+    invariant every join in joins {
+      join.fixed.fragment < fixed
+        and join.moved.fragment == moved
+        and is_allowed(join, @fragments, @settings)
+    }
+
+    joins.extend(found[fixed])
+  }
+
+  joins
+}
+
+fn Matcher.joins_between(self, fixed: Int, moved: Int) -> List<Join> {
   proved require 0 <= fixed < moved < @fragments.count()
 
   claim every join in result {
