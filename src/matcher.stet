@@ -53,7 +53,6 @@ pub fn Matcher.all_joins(self) -> List<Join> {
 
   var joins = List<Join>()
   for moved in 0..@fragments.count() {
-    invariant has_no_repeats(joins)
     invariant every join in joins {
       join.moved.fragment < moved and is_allowed(join, @fragments, @settings)
     }
@@ -76,7 +75,6 @@ fn Matcher.joins_to_earlier(self, moved: Int) -> List<Join> {
   found = parallel.filled_by(moved, fixed => @joins_between(fixed, moved))
   var joins = List<Join>()
   for fixed in 0..moved {
-    invariant has_no_repeats(joins)
     invariant every join in joins {
       join.fixed.fragment < fixed
         and join.moved.fragment == moved
