@@ -13,3 +13,14 @@
 5. The best joins come first, and a short table loses only the worst.
 6. Bad measurements are refused with a reason, and the table is left as it was.
 7. Pieces that broke apart are found again, however they lie on the tray, and even if their edges have crumbled a little.
+
+## Other rules
+- In a join, the fragment with the lower number stays fixed, and the rotation is from -pi to pi.
+- Of two joins for the same pair of stretches, the one with the higher score is kept.
+- Joins that tie are in order of the moved fragment's number, and then the fixed one's. The table is the same on any number of cores.
+- If the closest fit overlaps too much, the pieces are drawn apart by up to half of `max_gap`, and the join is dropped if that isn't enough. Its score, contact and stretches are the closest fit's, while its placement, gap and overlap are the final ones.
+- An overlap is rounded to a square micrometer, so pieces that only touch keep an allowance of 0.
+- A straight seam earns half of its score. So two long sawn edges of one color may still outrank a short true break.
+- Each join is judged alone, and two rows may contradict each other.
+- An outline may repeat a point or touch itself. One with fewer than three points or no area is refused, as is a thickness that isn't over 0.
+- A crumb with six samples or fewer is accepted, and joins nothing.
