@@ -24,3 +24,4 @@
 - Each join is judged alone, and two rows may contradict each other.
 - An outline may repeat a point or touch itself. One with fewer than three points or no area is refused, as is a thickness that isn't over 0.
 - A crumb with six samples or fewer is accepted, and joins nothing.
+- Gaps are measured between samples, so even a clean break shows one of up to about a twentieth of `sample_spacing`.

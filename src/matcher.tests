@@ -25,7 +25,7 @@ test "two halves are joined once, along their break, where they lay" (
     expect (spot - upper.outline[at]).length() < 0.2
   }
 
-  expect join.contact_length >= 78.0 and join.mean_gap < 0.05 and join.color_difference < 2.0
+  expect join.contact_length >= 78.0 and join.mean_gap < 0.07 and join.color_difference < 2.0
   for (stretch, start) in [(join.fixed, 0), (join.moved, if is_clockwise { 4 } else { 0 })] {
     expect stretch.has_edge(start + 3) and stretch.has_edge(start + slab_width - 4)
     expect not stretch.has_edge((start + slab_width + 2) % upper.outline.size)
@@ -80,4 +80,11 @@ test "a different thickness or color rules out a join, unless its limit is infin
   expect joins_of(lower, repainted, whole_break).is_empty()
   color_blind = Settings { ..whole_break, max_color_difference: F64.infinity() }
   expect joins_of(lower, repainted, color_blind).size == 1
+}
+
+test "the gap that's reported for a clean break comes from the sampling, and shrinks with it" {
+  // A long search found this break, whose kinks fall badly between the samples.
+  (lower, upper) = broken_slab(4_058_633_977)
+  (sample_spacing, limit) = each((1.0, 0.051), (0.5, 0.02), (0.25, 0.005))
+  expect joins_of(lower, upper, Settings { sample_spacing }) is [join] and join.mean_gap < limit
 }
