@@ -1,5 +1,6 @@
 import random
 import ./geometry { point }
+import ./shapes { distance_to }
 import ./slabs { Shard, blue, broken_slab, pack, slab_width, somewhere_on_a_tray }
 
 fn joins_of(lower: Shard, upper: Shard, settings: Settings = Settings {}) -> List<Join> {
@@ -87,4 +88,20 @@ test "the gap that's reported for a clean break comes from the sampling, and shr
   (lower, upper) = broken_slab(4_058_633_977)
   (sample_spacing, limit) = each((1.0, 0.051), (0.5, 0.02), (0.25, 0.005))
   expect joins_of(lower, upper, Settings { sample_spacing }) is [join] and join.mean_gap < limit
+}
+
+test "a row's gap is the one that's measured at the placement that it gives" (seed: u32) {
+  (half, whole) = broken_slab(seed)
+  lower = half.moved(somewhere_on_a_tray(seed))
+  upper = whole.worn().moved(somewhere_on_a_tray(Int(seed) + 1))
+
+  // The first allowance keeps the closest fit, and the others draw the halves apart.
+  overlap_allowance = each(50.0, 2.0, 0.0)
+  settings = Settings { overlap_allowance, max_gap: 1.5, min_contact_length: 60.0 }
+  [join] = joins_of(lower, upper, settings) else panic("not one join")
+
+  placed = join.placement.apply(upper.outline)
+  gaps =
+    List.filled_by(slab_width, x => distance_to(lower.outline, placed[x].mix(placed[x + 1], 0.5)))
+  expect join.mean_gap.is_near(gaps.sum() / F64(slab_width), settings.sample_spacing / 20.0)
 }

@@ -28,6 +28,22 @@ test "a seam ends at a chip that's too long, and is dropped if it's then too sho
   expect best_seam(lower, upper, Settings { ..short_chips, min_contact_length: 50.0 }) is none
 }
 
+test "drawing a seam apart widens each gap by as far as its edge moved outward" {
+  (lower, upper) = broken_slab(each(0..5))
+  on_tray = upper.worn().moved(somewhere_on_a_tray(1))
+  (first, second) = (lower.rim(), on_tray.rim())
+  close = best_seam(lower, on_tray) else panic("no seam")
+  apart = Pair { first, second, settings: Settings {} }.draw_apart(close, 0.3)
+  expect apart.contacts.size == close.contacts.size
+  for at, contact in close.contacts {
+    spots = [second.at(contact.second).position]
+    motion = apart.placement.apply(spots)[0] - close.placement.apply(spots)[0]
+    expect motion.length().is_near(0.3, 1e-9)
+    widening = apart.contacts[at].gap - contact.gap
+    expect widening.is_near(motion.dot(first.at(contact.first).normal), 1e-9)
+  }
+}
+
 test "a gap and an overlap don't cancel in the mean gap" {
   contacts = [0.25, -0.25].map(gap => Contact { first: 0, second: 0, gap })
   placement = Placement { rotation: 0.0, shift: Point.zero() }

@@ -17,3 +17,16 @@ pub fn star(edit rng: random.Rng, corners: Size) -> List<Point> {
     point(angle.cos(), angle.sin()) * (10.0 + 30.0 * rng.float())
   })
 }
+
+// Returns how far a spot is from the nearest part of an outline.
+pub fn distance_to(outline: [Point], spot: Point) -> F64 {
+  var least = F64.infinity()
+  for k, start in outline {
+    along = outline[(k + 1) % outline.size] - start
+    if along == Point.zero() { continue }
+    share = ((spot - start).dot(along) / along.length_squared()).clamp(0.0, 1.0)
+    least = min(least, (start + along * share - spot).length())
+  }
+
+  least
+}

@@ -59,6 +59,13 @@ pub fn Shard.chipped(self, from: Int, to: Int) -> Shard {
   Shard { ..self, outline }
 }
 
+// Returns an upper half whose break has lost from 0 to 0.5 mm, in gentle waves.
+pub fn Shard.worn(self) -> Shard {
+  var outline = @outline
+  for x in 0..=slab_width { outline[x].y += 0.25 + 0.25 * (F64(x) / 4.0).sin() }
+  Shard { ..self, outline }
+}
+
 pub fn Shard.rim(self) -> Rim { Rim(@outline, @colors, 1.0) }
 
 // Owns the arrays that a Fragments borrows.

@@ -160,6 +160,43 @@ static void poor_joins_keep_the_rules_too() {
          "lenient settings give many joins");
 }
 
+static double distance_to(const Outline &outline, Complex spot) {
+  double least = INFINITY;
+  for (size_t edge = 0; edge < outline.size(); edge++) {
+    const Complex start = along_edge(outline, edge, 0), end = along_edge(outline, edge, 1);
+    const double share = std::clamp(((spot - start) / (end - start)).real(), 0.0, 1.0);
+    least = std::min(least, std::norm(spot - along_edge(outline, edge, share)));
+  }
+  return std::sqrt(least);
+}
+
+static void a_rows_gap_is_the_one_at_its_placement() {
+  // With no chips, a stretch is in contact from end to end.
+  const Ceiling ceiling(6, 6, 19, {.chip_depth = 0});
+  fresco_Settings settings = fresco_default_settings();
+  for (double allowance : {5, 0}) {
+    settings.overlap_allowance = allowance;
+    Joins joins = checked_joins(ceiling, settings);
+    std::erase_if(joins, [&](auto &join) { return !ceiling.is_true(join); });
+    expect(joins.size() > 75, "there are gaps to measure");
+    double total_error = 0;
+    for (const fresco_Join &join : joins) {
+      const Outline &fixed = ceiling.pieces[join.fixed.fragment].outline;
+      const Outline moved = placed(ceiling.pieces[join.moved.fragment].outline, join.placement);
+
+      // This measures at the points between the stretch's edges. The library also counts a few
+      // wide gaps beyond them, where a broken corner leads away from the seam.
+      const std::vector<int64_t> edges = edges_of(ceiling, join.moved);
+      double total = 0;
+      for (size_t at = 1; at < edges.size(); at++) total += distance_to(fixed, along_edge(moved, edges[at], 0));
+      const double error = std::abs(total / double(edges.size() - 1) - join.mean_gap);
+      expect(error < 0.08, "each row's gap is real");
+      total_error += error;
+    }
+    expect(total_error / double(joins.size()) < 0.025, "the rows' gaps are close on average");
+  }
+}
+
 static void a_mirrored_piece_loses_its_joins() {
   const fresco_Settings settings = fresco_default_settings();
   Ceiling ceiling(3, 3, 17, {.noise = 0, .wear = 0, .chip_depth = 0});
@@ -207,6 +244,7 @@ static void bad_input_is_refused_with_a_reason() {
 int main() {
   true_joins_head_the_table();
   poor_joins_keep_the_rules_too();
+  a_rows_gap_is_the_one_at_its_placement();
   a_mirrored_piece_loses_its_joins();
   callers_on_several_threads_get_the_same_best_rows();
   bad_input_is_refused_with_a_reason();
