@@ -8,13 +8,13 @@ import ./join { Join, Stretch, has_no_repeats, without_repeats }
 import ./overlap { shared_area }
 import ./rim { Rim }
 import ./score { rate }
-import ./seam { Pair, Seam }
+import ./seam { Clearance, Pair, Seam }
 import ./seeds { Signature, find_seeds }
 import ./settings { Settings }
 
 // The closest fit of two worn edges has as much overlap as gap. So the pieces are drawn apart by
 // each of these shares of max_gap in turn, until the overlap is allowed.
-const clearances = [0.0, 0.03, 0.06, 0.12, 0.2, 0.3, 0.5]
+const clearances: List<Clearance> = [0.0, 0.03, 0.06, 0.12, 0.2, 0.3, 0.5]
 
 pub type Matcher {
   fragments: Fragments,
@@ -131,7 +131,7 @@ fn Matcher.propose(self, fixed: Int, moved: Int, closest: Seam) -> Join? {
   if not rating.score >= @settings.min_score { return none }
 
   for clearance in clearances {
-    seam = pair.draw_apart(closest, clearance * @settings.max_gap)
+    seam = pair.draw_apart(closest, clearance)
     placement = pair.placement(seam)
     overlap = overlap_of(@fragments, fixed, moved, placement)
     if overlap <= @settings.overlap_allowance {

@@ -1,7 +1,7 @@
 import random
 import ./geometry { point }
 import ./shapes { distance_to }
-import ./slabs { Shard, blue, broken_slab, pack, slab_width, somewhere_on_a_tray }
+import ./slabs { Shard, blue, broken_slab, ochre, pack, slab_width, somewhere_on_a_tray }
 
 fn joins_of(lower: Shard, upper: Shard, settings: Settings = Settings {}) -> List<Join> {
   packed = pack([lower, upper])
@@ -104,4 +104,37 @@ test "a row's gap is the one that's measured at the placement that it gives" (se
   gaps =
     List.filled_by(slab_width, x => distance_to(lower.outline, placed[x].mix(placed[x + 1], 0.5)))
   expect join.mean_gap.is_near(gaps.sum() / F64(slab_width), settings.sample_spacing / 20.0)
+}
+
+test "pieces are drawn apart by up to half of max_gap, and no further" {
+  (lower, whole) = broken_slab(1)
+  max_gap = each(0.6, 1.0, 2.0)
+  (share, join_count) = each((0.47, 1), (0.53, 0), (0.75, 0))
+
+  // A thin spike reaches this share of max_gap into the lower half, square to the whole break.
+  var upper = copy whole
+  (start, end) = (whole.outline[40], whole.outline[41])
+  inward = (whole.outline[0] - whole.outline[slab_width]).normalize_or_zero().perpendicular()
+  tip = start.mix(end, 0.5) + inward * (share * max_gap)
+  for corner in [start.mix(end, 0.55), tip, start.mix(end, 0.45)] {
+    upper.outline.insert(41, corner)
+    upper.colors.insert(41, ochre)
+  }
+
+  settings = Settings { max_gap, min_contact_length: 60.0 }
+  expect joins_of(lower, upper, settings).size == 1
+  expect joins_of(lower, upper, Settings { ..settings, overlap_allowance: 0.0 }).size == join_count
+}
+
+test "drawing apart changes only a join's shift, gap and overlap" (seed: u32) {
+  (lower, whole) = broken_slab(seed)
+  upper = whole.worn().moved(somewhere_on_a_tray(seed))
+  generous = Settings { overlap_allowance: 50.0, max_gap: 1.5, min_contact_length: 60.0 }
+  strict = Settings { ..generous, overlap_allowance: each(2.0, 0.0) }
+  [close] = joins_of(lower, upper, generous) else panic("not one join")
+  [apart] = joins_of(lower, upper, strict) else panic("not one join")
+
+  expect 0.0 < (apart.placement.shift - close.placement.shift).length() <= 0.75 + 1e-9
+  placement = Placement { ..close.placement, shift: apart.placement.shift }
+  expect apart == Join { ..close, placement, mean_gap: apart.mean_gap, overlap: apart.overlap }
 }

@@ -18,6 +18,9 @@ const min_facing = 0.7
 // How strongly a fit resists moving. Nothing else stops a straight seam from sliding along itself.
 const damping = 0.005
 
+// How far two pieces are drawn apart from their closest fit, as a share of max_gap.
+pub type Clearance = F64 where 0.0 <= it <= 0.5
+
 // Two samples that face each other. The gap is negative where one piece is inside the other.
 pub data Contact { first: Int, second: Int, gap: F64 }
 
@@ -49,10 +52,10 @@ pub fn Pair.fit(self, seed: Seed) -> Seam? {
 }
 
 // Draws the second rim straight back from a seam.
-pub fn Pair.draw_apart(self, seam: Seam, distance: F64) -> Seam {
+pub fn Pair.draw_apart(self, seam: Seam, clearance: Clearance) -> Seam {
   var outward = Point.zero()
   for contact in seam.contacts { outward += @first.at(contact.first).normal }
-  step = outward.normalize_or_zero() * distance
+  step = outward.normalize_or_zero() * (clearance * @settings.max_gap)
   contacts = seam.contacts.map(contact => {
     Contact { ..contact, gap: contact.gap + step.dot(@first.at(contact.first).normal) }
   })
