@@ -44,11 +44,38 @@ pub Problem is Shown {
 
 pub fn Fragments.count(self) -> Size { @starts.size }
 
+// The arrays belong together, and each point is in just one outline.
+pub spec fn Fragments.is_packed(self) -> Bool {
+  @colors.size == @points.size
+    and @thicknesses.size == @starts.size
+    and @start_of(0) == 0
+    and every fragment in 0..@starts.size {
+      @start_of(fragment) <= @start_of(fragment + 1) <= @points.size
+    }
+}
+
+spec fn Fragments.start_of(self, fragment: Int) -> Int {
+  if 0 <= fragment < @starts.size { @starts[fragment] } else { @points.size }
+}
+
+// An outline has as many edges as points.
+pub spec fn Fragments.edge_count(self, fragment: Int) -> Int {
+  @start_of(fragment + 1) - @start_of(fragment)
+}
+
 pub fn Fragments.outline(self, fragment: Int) -> [Point] {
+  proved require @is_packed() and 0 <= fragment < @count()
+
+  claim identical(result, @points[@start_of(fragment)..@start_of(fragment + 1)])
+
   @points[@starts[fragment]..@end(fragment)]
 }
 
 pub fn Fragments.edge_colors(self, fragment: Int) -> [Color] {
+  proved require @is_packed() and 0 <= fragment < @count()
+
+  claim result == @colors[@start_of(fragment)..@start_of(fragment + 1)]
+
   @colors[@starts[fragment]..@end(fragment)]
 }
 
@@ -56,8 +83,34 @@ fn Fragments.end(self, fragment: Int) -> Int {
   if fragment + 1 < @count() { @starts[fragment + 1] } else { @points.size }
 }
 
+// What a fragment needs in order to be accepted.
+pub spec fn is_sound(outline: [Point], thickness: F64, settings: Settings) -> Bool {
+  outline.size >= 3
+    and outline.all(each => each.x.is_finite() and each.y.is_finite())
+    and thickness.is_finite()
+    and thickness > 0.0
+    and not is_too_long(outline, settings)
+    and not crosses_itself(outline)
+    and has_area(outline)
+}
+
 // Returns the first reason that these fragments can't be matched with these settings.
 pub fn Fragments.problem(self, settings: Settings) -> Problem? {
+  claim (result is none)
+    == (Setting.all.all(setting => settings.is_in_range(setting))
+      and @is_packed()
+      and every fragment in 0..@count() {
+        is_sound(@outline(fragment), @thicknesses[fragment], settings)
+      })
+
+  // A good setting or a sound fragment is never blamed.
+  claim if result is some(:bad_setting(setting)) { not settings.is_in_range(setting) }
+  claim if result is some(:bad_fragment(FlawedFragment { fragment, .. })) {
+    @is_packed()
+      and 0 <= fragment < @count()
+      and not is_sound(@outline(fragment), @thicknesses[fragment], settings)
+  }
+
   for setting in Setting.all {
     if not settings.is_in_range(setting) { return :bad_setting(setting) }
   }
@@ -82,8 +135,14 @@ fn find_flaw(outline: [Point], thickness: F64, settings: Settings) -> Flaw? {
   if outline.size < 3 { return :too_few_points }
   if not outline.all(each => each.is_finite()) { return :not_finite }
   if not 0.0 < thickness < F64.infinity() { return :bad_thickness }
-  if perimeter(outline) / settings.sample_spacing > F64(settings.max_samples) { return :too_long }
+  if is_too_long(outline, settings) { return :too_long }
   if crosses_itself(outline) { return :crosses_itself }
-  if signed_area(outline).round_to(6) == 0.0 { return :no_area }
+  if not has_area(outline) { return :no_area }
   none
 }
+
+fn is_too_long(outline: [Point], settings: Settings) -> Bool {
+  perimeter(outline) / settings.sample_spacing > F64(settings.max_samples)
+}
+
+fn has_area(outline: [Point]) -> Bool { signed_area(outline).round_to(6) != 0.0 }

@@ -66,3 +66,21 @@ test "a setting that's out of range is named" {
   empty = Fragments { points: [], colors: [], starts: [], thicknesses: [] }
   expect empty.problem(settings) == :bad_setting(setting)
 }
+
+test "a setting may be 0 or infinity just where its comment says so" {
+  value = each(0.0, F64.infinity())
+  (settings, may_be_zero, may_be_infinite) = each(
+    (Settings { sample_spacing: value }, false, false),
+    (Settings { overlap_allowance: value }, true, false),
+    (Settings { max_gap: value }, false, false),
+    (Settings { max_chip_length: value }, true, false),
+    (Settings { min_contact_length: value }, false, false),
+    (Settings { max_color_difference: value }, false, true),
+    (Settings { max_thickness_difference: value }, true, true),
+    (Settings { min_score: value }, true, false),
+  )
+
+  empty = Fragments { points: [], colors: [], starts: [], thicknesses: [] }
+  expect (empty.problem(settings) is none)
+    == if value == 0.0 { may_be_zero } else { may_be_infinite }
+}

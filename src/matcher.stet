@@ -22,10 +22,12 @@ pub type Matcher {
   rims: List<Rim>,
   signatures: List<Signature>,
 }
+  claim @fragments.is_packed()
 
 // The rules that each proposed join keeps.
 pub spec fn is_allowed(join: Join, fragments: Fragments, settings: Settings) -> Bool {
-  0 <= join.fixed.fragment < join.moved.fragment < fragments.count()
+  fragments.is_packed()
+    and 0 <= join.fixed.fragment < join.moved.fragment < fragments.count()
     and join.overlap
       == overlap_of(fragments, join.fixed.fragment, join.moved.fragment, join.placement)
     and join.overlap <= settings.overlap_allowance
@@ -33,6 +35,8 @@ pub spec fn is_allowed(join: Join, fragments: Fragments, settings: Settings) -> 
 }
 
 fn overlap_of(fragments: Fragments, fixed: Int, moved: Int, placement: Placement) -> F64 {
+  proved require fragments.is_packed() and 0 <= fixed < moved < fragments.count()
+
   shared_area(fragments.outline(fixed), placement.apply(fragments.outline(moved)))
 }
 
