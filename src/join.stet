@@ -26,6 +26,11 @@ pub data Join {
   overlap: F64,
 }
 
+// Both ends are edges of an outline that has this many, so the workstation can index by them.
+pub spec fn Stretch.is_within(self, edge_count: Int) -> Bool {
+  0 <= @first_edge < edge_count and 0 <= @last_edge < edge_count
+}
+
 pub fn Stretch.has_edge(self, edge: Int) -> Bool {
   if @first_edge <= @last_edge {
     @first_edge <= edge <= @last_edge
@@ -39,6 +44,13 @@ pub fn Stretch.shares_edge(self, other: Stretch) -> Bool {
     == (@fragment == other.fragment and any edge: Int { @has_edge(edge) and other.has_edge(edge) })
 
   @fragment == other.fragment and (@has_edge(other.first_edge) or other.has_edge(@first_edge))
+}
+
+// Stretches that are on an outline never count as sharing an edge that it doesn't have.
+pub proof fn shared_edge_is_real(one: Stretch, other: Stretch, edge_count: Size) {
+  require one.is_within(edge_count), other.is_within(edge_count), one.shares_edge(other)
+
+  claim any edge in 0..edge_count { one.has_edge(edge) and other.has_edge(edge) }
 }
 
 // Says whether two joins bring together any part of the same two stretches, in either order.

@@ -22,12 +22,15 @@ pub type Matcher {
   rims: List<Rim>,
   signatures: List<Signature>,
 }
-  claim @fragments.is_packed()
+  claim @fragments.is_packed() and @rims.size == @fragments.count()
+  claim every fragment, rim in @rims { rim.edge_count == @fragments.edge_count(fragment) }
 
 // The rules that each proposed join keeps.
 pub spec fn is_allowed(join: Join, fragments: Fragments, settings: Settings) -> Bool {
   fragments.is_packed()
     and 0 <= join.fixed.fragment < join.moved.fragment < fragments.count()
+    and join.fixed.is_within(fragments.edge_count(join.fixed.fragment))
+    and join.moved.is_within(fragments.edge_count(join.moved.fragment))
     and join.overlap
       == overlap_of(fragments, join.fixed.fragment, join.moved.fragment, join.placement)
     and join.overlap <= settings.overlap_allowance

@@ -18,17 +18,20 @@ pub data Sample {
   edge: Int,
 }
 
-pub data Rim {
+pub type Rim {
   // These run counterclockwise. A crumb that's too small to measure a turn on has none.
-  samples: List<Sample>,
+  pub readonly samples: List<Sample>,
   // Positions are measured from here, so that they're as precise anywhere on a tray.
-  origin: Point,
+  pub readonly origin: Point,
   // Whether the samples run against the order of the caller's points.
-  is_reversed: Bool,
-  edge_count: Size,
+  pub readonly is_reversed: Bool,
+  pub readonly edge_count: Size,
 }
+  claim every sample in @samples { 0 <= sample.edge < @edge_count }
 
 pub fn Rim.new(outline: [Point], colors: [Color], spacing: F64) -> Rim {
+  claim result.edge_count == outline.size
+
   var samples = resample(outline.map(each => each - outline[0]), colors, spacing)
   if samples.size <= 2 * turn_reach { samples.clear() }
 
@@ -56,6 +59,8 @@ pub fn Rim.at(self, index: Int) -> read Sample {
 
 // Returns the first and last of the caller's edges that lie under these samples and those between.
 pub fn Rim.edges_under(self, indexes: [Int]) -> (Int, Int) {
+  claim 0 <= result.0 < @edge_count and 0 <= result.1 < @edge_count
+
   (some(low), some(high)) = (indexes.min(), indexes.max()) else panic("a seam has contacts")
   (first, last) = (@at(low).edge, @at(high).edge)
   comes_back = first == last and indexes.any(index => @at(index).edge != first)
@@ -78,6 +83,8 @@ fn chord(positions: [Point], from: Int, to: Int) -> Point {
 // Walks the outline as a pair of dividers would. Measuring along the outline instead would count
 // each pixel's staircase and each grain of sand, and the two sides of a break would drift apart.
 fn resample(outline: [Point], colors: [Color], spacing: F64) -> List<Sample> {
+  claim every sample in result { 0 <= sample.edge < outline.size }
+
   paints = colors.map(color => color.lab())
   var last = outline[0]
   var samples: List<Sample> = [Sample { position: last, paint: paints[0], edge: 0 }]
