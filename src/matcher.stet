@@ -35,6 +35,15 @@ pub spec fn is_allowed(join: Join, fragments: Fragments, settings: Settings) -> 
       == overlap_of(fragments, join.fixed.fragment, join.moved.fragment, join.placement)
     and join.overlap <= settings.overlap_allowance
     and join.score >= settings.min_score
+    and join.contact_length >= settings.min_contact_length
+    and join.color_difference <= settings.max_color_difference
+    and is_as_thick(fragments, join.fixed.fragment, join.moved.fragment, settings)
+}
+
+spec fn is_as_thick(fragments: Fragments, fixed: Int, moved: Int, settings: Settings) -> Bool {
+  fragments.thicknesses.get(fixed) is some(one)
+    and fragments.thicknesses.get(moved) is some(other)
+    and (one - other).abs() <= settings.max_thickness_difference
 }
 
 fn overlap_of(fragments: Fragments, fixed: Int, moved: Int, placement: Placement) -> F64 {
@@ -106,7 +115,7 @@ fn Matcher.joins_between(self, fixed: Int, moved: Int) -> List<Join> {
   claim has_no_repeats(result)
 
   thickness_difference = (@fragments.thicknesses[fixed] - @fragments.thicknesses[moved]).abs()
-  if thickness_difference > @settings.max_thickness_difference { return [] }
+  if not thickness_difference <= @settings.max_thickness_difference { return [] }
 
   var joins = List<Join>()
   for seed in find_seeds(@signatures[fixed], @signatures[moved]) {
@@ -124,6 +133,8 @@ fn Matcher.pair(self, fixed: Int, moved: Int) -> Pair {
 // Returns the tightest join along a seam that's allowed, if there is one.
 fn Matcher.propose(self, fixed: Int, moved: Int, closest: Seam) -> Join? {
   proved require 0 <= fixed < moved < @fragments.count()
+  proved require is_as_thick(@fragments, fixed, moved, @settings)
+  proved require @pair(fixed, moved).is_long_enough(closest)
 
   claim if result is some(join) {
     join.fixed.fragment == fixed
@@ -136,6 +147,9 @@ fn Matcher.propose(self, fixed: Int, moved: Int, closest: Seam) -> Join? {
   // It's the closest fit that's rated, or a strict allowance would mark down every true join.
   rating = rate(pair, closest)
   if not rating.score >= @settings.min_score { return none }
+
+  // A score is negative beyond this limit, but the rule mustn't depend on how scores are tuned.
+  if not rating.color_difference <= @settings.max_color_difference { return none }
 
   for clearance in clearances {
     seam = pair.draw_apart(closest, clearance)

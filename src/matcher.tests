@@ -1,5 +1,6 @@
 import random
 import ./geometry { point }
+import ./paint { Color }
 import ./shapes { distance_to }
 import ./slabs { Shard, blue, broken_slab, ochre, pack, slab_width, somewhere_on_a_tray }
 
@@ -137,4 +138,26 @@ test "drawing apart changes only a join's shift, gap and overlap" (seed: u32) {
   expect 0.0 < (apart.placement.shift - close.placement.shift).length() <= 0.75 + 1e-9
   placement = Placement { ..close.placement, shift: apart.placement.shift }
   expect apart == Join { ..close, placement, mean_gap: apart.mean_gap, overlap: apart.overlap }
+}
+
+test "a join that just meets a limit is kept, and one that just misses it isn't" {
+  (lower, whole) = broken_slab(1)
+  upper = Shard { ..whole, colors: whole.colors.map(color => Color { ..color, blue: 70 }) }
+  whole_break = Settings { min_score: 0.0, min_contact_length: 70.0 }
+  [join] = joins_of(lower, upper, whole_break) else panic("not one join")
+
+  excess = each(0.0, 1e-9)
+  settings = each(
+    Settings { ..whole_break, min_contact_length: join.contact_length + excess },
+    Settings { ..whole_break, min_score: join.score + excess },
+    Settings { ..whole_break, max_color_difference: join.color_difference - excess },
+  )
+
+  // The color limit also steers the seeds, so this fits the same one under each limit.
+  packed = pack([lower, upper])
+  usual = Matcher(packed.fragments(), whole_break)
+  seed = find_seeds(usual.signatures[0], usual.signatures[1])[0]
+  matcher = Matcher(packed.fragments(), settings)
+  is_kept = matcher.pair(0, 1).fit(seed) is some(seam) and matcher.propose(0, 1, seam) is not none
+  expect is_kept == (excess == 0.0)
 }

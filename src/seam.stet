@@ -36,6 +36,8 @@ pub data Pair { first: read Rim, second: read Rim, settings: Settings }
 
 // Returns none if the rims have too little contact there.
 pub fn Pair.fit(self, seed: Seed) -> Seam? {
+  claim if result is some(seam) { @is_long_enough(seam) }
+
   middle = Contact {
     first: seed.first + seed.length / 2,
     second: seed.second - seed.length / 2,
@@ -78,7 +80,7 @@ pub fn Pair.closeness(self, contact: Contact) -> F64 {
   1.0 / (1.0 + relative_gap * relative_gap)
 }
 
-fn Pair.is_long_enough(self, seam: Seam) -> Bool {
+pub fn Pair.is_long_enough(self, seam: Seam) -> Bool {
   seam.contacts.size >= min_contacts and @contact_length(seam) >= @settings.min_contact_length
 }
 
