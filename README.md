@@ -42,7 +42,7 @@ It prints `Move fragment 1 by -100 mm`.
 | `max_color_difference` | 20 | The most that the paint may differ on average, as a CIE 1976 ΔE |
 | `max_thickness_difference` | 3 | The most that two thicknesses may differ |
 | `min_score` | 12 | The lowest score that's proposed. A score is the contact length, marked down for gaps, color and straightness |
-| `max_samples` | 20,000 | The most samples that an outline may need, which catches a mistake in the units |
+| `max_samples` | 20,000 | The most samples that an outline may need, which catches a mistake in the units. Anything over ten million counts as ten million |
 
 ## What's proved
 For every call that returns:

@@ -1,3 +1,4 @@
+import ./src/fragments { FlawedFragment }
 import ./src/geometry { point }
 import ./src/join { Stretch }
 import ./src/slabs { Shard, broken_slab, ochre, pack, somewhere_on_a_tray }
@@ -61,6 +62,16 @@ test "a refusal names the fragment, and leaves the table alone" {
   expect rows == [blank; 4]
   expect packed.fragments().problem(Settings {}).map(describe)
     == "fragment 4 has a thickness that isn't a finite number over 0"
+}
+
+test "an outline whose samples would fill the memory is refused, whatever max_samples is" {
+  packed = pack(three_slabs())
+  settings = Settings { sample_spacing: each(2e-5, 1e-9, 1e-300), max_samples: Int.max_value() }
+  var rows = [blank; 4]
+  expect find_joins(packed.fragments(), settings, edit rows) fails :bad_fragment(FlawedFragment {
+    fragment: 0,
+    flaw: :too_long,
+  })
 }
 
 test "any settings give an answer or a refusal" (numbers: [F64; 7], seed: u8) {

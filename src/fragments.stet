@@ -3,6 +3,7 @@
 import ./geometry { Point, perimeter, signed_area }
 import ./overlap { crosses_itself }
 import ./paint { Color }
+import ./rim { fits_in_rim, max_rim_size }
 import ./settings { Setting, Settings }
 
 // Every fragment's measurements, in packed arrays. Fragments are numbered from 0.
@@ -142,7 +143,9 @@ fn find_flaw(outline: [Point], thickness: F64, settings: Settings) -> Flaw? {
 }
 
 fn is_too_long(outline: [Point], settings: Settings) -> Bool {
-  perimeter(outline) / settings.sample_spacing > F64(settings.max_samples)
+  // The perimeter tells at once. Counting the steps too means that no index relies on rounding.
+  perimeter(outline) / settings.sample_spacing > F64(min(settings.max_samples, max_rim_size))
+    or not fits_in_rim(outline, settings.sample_spacing)
 }
 
 fn has_area(outline: [Point]) -> Bool { signed_area(outline).round_to(6) != 0.0 }

@@ -7,6 +7,13 @@ import ./paint { Color, Lab }
 // A turn is measured between the chords that reach this many samples back and ahead.
 const turn_reach = 3
 
+// No setting allows more samples than this. A rim of this size already takes gigabytes, and running
+// out of memory would abort the workstation.
+pub const max_rim_size = 10_000_000
+
+// Where the dividers land, which is this share of the way along an edge.
+type Step { position: Point, edge: Int, share: F64 }
+
 pub data Sample {
   position: Point,
   // The unit vector that points out of the piece.
@@ -29,10 +36,17 @@ pub type Rim {
 }
   claim every sample in @samples { 0 <= sample.edge < @edge_count }
 
+pub fn fits_in_rim(outline: [Point], spacing: F64) -> Bool {
+  steps_around(outline, spacing, max_rim_size) is not none
+}
+
 pub fn Rim.new(outline: [Point], colors: [Color], spacing: F64) -> Rim {
+  proved require fits_in_rim(outline, spacing)
+
   claim result.edge_count == outline.size
 
-  var samples = resample(outline.map(each => each - outline[0]), colors, spacing)
+  steps = steps_around(outline, spacing, max_rim_size) else panic("the outline fits in a rim")
+  var samples = painted(steps, colors)
   if samples.size <= 2 * turn_reach { samples.clear() }
 
   // Only the order changes. Flipping an axis would also make it counterclockwise, but mirrored.
@@ -82,24 +96,35 @@ fn chord(positions: [Point], from: Int, to: Int) -> Point {
 
 // Walks the outline as a pair of dividers would. Measuring along the outline instead would count
 // each pixel's staircase and each grain of sand, and the two sides of a break would drift apart.
-fn resample(outline: [Point], colors: [Color], spacing: F64) -> List<Sample> {
-  claim every sample in result { 0 <= sample.edge < outline.size }
+// Positions are measured from the first point. Returns none if it takes more than `limit` steps.
+fn steps_around(outline: [Point], spacing: F64, limit: Size) -> List<Step>? {
+  claim if result is some(steps) {
+    every step in steps { 0 <= step.edge < outline.size }
+  }
 
-  paints = colors.map(color => color.lab())
-  var last = outline[0]
-  var samples: List<Sample> = [Sample { position: last, paint: paints[0], edge: 0 }]
-  for edge, start in outline {
-    end = edge_end(outline, edge)
+  corners = outline.map(each => each - outline[0])
+  var last = corners[0]
+  var steps: List<Step> = [Step { position: last, edge: 0, share: 0.0 }]
+  for edge, start in corners {
+    end = edge_end(corners, edge)
     while (end - last).length() >= spacing {
+      if steps.size >= limit { return none }
       share = share_to_leave_circle(start - last, end - last, spacing)
       last = start.mix(end, share)
-      paint = paints[edge].mix(paints[(edge + 1) % paints.size], share)
-      samples.push(Sample { position: last, paint, edge })
+      steps.push(Step { position: last, edge, share })
     }
   }
 
-  if (last - outline[0]).length() < spacing / 2.0 { _ = samples.pop() }
-  samples
+  if (last - corners[0]).length() < spacing / 2.0 { _ = steps.pop() }
+  steps
+}
+
+fn painted(steps: [Step], colors: [Color]) -> List<Sample> {
+  paints = colors.map(color => color.lab())
+  steps.map(step => {
+    paint = paints[step.edge].mix(paints[(step.edge + 1) % paints.size], step.share)
+    Sample { position: step.position, paint, edge: step.edge }
+  })
 }
 
 // Returns how far from start to end, as a share of the way, a line leaves a circle about the

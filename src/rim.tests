@@ -66,3 +66,9 @@ test "samples are traced back to the caller's edges, in the caller's order" {
 }
 
 expect black_rim(rectangle(0.0, 0.0, 2.0, 1.0), 1.0).size() == 0
+
+test "the dividers give up at their limit, even if the steps are too small to move them" {
+  corners = rectangle(0.0, 0.0, 30.0, 20.0)
+  expect steps_around(corners, 1.0, 101) is some(steps) and steps.size == 100
+  expect steps_around(corners, each(1.0, 1e-300), 99) is none
+}

@@ -19,7 +19,8 @@ pub data Settings {
   // Joins that score less than this aren't proposed. It may be 0, which is slower.
   min_score: F64 = 12.0,
   // The most samples that one outline may need. Comparing two outlines takes the product of their
-  // samples, so this catches a mistake in the units before it takes hours.
+  // samples, so this catches a mistake in the units before it takes hours. Anything over ten
+  // million counts as ten million.
   max_samples: Int = 20_000,
 }
 
