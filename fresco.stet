@@ -1,6 +1,9 @@
 // Proposes joins between the fragments of a broken fresco, from their outlines, edge colors and
 // thicknesses.
 
+// A panic would abort the workstation.
+must not panic
+
 import ./src/fragments { Fragments, Problem }
 import ./src/geometry { Placement, Point }
 import ./src/join { Join, has_no_repeats, is_ranked, rank }

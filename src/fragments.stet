@@ -80,7 +80,7 @@ pub fn Fragments.edge_colors(self, fragment: Int) -> [Color] {
   @colors[@starts[fragment]..@end(fragment)]
 }
 
-fn Fragments.end(self, fragment: Int) -> Int {
+fn Fragments.end(self, fragment: Size) -> Int {
   if fragment + 1 < @count() { @starts[fragment + 1] } else { @points.size }
 }
 
@@ -143,6 +143,8 @@ fn find_flaw(outline: [Point], thickness: F64, settings: Settings) -> Flaw? {
 }
 
 fn is_too_long(outline: [Point], settings: Settings) -> Bool {
+  proved require outline.size > 0
+
   // The perimeter tells at once. Counting the steps too means that no index relies on rounding.
   perimeter(outline) / settings.sample_spacing > F64(min(settings.max_samples, max_rim_size))
     or not fits_in_rim(outline, settings.sample_spacing)

@@ -39,7 +39,11 @@ pub fn Placement.then(self, next: Placement) -> Placement {
 pub fn angle_between(from: Point, to: Point) -> F64 { from.cross(to).atan2(from.dot(to)) }
 
 // Returns the point at which an outline's edge ends.
-pub fn edge_end(outline: [Point], edge: Int) -> Point { outline[(edge + 1) % outline.size] }
+pub fn edge_end(outline: [Point], edge: Int) -> Point {
+  require 0 <= edge < outline.size
+
+  outline[(edge + 1) % outline.size]
+}
 
 pub fn perimeter(outline: [Point]) -> F64 {
   var total = 0.0

@@ -6,7 +6,7 @@ import ./fragments { Fragments }
 import ./geometry { Placement }
 import ./join { Join, Stretch, has_no_repeats, without_repeats }
 import ./overlap { shared_area }
-import ./rim { Rim }
+import ./rim { Rim, max_index }
 import ./score { rate }
 import ./seam { Clearance, Pair, Seam }
 import ./seeds { Signature, find_seeds }
@@ -22,8 +22,9 @@ pub type Matcher {
   rims: List<Rim>,
   signatures: List<Signature>,
 }
-  claim @fragments.is_packed() and @rims.size == @fragments.count()
+  claim @fragments.is_packed() and @rims.size == @signatures.size == @fragments.count()
   claim every fragment, rim in @rims { rim.edge_count == @fragments.edge_count(fragment) }
+  claim every fragment, rim in @rims { @signatures[fragment].size() == rim.size() }
 
 // The rules that each proposed join keeps.
 pub spec fn is_allowed(join: Join, fragments: Fragments, settings: Settings) -> Bool {
@@ -126,15 +127,21 @@ fn Matcher.joins_between(self, fixed: Int, moved: Int) -> List<Join> {
   without_repeats(joins)
 }
 
+spec fn Matcher.has_samples(self, fragment: Int) -> Bool {
+  0 <= fragment < @rims.size and @rims[fragment].size() > 0
+}
+
 fn Matcher.pair(self, fixed: Int, moved: Int) -> Pair {
+  proved require @has_samples(fixed) and @has_samples(moved)
+
   Pair { first: @rims[fixed], second: @rims[moved], settings: @settings }
 }
 
 // Returns the tightest join along a seam that's allowed, if there is one.
 fn Matcher.propose(self, fixed: Int, moved: Int, closest: Seam) -> Join? {
-  proved require 0 <= fixed < moved < @fragments.count()
+  proved require fixed < moved and @has_samples(fixed) and @has_samples(moved)
   proved require is_as_thick(@fragments, fixed, moved, @settings)
-  proved require @pair(fixed, moved).is_long_enough(closest)
+  proved require @pair(fixed, moved).is_long_enough(closest) and closest.is_within(max_index)
 
   claim if result is some(join) {
     join.fixed.fragment == fixed
@@ -173,6 +180,9 @@ fn Matcher.propose(self, fixed: Int, moved: Int, closest: Seam) -> Join? {
 }
 
 fn Matcher.stretch(self, fragment: Int, samples: [Int]) -> Stretch {
+  proved require @has_samples(fragment) and samples.size > 0
+  proved require every index in samples { -max_index <= index <= max_index }
+
   (first_edge, last_edge) = @rims[fragment].edges_under(samples)
   Stretch { fragment, first_edge, last_edge }
 }

@@ -11,6 +11,9 @@ const turn_reach = 3
 // out of memory would abort the workstation.
 pub const max_rim_size = 10_000_000
 
+// Indexes run on past a rim's ends. Within this limit, they can be subtracted without overflow.
+pub const max_index = 1 << 60
+
 // Where the dividers land, which is this share of the way along an edge.
 type Step { position: Point, edge: Int, share: F64 }
 
@@ -34,18 +37,21 @@ pub type Rim {
   pub readonly is_reversed: Bool,
   pub readonly edge_count: Size,
 }
+  claim @samples.size <= max_rim_size
   claim every sample in @samples { 0 <= sample.edge < @edge_count }
 
 pub fn fits_in_rim(outline: [Point], spacing: F64) -> Bool {
+  proved require outline.size > 0
+
   steps_around(outline, spacing, max_rim_size) is not none
 }
 
 pub fn Rim.new(outline: [Point], colors: [Color], spacing: F64) -> Rim {
-  proved require fits_in_rim(outline, spacing)
+  proved require colors.size == outline.size > 0 and fits_in_rim(outline, spacing)
 
   claim result.edge_count == outline.size
 
-  steps = steps_around(outline, spacing, max_rim_size) else panic("the outline fits in a rim")
+  steps = steps_around(outline, spacing, max_rim_size) else never
   var samples = painted(steps, colors)
   if samples.size <= 2 * turn_reach { samples.clear() }
 
@@ -68,14 +74,19 @@ pub fn Rim.size(self) -> Size { @samples.size }
 
 // Returns a sample by an index that may have gone round the rim, in either direction.
 pub fn Rim.at(self, index: Int) -> read Sample {
+  proved require @size() > 0
+
   @samples[if 0 <= index < @size() { index } else { index.floor_mod(@size()) }]
 }
 
 // Returns the first and last of the caller's edges that lie under these samples and those between.
 pub fn Rim.edges_under(self, indexes: [Int]) -> (Int, Int) {
+  proved require @size() > 0 and indexes.size > 0
+  proved require every index in indexes { -max_index <= index <= max_index }
+
   claim 0 <= result.0 < @edge_count and 0 <= result.1 < @edge_count
 
-  (some(low), some(high)) = (indexes.min(), indexes.max()) else panic("a seam has contacts")
+  (some(low), some(high)) = (indexes.min(), indexes.max()) else never
   (first, last) = (@at(low).edge, @at(high).edge)
   comes_back = first == last and indexes.any(index => @at(index).edge != first)
   if comes_back or high - low >= @size() { return (0, @edge_count - 1) }
@@ -91,6 +102,8 @@ fn smoothed(positions: [Point]) -> List<Point> {
 }
 
 fn chord(positions: [Point], from: Int, to: Int) -> Point {
+  proved require positions.size > 0
+
   positions[to.floor_mod(positions.size)] - positions[from.floor_mod(positions.size)]
 }
 
@@ -98,8 +111,10 @@ fn chord(positions: [Point], from: Int, to: Int) -> Point {
 // each pixel's staircase and each grain of sand, and the two sides of a break would drift apart.
 // Positions are measured from the first point. Returns none if it takes more than `limit` steps.
 fn steps_around(outline: [Point], spacing: F64, limit: Size) -> List<Step>? {
+  proved require outline.size > 0 and 0 < limit <= max_rim_size
+
   claim if result is some(steps) {
-    every step in steps { 0 <= step.edge < outline.size }
+    steps.size <= limit and every step in steps { 0 <= step.edge < outline.size }
   }
 
   corners = outline.map(each => each - outline[0])
@@ -120,6 +135,8 @@ fn steps_around(outline: [Point], spacing: F64, limit: Size) -> List<Step>? {
 }
 
 fn painted(steps: [Step], colors: [Color]) -> List<Sample> {
+  proved require every step in steps { 0 <= step.edge < colors.size }
+
   paints = colors.map(color => color.lab())
   steps.map(step => {
     paint = paints[step.edge].mix(paints[(step.edge + 1) % paints.size], step.share)

@@ -3,7 +3,7 @@
 
 import vectors { Vec3, vec3 }
 import ./geometry { Placement, Point }
-import ./rim { Rim }
+import ./rim { Rim, max_index, max_rim_size }
 import ./seeds { Seed }
 import ./settings { Settings }
 
@@ -18,6 +18,10 @@ const min_facing = 0.7
 // How strongly a fit resists moving. Nothing else stops a straight seam from sliding along itself.
 const damping = 0.005
 
+// The furthest that following a seam can move an index. It takes at most a lap of the second rim,
+// and each step slides at most a lap of the first.
+const max_drift = max_rim_size * max_rim_size
+
 // How far two pieces are drawn apart from their closest fit, as a share of max_gap.
 pub type Clearance = F64 where 0.0 <= it <= 0.5
 
@@ -31,12 +35,20 @@ pub data Seam {
   contacts: List<Contact>,
 }
 
+// How far a contact's indexes are from 0.
+spec fn Contact.reach(self) -> Int { max(@first.abs(), @second.abs()) }
+
+pub spec fn Seam.is_within(self, limit: Int) -> Bool {
+  every contact in @contacts { contact.reach() <= limit }
+}
+
 // Two rims that are being tried against each other.
 pub data Pair { first: read Rim, second: read Rim, settings: Settings }
+  where first.size() > 0 and second.size() > 0
 
 // Returns none if the rims have too little contact there.
 pub fn Pair.fit(self, seed: Seed) -> Seam? {
-  claim if result is some(seam) { @is_long_enough(seam) }
+  claim if result is some(seam) { @is_long_enough(seam) and seam.is_within(max_index) }
 
   middle = Contact {
     first: seed.first + seed.length / 2,
@@ -45,7 +57,9 @@ pub fn Pair.fit(self, seed: Seed) -> Seam? {
   }
 
   var seam = @follow(@align(seed), middle)
-  for _ in 0..fitting_rounds {
+  for round in 0..fitting_rounds {
+    invariant seam.is_within(middle.reach() + (round + 1) * max_drift)
+
     if seam.contacts.size < min_contacts { return none }
     seam = @follow(@tighten(seam), seam.middle())
   }
@@ -88,7 +102,11 @@ pub fn Seam.mean_gap(self) -> F64 {
   @contacts.sum(contact => contact.gap.abs()) / F64(@contacts.size)
 }
 
-fn Seam.middle(self) -> Contact { @contacts[@contacts.size / 2] }
+fn Seam.middle(self) -> Contact {
+  proved require @contacts.size > 0
+
+  @contacts[@contacts.size / 2]
+}
 
 // Returns the placement that brings a seed's pairs of samples closest, by least squares. Solving
 // for an angle, and not for a matrix, means that a mirror image can't come out as the better fit.
@@ -109,6 +127,10 @@ fn Pair.align(self, seed: Seed) -> Placement {
 
 // Follows the contact both ways from a place where the rims are thought to meet.
 fn Pair.follow(self, placement: Placement, from: Contact) -> Seam {
+  proved require from.reach() < max_index
+
+  claim result.is_within(from.reach() + max_drift)
+
   var contacts = List<Contact>()
   @walk(placement, from, 1, @second.size(), edit contacts)
   used = if contacts.last() is some(last) { last.second + 1 - from.second } else { 0 }
@@ -132,6 +154,17 @@ fn Pair.walk(
   max_steps: Int,
   edit contacts: List<Contact>,
 ) {
+  proved require from.reach() <= max_index
+    and (direction == 1 or direction == -1)
+    and max_steps <= max_rim_size
+  proved require contacts.size <= max_rim_size
+
+  claim (old contacts).is_prefix_of(contacts) and contacts.size <= old contacts.size + max_rim_size
+  claim every contact in contacts[old contacts.size..] {
+    (contact.first - from.first).abs() <= max_drift
+      and 0 <= direction * (contact.second - from.second) < max_steps
+  }
+
   cos_sin = placement.cos_sin()
   var first = from.first, chip_length = 0.0
 
@@ -139,6 +172,10 @@ fn Pair.walk(
   // touch past the end of the break would become part of the seam.
   var credit = 0, best_credit = 0, kept = contacts.size
   for step in 0..max_steps {
+    invariant (first - from.first).abs() <= step * max_rim_size
+    invariant old contacts.size <= kept and contacts.size <= old contacts.size + step
+    invariant -step <= credit <= 2 * step
+
     second = from.second + direction * step
     sample = @second.at(second)
     position = sample.position.rotate(cos_sin) + placement.shift
@@ -171,9 +208,14 @@ fn Pair.gap_to(self, first: Int, position: Point, normal: Point) -> F64? {
 
 // Slides along a rim from `start` for as long as that gets nearer to the target.
 fn nearest_sample(rim: Rim, target: Point, start: Int) -> Int {
+  proved require rim.size() > 0 and start.abs() <= max_index + max_drift
+
+  claim (result - start).abs() <= rim.size()
+
   var nearest = start, least = (rim.at(start).position - target).length_squared()
   for direction in [1, -1] {
-    loop {
+    // Each step gets nearer, so it stops before it has gone all the way round.
+    for _ in 0..rim.size() {
       next = (rim.at(nearest + direction).position - target).length_squared()
       if not next < least { break }
       (nearest, least) = (nearest + direction, next)
@@ -186,6 +228,8 @@ fn nearest_sample(rim: Rim, target: Point, start: Int) -> Int {
 // Returns a placement with smaller gaps, by one step of weighted least squares. Wide gaps weigh
 // little, so a crumbled spot doesn't pull the sound parts of the seam into each other.
 fn Pair.tighten(self, seam: Seam) -> Placement {
+  proved require seam.contacts.size > 0
+
   pivot = @first.at(seam.middle().first).position
 
   // The unknowns are a shift in x, a shift in y and a small rotation about the pivot.

@@ -4,7 +4,7 @@
 // possible sum is an alignment. Each alignment is searched for its best run of samples, which is
 // the one with the greatest total gain.
 
-import ./rim { Rim }
+import ./rim { Rim, max_rim_size }
 import ./settings { Settings }
 
 // Gains are in radians of turn. Two samples gain this much if they agree exactly.
@@ -26,12 +26,18 @@ const wrap_around = 32
 // Two rims get one seed for this many of their samples, as longer rims agree in more places.
 const samples_per_seed = 100
 
+// A seed's indexes may be past a rim's ends, but a run's end is a u32, so they're well within this.
+const max_seed_index = 1 << 33
+
+pub type SeedIndex = Int where -max_seed_index <= it <= max_seed_index
+
 // The first rim's sample `first + k` faces the second's `second - k`, for each k in `0..length`.
-pub data Seed { first: Int, second: Int, length: Int }
+pub data Seed { first: SeedIndex, second: SeedIndex, length: Size }
 
 // A rim's turns and paint in columns, so that many alignments can be compared at once. Each column
 // goes round twice, so that a whole lap from any sample is one slice.
 pub type Signature { turn: List<F32>, l: List<F32>, a: List<F32>, b: List<F32> }
+  claim @turn.size == @l.size == @a.size == @b.size and @turn.size <= 2 * max_rim_size
 
 type Mark { turn: F32, l: F32, a: F32, b: F32 }
 
@@ -40,6 +46,8 @@ type Mark { turn: F32, l: F32, a: F32, b: F32 }
 type BestRuns { gains: List<F32>, ends: List<u32> }
 
 pub fn Signature.new(rim: Rim, settings: Settings) -> Signature {
+  claim result.size() == rim.size()
+
   // The greatest color difference that's allowed cancels an agreement.
   paint_weight = F64(agreement_gain) / settings.max_color_difference
   twice = rim.samples + rim.samples
@@ -51,9 +59,11 @@ pub fn Signature.new(rim: Rim, settings: Settings) -> Signature {
   }
 }
 
-fn Signature.size(self) -> Size { @turn.size / 2 }
+pub fn Signature.size(self) -> Size { @turn.size / 2 }
 
 fn Signature.mark(self, index: Int) -> Mark {
+  proved require @size() > 0
+
   at = index.floor_mod(@size())
   Mark { turn: @turn[at], l: @l[at], a: @a[at], b: @b[at] }
 }
@@ -69,11 +79,13 @@ inline fn gain(first: Mark, second: Mark) -> F32 {
 
 // Returns the most promising runs, best first.
 pub fn find_seeds(first: Signature, second: Signature) -> List<Seed> {
+  claim result.is_empty() or (first.size() > 0 and second.size() > 0)
+
   if first.size() == 0 or second.size() == 0 { return [] }
 
   var runs = best_runs(first, second), seeds = List<Seed>()
   for _ in 0..=(first.size() + second.size()) / samples_per_seed {
-    best = runs.gains.find_max_by(each => each) else panic("the second rim has samples")
+    best = runs.gains.find_max_by(each => each) else never
     if runs.gains[best] == 0.0 { break }
     seed = run_ending_at(first, second, best, runs.ends[best], runs.gains[best])
     seeds.push(seed)
@@ -93,11 +105,17 @@ pub fn find_seeds(first: Signature, second: Signature) -> List<Seed> {
 
 // Says whether going this many samples round a rim from a run's start ends in the run, or just past
 // it.
-fn is_within(steps: Int, run_length: Int, rim_size: Size) -> Bool {
+fn is_within(steps: Int, run_length: Size, rim_size: Size) -> Bool {
+  proved require rim_size > 0
+
   steps.floor_mod(rim_size) < run_length + 2
 }
 
 fn best_runs(first: Signature, second: Signature) -> BestRuns {
+  proved require first.size() > 0 and second.size() > 0
+
+  claim result.gains.size == result.ends.size == second.size()
+
   var current = List.filled(second.size(), F32(0))
   var best = BestRuns { gains: current, ends: List.filled(second.size(), u32(0)) }
   for index in 0..first.size() + wrap_around {
@@ -124,6 +142,7 @@ simd fn extend_runs(
   edit ends: [u32],
 ) {
   require gains.size == current.size, ends.size == current.size
+  proved require current.size == second.size() > 0
 
   from = (-Int(index)).floor_mod(current.size)
   to = from + current.size
@@ -145,6 +164,8 @@ fn run_ending_at(
   end: Int,
   run_gain: F32,
 ) -> Seed {
+  proved require 0 <= alignment < second.size() and 0 <= end <= u32.max_value()
+
   var length = 0, total = F32(0)
   while total < 0.999 * run_gain and length < min(first.size(), second.size()) {
     total += gain(first.mark(end - length), second.mark(alignment - end + length))
