@@ -23,6 +23,7 @@ export fn default_settings() -> Settings { Settings {} }
 // other rows are left as they were, and so are all of them if the call fails.
 export fn find_joins(fragments: Fragments, settings: Settings, edit rows: [Join]) -> Counts
     fails Problem {
+  claim terminates
   claim fails == (fragments.problem(settings) is not none)
   claim if fails { identical(rows, old rows) }
   claim if succeeds { result.written == min(result.found, rows.size) }
