@@ -6,7 +6,7 @@ must not panic
 
 import ./src/fragments { Fragments, Problem }
 import ./src/geometry { Placement, Point }
-import ./src/join { Join, has_no_repeats, is_ranked, rank }
+import ./src/join { Join, has_no_repeats, has_ties_in_order, is_ranked, rank }
 import ./src/matcher { Matcher, is_allowed }
 import ./src/settings { Settings }
 
@@ -37,6 +37,7 @@ export fn find_joins(fragments: Fragments, settings: Settings, edit rows: [Join]
 
   claim if succeeds { has_no_repeats(rows[..result.written]) }
   claim if succeeds { is_ranked(rows[..result.written]) }
+  claim if succeeds { has_ties_in_order(rows[..result.written]) }
 
   // A short table loses only the worst.
   claim if succeeds {
@@ -52,7 +53,16 @@ export fn find_joins(fragments: Fragments, settings: Settings, edit rows: [Join]
 }
 
 // Returns where a placement puts one of the moved fragment's points.
-export fn place(placement: Placement, point: Point) -> Point { placement.apply([point])[0] }
+export fn place(placement: Placement, point: Point) -> Point {
+  // It's a rotation's matrix, whose determinant is a sum of two squares. A mirror's is negative.
+  spec cos = placement.rotation.cos()
+  spec sin = placement.rotation.sin()
+
+  claim identical(result.x, point.x * cos - point.y * sin + placement.shift.x)
+  claim identical(result.y, point.x * sin + point.y * cos + placement.shift.y)
+
+  placement.apply([point])[0]
+}
 
 // Says in English why a call was refused.
 export fn describe(problem: Problem) -> Text { "{problem}" }
@@ -63,7 +73,9 @@ fn ranked_joins(fragments: Fragments, settings: Settings) -> List<Join> {
     every join in result { is_allowed(join, fragments, settings) }
   }
 
-  claim if succeeds { has_no_repeats(result) and is_ranked(result) }
+  claim if succeeds {
+    has_no_repeats(result) and is_ranked(result) and has_ties_in_order(result)
+  }
 
   var joins = Matcher(fragments, settings).all_joins()
   rank(edit joins)

@@ -43,6 +43,14 @@ test "the true joins head the table, and a short table keeps the best" {
   expect rows[..written] == all[..written] and rows[written..].all(row => row == blank)
 }
 
+test "joins that tie are in order of the moved fragment, and then the fixed one" {
+  (lower, upper) = broken_slab(1)
+  packed = pack([lower, lower, upper, upper])
+  joins = ranked_joins(packed.fragments(), Settings { min_score: 55.0 })
+  expect pairs_of(joins) == [(0, 2), (1, 2), (0, 3), (1, 3)]
+  expect joins.all(join => join.score == joins[0].score)
+}
+
 test "a piece that would fit itself is joined only to its twin" {
   // This break is the same when it's turned half round about its middle.
   var piece = broken_slab(1).1

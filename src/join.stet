@@ -71,6 +71,26 @@ pub spec fn is_ranked(joins: [Join]) -> Bool {
   }
 }
 
+// In order of the moved fragment's number, and then the fixed one's.
+spec fn is_in_order(one: Join, next: Join) -> Bool {
+  one.moved.fragment < next.moved.fragment
+    or (one.moved.fragment == next.moved.fragment and one.fixed.fragment <= next.fixed.fragment)
+}
+
+pub spec fn is_in_fragment_order(joins: [Join]) -> Bool {
+  every below in 0..joins.size {
+    every above in 0..below { is_in_order(joins[above], joins[below]) }
+  }
+}
+
+pub spec fn has_ties_in_order(joins: [Join]) -> Bool {
+  every below in 0..joins.size {
+    every above in 0..below {
+      joins[above].score != joins[below].score or is_in_order(joins[above], joins[below])
+    }
+  }
+}
+
 spec fn has_no_nan_score(joins: [Join]) -> Bool {
   every join in joins { not join.score.is_nan() }
 }
@@ -80,6 +100,9 @@ pub fn rank(edit joins: [Join]) {
   claim is_permutation(joins, old joins)
   claim if has_no_repeats(old joins) { has_no_repeats(joins) }
   claim if has_no_nan_score(old joins) { is_ranked(joins) }
+  claim if has_no_nan_score(old joins) and is_in_fragment_order(old joins) {
+    has_ties_in_order(joins)
+  }
 
   joins.sort_with((a, b) => a.score > b.score)
 }

@@ -4,7 +4,7 @@
 import parallel
 import ./fragments { Fragments }
 import ./geometry { Placement }
-import ./join { Join, Stretch, has_no_repeats, without_repeats }
+import ./join { Join, Stretch, has_no_repeats, is_in_fragment_order, without_repeats }
 import ./overlap { shared_area }
 import ./rim { Rim, max_index }
 import ./score { rate }
@@ -66,7 +66,7 @@ pub fn Matcher.new(fragments: Fragments, settings: Settings) -> Matcher {
 
 pub fn Matcher.all_joins(self) -> List<Join> {
   claim every join in result { is_allowed(join, @fragments, @settings) }
-  claim has_no_repeats(result)
+  claim has_no_repeats(result) and is_in_fragment_order(result)
 
   var joins = List<Join>()
   for moved in 0..@fragments.count() {
@@ -87,7 +87,7 @@ fn Matcher.joins_to_earlier(self, moved: Int) -> List<Join> {
     join.moved.fragment == moved and is_allowed(join, @fragments, @settings)
   }
 
-  claim has_no_repeats(result)
+  claim has_no_repeats(result) and is_in_fragment_order(result)
 
   found = parallel.filled_by(moved, fixed => @joins_between(fixed, moved))
   var joins = List<Join>()
