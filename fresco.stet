@@ -77,6 +77,10 @@ fn ranked_joins(fragments: Fragments, settings: Settings) -> List<Join> {
     has_no_repeats(result) and is_ranked(result) and has_ties_in_order(result)
   }
 
+  claim if succeeds {
+    Matcher(fragments, settings) returns matcher and is_permutation(result, matcher.all_joins())
+  }
+
   var joins = Matcher(fragments, settings).all_joins()
   rank(edit joins)
   joins

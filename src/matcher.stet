@@ -68,6 +68,11 @@ pub fn Matcher.all_joins(self) -> List<Join> {
   claim every join in result { is_allowed(join, @fragments, @settings) }
   claim has_no_repeats(result) and is_in_fragment_order(result)
 
+  // Every two fragments are compared, and none of their joins is lost.
+  claim every moved in 0..@fragments.count() {
+    every fixed in 0..moved { @are_all_in(result, fixed, moved) }
+  }
+
   var joins = List<Join>()
   for moved in 0..@fragments.count() {
     invariant every join in joins {
@@ -80,6 +85,16 @@ pub fn Matcher.all_joins(self) -> List<Join> {
   joins
 }
 
+spec fn Matcher.are_all_in(self, rows: [Join], fixed: Int, moved: Int) -> Bool {
+  require 0 <= fixed < moved < @fragments.count()
+
+  if @joins_between(fixed, moved) returns joins {
+    every join in joins {
+      any row in rows { identical(row, join) }
+    }
+  }
+}
+
 fn Matcher.joins_to_earlier(self, moved: Int) -> List<Join> {
   proved require 0 <= moved < @fragments.count()
 
@@ -88,6 +103,7 @@ fn Matcher.joins_to_earlier(self, moved: Int) -> List<Join> {
   }
 
   claim has_no_repeats(result) and is_in_fragment_order(result)
+  claim every fixed in 0..moved { @are_all_in(result, fixed, moved) }
 
   found = parallel.filled_by(moved, fixed => @joins_between(fixed, moved))
   var joins = List<Join>()
