@@ -1,6 +1,9 @@
+import math { pi }
 import ./src/fragments { FlawedFragment }
 import ./src/geometry { point }
 import ./src/join { Stretch }
+import ./src/rubble { Rubble, Shape }
+import ./src/shapes { clipped_area, distance_to, rectangle }
 import ./src/slabs { Shard, broken_slab, ochre, pack, somewhere_on_a_tray }
 
 const nowhere = Stretch { fragment: -1, first_edge: 0, last_edge: 0 }
@@ -119,4 +122,74 @@ test "any triangles give an answer or a refusal" (triangles: [[(i8, i8); 3]; 2],
   expect rows[..counts.written].all(
     join => join.score.is_finite() and join.placement.shift.is_finite()
   )
+}
+
+// Returns a stretch's points, out and back again, so that closing them adds no edge.
+fn points_along(stretch: Stretch, outline: [Point]) -> List<Point> {
+  edges = (stretch.last_edge - stretch.first_edge).floor_mod(outline.size) + 1
+  points = List.filled_by(edges + 1, k => outline[(stretch.first_edge + k) % outline.size])
+  points + points.reversed()
+}
+
+// Finds the joins, and checks in each row what the proofs leave out.
+fn checked_joins(shards: [Shard], settings: Settings) -> List<Join> {
+  packed = pack(shards)
+  var rows = List.filled(100, blank)
+  rows.truncate(find_joins(packed.fragments(), settings, edit rows).written)
+  for join in rows {
+    expect -pi <= join.placement.rotation <= pi and join.placement.shift.is_finite()
+    expect 0.0 <= join.color_difference and join.score <= join.contact_length
+
+    fixed = shards[join.fixed.fragment].outline
+    moved = shards[join.moved.fragment].outline.map(each => place(join.placement, each))
+    expect join.overlap.is_near(clipped_area(fixed, moved), 1e-6)
+
+    // Edges in contact may be max_gap apart, and then drawn apart by half as much again.
+    expect 0.0 <= join.mean_gap / settings.max_gap <= 1.5
+
+    // Their samples may also be out of step, and aslant.
+    reach = 2.0 * (settings.max_gap + settings.sample_spacing)
+    expect ends_near(join.fixed, fixed, points_along(join.moved, moved), reach)
+    expect ends_near(join.moved, moved, points_along(join.fixed, fixed), reach)
+  }
+
+  rows
+}
+
+fn ends_near(stretch: Stretch, outline: [Point], other: [Point], reach: F64) -> Bool {
+  is_whole_outline = stretch.first_edge == 0 and stretch.last_edge == outline.size - 1
+  is_whole_outline or [stretch.first_edge, stretch.last_edge].all(edge => {
+    (start, end) = (outline[edge], outline[(edge + 1) % outline.size])
+    any step in 0..=50 {
+      distance_to(other, start.mix(end, F64(step) / 50.0)) <= reach
+    }
+  })
+}
+
+type Pile = List<Rubble> where it.size <= 5
+
+const any_contact = Settings { min_score: 0.0, min_contact_length: 1.0 }
+
+test "any rubble is accepted, and its rows are true to its outlines" (pile: Pile) {
+  settings = each(
+    any_contact,
+    Settings { ..any_contact, overlap_allowance: 0.0, max_chip_length: 0.0 },
+    Settings { ..any_contact, sample_spacing: 3.0, overlap_allowance: 1e6, max_chip_length: 1e6 },
+    Settings { ..any_contact, max_gap: 20.0, max_color_difference: 6.0 },
+  )
+
+  _ = checked_joins(pile.map(rubble => rubble.shard()), settings)
+}
+
+test "every shape of rubble gets some rows to check" {
+  shards = Shape.all.map(shape => Rubble { shape, seed: 1 }.shard())
+  joins = checked_joins(shards, Settings {
+    ..any_contact,
+    sample_spacing: 0.25,
+    max_thickness_difference: 9.0,
+  })
+
+  for fragment in 0..shards.size {
+    expect joins.any(join => join.fixed.fragment == fragment or join.moved.fragment == fragment)
+  }
 }

@@ -1,6 +1,6 @@
 import random
 import ./geometry { Placement, point }
-import ./shapes { rectangle, star }
+import ./shapes { clipped_area, rectangle, star }
 
 // With so few values, rectangles often share an edge or a corner.
 type Small = Int where 1 <= it <= 5
@@ -51,6 +51,7 @@ test "jagged outlines share about as many square millimeters as can be counted" 
   }
 
   expect shared_area(first, second).is_near(F64(counted), 20.0)
+  expect shared_area(first, second).is_near(clipped_area(first, second), 1e-6)
   expect not crosses_itself(first) and not crosses_itself(second.reversed())
 }
 

@@ -1,12 +1,14 @@
 import math { pi }
 import random
-import ./geometry { point }
+import ./geometry { perimeter, point }
 import ./shapes { rectangle, star }
 
 const black = Color { red: 0, green: 0, blue: 0 }
 const white = Color { red: 255, green: 255, blue: 255 }
 
 fn black_rim(outline: [Point], spacing: F64) -> Rim {
+  require outline.size > 0 and spacing >= 0.5 and perimeter(outline) <= 1000.0
+
   Rim(outline, List.filled(outline.size, black), spacing)
 }
 

@@ -30,3 +30,36 @@ pub fn distance_to(outline: [Point], spot: Point) -> F64 {
 
   least
 }
+
+// Returns the area that two outlines share, in a way that has nothing in common with the library's.
+// The second is split into a fan of signed triangles, and the first is clipped to each of them.
+pub fn clipped_area(first: [Point], second: [Point]) -> F64 {
+  var doubled = 0.0
+  for k in 2..second.size {
+    (a, b, c) = (second[0], second[k - 1], second[k])
+    turn = (b - a).cross(c - a)
+    if turn == 0.0 { continue }
+    (right, left) = if turn > 0.0 { (b, c) } else { (c, b) }
+    part = left_of(left_of(left_of(first, a, right), right, left), left, a)
+    for at, corner in part {
+      doubled += turn.sign() * (corner - a).cross(part[(at + 1) % part.size] - a)
+    }
+  }
+
+  doubled.abs() / 2.0
+}
+
+// Returns the part of an outline that's to the left of the line through two points.
+fn left_of(outline: [Point], from: Point, to: Point) -> List<Point> {
+  var part = List<Point>()
+  for k, start in outline {
+    end = outline[(k + 1) % outline.size]
+    (start_side, end_side) = ((to - from).cross(start - from), (to - from).cross(end - from))
+    if start_side >= 0.0 { part.push(start) }
+    if (start_side >= 0.0) != (end_side >= 0.0) {
+      part.push(start.mix(end, start_side / (start_side - end_side)))
+    }
+  }
+
+  part
+}
