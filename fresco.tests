@@ -100,7 +100,9 @@ test "any settings give an answer or a refusal" (numbers: [F64; 7], seed: u8) {
   var rows = [blank; 4]
   counts = find_joins(packed.fragments(), settings, edit rows) catch _ { return }
   expect rows[..counts.written].all(
-    join => join.score.is_finite() and join.placement.shift.is_finite()
+    join => join.score.is_finite()
+      and join.mean_gap.is_finite()
+      and join.placement.shift.is_finite()
   )
 }
 
@@ -120,7 +122,9 @@ test "any triangles give an answer or a refusal" (triangles: [[(i8, i8); 3]; 2],
   var rows = [blank; 4]
   counts = find_joins(packed.fragments(), settings, edit rows) catch _ { return }
   expect rows[..counts.written].all(
-    join => join.score.is_finite() and join.placement.shift.is_finite()
+    join => join.score.is_finite()
+      and join.mean_gap.is_finite()
+      and join.placement.shift.is_finite()
   )
 }
 
@@ -192,4 +196,10 @@ test "every shape of rubble gets some rows to check" {
   for fragment in 0..shards.size {
     expect joins.any(join => join.fixed.fragment == fragment or join.moved.fragment == fragment)
   }
+}
+
+test "a row's gap is finite under the widest max_gap" {
+  (lower, upper) = broken_slab(1)
+  settings = Settings { max_gap: F64.max_value(), overlap_allowance: 0.0 }
+  expect not checked_joins([lower, upper], settings).is_empty()
 }

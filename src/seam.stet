@@ -99,7 +99,8 @@ pub fn Pair.is_long_enough(self, seam: Seam) -> Bool {
 }
 
 pub fn Seam.mean_gap(self) -> F64 {
-  @contacts.sum(contact => contact.gap.abs()) / F64(@contacts.size)
+  // Each gap is divided first, since under a huge max_gap their plain sum could overflow.
+  @contacts.sum(contact => contact.gap.abs() / F64(@contacts.size))
 }
 
 fn Seam.middle(self) -> Contact {
