@@ -161,3 +161,43 @@ test "a join that just meets a limit is kept, and one that just misses it isn't"
   is_kept = matcher.pair(0, 1).fit(seed) is some(seam) and matcher.propose(0, 1, seam) is not none
   expect is_kept == (excess == 0.0)
 }
+
+test "scaling the pieces and the settings scales the join" {
+  (lower, whole) = broken_slab(each(0..5))
+  upper = whole.worn().chipped(37, 43).moved(somewhere_on_a_tray(1))
+  usual = Settings { overlap_allowance: 2.0, max_gap: 1.5, min_contact_length: 60.0 }
+  [join] = joins_of(lower, upper, usual) else panic("not one join")
+
+  // A power of two changes no rounding.
+  scale = each(0.25, 4.0)
+  settings = Settings {
+    sample_spacing: usual.sample_spacing * scale,
+    overlap_allowance: usual.overlap_allowance * scale * scale,
+    max_gap: usual.max_gap * scale,
+    max_chip_length: usual.max_chip_length * scale,
+    min_contact_length: usual.min_contact_length * scale,
+    min_score: usual.min_score * scale,
+  }
+
+  halves =
+    [lower, upper].map(half => Shard { ..half, outline: half.outline.map(spot => spot * scale) })
+  [scaled] = joins_of(halves[0], halves[1], settings) else panic("not one join")
+  expect scaled.overlap.is_near(join.overlap * scale * scale, 1e-5)
+  expect scaled == Join {
+    ..join,
+    placement: Placement { ..join.placement, shift: join.placement.shift * scale },
+    score: join.score * scale,
+    contact_length: join.contact_length * scale,
+    mean_gap: join.mean_gap * scale,
+    overlap: scaled.overlap,
+  }
+}
+
+test "pieces that barely overlap too much are barely drawn apart" {
+  (lower, whole) = broken_slab(each(0..5))
+  generous = Settings { overlap_allowance: 50.0, min_contact_length: 60.0 }
+  [close] = joins_of(lower, whole.worn(), generous) else panic("not one join")
+  strict = Settings { ..generous, overlap_allowance: close.overlap - 0.01 }
+  [apart] = joins_of(lower, whole.worn(), strict) else panic("not one join")
+  expect 0.0 < (apart.placement.shift - close.placement.shift).length() < 0.05
+}

@@ -45,15 +45,17 @@ fn Shape.outline(self, edit rng: random.Rng) -> List<Point> {
     :comb => comb(edit rng, count)
     :sliver => rectangle(0.0, 0.0, F64(4 * count), 0.01)
     :crumb => rectangle(0.0, 0.0, F64(count) / 4.0, 1.0)
-    :ring => {
-      // The outline touches itself where it goes in to the hole and out again.
-      (outer, inner) = (polygon(3 * count, 16.0), polygon(3 * count, 12.0))
-      outer + [outer[0], inner[0]] + inner.reversed()
-    }
+    :ring => ring(3 * count)
   }
 }
 
-fn polygon(corners: Size, radius: F64) -> List<Point> {
+// Its hole has a radius of 12 mm. The outline touches itself where it goes in and out again.
+pub fn ring(corners: Size) -> List<Point> {
+  (outer, inner) = (polygon(corners, 16.0), polygon(corners, 12.0))
+  outer + [outer[0], inner[0]] + inner.reversed()
+}
+
+pub fn polygon(corners: Size, radius: F64) -> List<Point> {
   List.filled_by(corners, corner => {
     angle = tau * F64(corner) / F64(corners)
     point(angle.cos(), angle.sin()) * radius

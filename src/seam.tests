@@ -1,5 +1,8 @@
+import ./geometry { point }
+import ./rubble { polygon, ring }
 import ./seeds { Signature, find_seeds }
-import ./slabs { Shard, broken_slab, somewhere_on_a_tray }
+import ./shapes { rectangle }
+import ./slabs { Shard, broken_slab, ochre, somewhere_on_a_tray }
 
 fn best_seam(lower: Shard, upper: Shard, settings: Settings = Settings {}) -> Seam? {
   (first, second) = (lower.rim(), upper.rim())
@@ -48,4 +51,52 @@ test "a gap and an overlap don't cancel in the mean gap" {
   contacts = [0.25, -0.25].map(gap => Contact { first: 0, second: 0, gap })
   placement = Placement { rotation: 0.0, shift: Point.zero() }
   expect Seam { placement, contacts }.mean_gap() == 0.25
+}
+
+fn ochre_rim(outline: [Point]) -> Rim { Rim(outline, List.filled(outline.size, ochre), 1.0) }
+
+// Follows the contact between two straight edges, 100 mm long, that are this far apart. The upper
+// one has a deep chip between each of these pairs of x.
+fn straight_seam(gap: F64, chips: [(F64, F64)], settings: Settings = Settings {}) -> Seam {
+  var upper: List<Point> = [point(0.0, 0.0)]
+  for (from, to) in chips {
+    upper.extend([point(from, 0.0), point(from, 2.0), point(to, 2.0), point(to, 0.0)])
+  }
+
+  upper.extend(rectangle(0.0, 0.0, 100.0, 30.0)[1..])
+  (first, second) = (ochre_rim(rectangle(0.0, 0.0, 100.0, -30.0)), ochre_rim(upper))
+  placement = Placement { rotation: 0.0, shift: point(0.0, gap) }
+  Pair { first, second, settings }.follow(placement, Contact { first: -5, second: 5, gap })
+}
+
+test "edges are in contact up to max_gap, whether they're apart or overlap" {
+  side = each(1.0, -1.0)
+  settings = Settings { max_gap: 0.75 }
+  seam = straight_seam(side * 0.75, [], settings)
+  expect seam.contacts.map(contact => contact.second) == List.filled_by(99, k => 99 - k)
+  expect seam.contacts.all(contact => contact.gap.is_near(side * 0.75, 1e-9))
+  expect straight_seam(side * 0.76, [], settings).contacts.is_empty()
+}
+
+test "max_chip_length limits each chip, and not their total" {
+  // With its two walls, each of these interrupts the contact for 7 samples.
+  chips = [(20.0, 24.0), (45.0, 49.0), (70.0, 74.0)]
+  expect straight_seam(0.0, chips, Settings { max_chip_length: 7.0 }).contacts.size == 90
+  expect straight_seam(0.0, chips, Settings { max_chip_length: 6.0 }).contacts.size == 20
+}
+
+test "a brief touch beyond a chip isn't part of the seam" {
+  expect straight_seam(0.0, [(88.0, 97.0)]).contacts.size == 88
+}
+
+test "a plug's contact goes round its hole just once" {
+  (first, second) = (ochre_rim(ring(60)), ochre_rim(polygon(60, 12.0)))
+  in_the_hole = Placement { rotation: 0.0, shift: second.origin - first.origin }
+  spot = second.at(20).position + in_the_hole.shift
+  opposite =
+    first.samples.find_min_by(sample => (sample.position - spot).length()) else panic("no samples")
+  pair = Pair { first, second, settings: Settings { max_chip_length: 1e6 } }
+  seam = pair.follow(in_the_hole, Contact { first: opposite, second: 20, gap: 0.0 })
+  touched = Set.of(seam.contacts.map(contact => contact.second.floor_mod(second.size())))
+  expect touched.size == seam.contacts.size and touched.size > second.size() / 2
 }
