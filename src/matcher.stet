@@ -131,11 +131,29 @@ fn Matcher.joins_between(self, fixed: Int, moved: Int) -> List<Join> {
 
   claim has_no_repeats(result)
 
+  // Every seed is tried, and its join is only left out for a repeat that scores at least as much.
+  claim if is_as_thick(@fragments, fixed, moved, @settings) {
+    every seed in find_seeds(@signatures[fixed], @signatures[moved]) {
+      if @pair(fixed, moved).fit(seed) is some(seam)
+          and @propose(fixed, moved, seam) is some(join) {
+        any row in result { row.repeats(join) and row.score >= join.score }
+      }
+    }
+  }
+
   thickness_difference = (@fragments.thicknesses[fixed] - @fragments.thicknesses[moved]).abs()
   if not thickness_difference <= @settings.max_thickness_difference { return [] }
 
+  seeds = find_seeds(@signatures[fixed], @signatures[moved])
   var joins = List<Join>()
-  for seed in find_seeds(@signatures[fixed], @signatures[moved]) {
+  for at, seed in seeds {
+    invariant every done in seeds[..at] {
+      if @pair(fixed, moved).fit(done) is some(seam)
+          and @propose(fixed, moved, seam) is some(join) {
+        any row in joins { identical(row, join) }
+      }
+    }
+
     seam = @pair(fixed, moved).fit(seed) else continue
     if @propose(fixed, moved, seam) is some(join) { joins.push(join) }
   }

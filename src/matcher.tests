@@ -201,3 +201,14 @@ test "pieces that barely overlap too much are barely drawn apart" {
   [apart] = joins_of(lower, whole.worn(), strict) else panic("not one join")
   expect 0.0 < (apart.placement.shift - close.placement.shift).length() < 0.05
 }
+
+test "two fragments are joined along each stretch where they meet" {
+  (lower, whole) = broken_slab(1)
+  joins = joins_of(lower, whole.chipped(37, 43), Settings { max_chip_length: 3.0 })
+  for edge in [15, 65] {
+    expect joins.count(join => join.moved.has_edge(edge) and join.placement.shift.length() < 0.2)
+      == 1
+  }
+
+  expect not joins.any(join => join.moved.has_edge(15) and join.moved.has_edge(65))
+}
