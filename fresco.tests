@@ -75,6 +75,26 @@ test "a refusal names the fragment, and leaves the table alone" {
     == "fragment 4 has a thickness that isn't a finite number over 0"
 }
 
+test describe {
+  :sizes_differ          => "there must be a color for each point, and a thickness for each start"
+  :bad_starts            => "the starts must rise from 0, and stay within the points"
+  :bad_setting(:max_gap) => "the setting max_gap is out of range"
+}
+
+test "the defaults are the ones in README.md" {
+  expect default_settings() == Settings {
+    sample_spacing: 1.0,
+    overlap_allowance: 5.0,
+    max_gap: 1.0,
+    max_chip_length: 15.0,
+    min_contact_length: 25.0,
+    max_color_difference: 20.0,
+    max_thickness_difference: 3.0,
+    min_score: 12.0,
+    max_samples: 20_000,
+  }
+}
+
 test "an outline whose samples would fill the memory is refused, whatever max_samples is" {
   packed = pack(three_slabs())
   settings = Settings { sample_spacing: each(2e-5, 1e-9, 1e-300), max_samples: Int.max_value() }
@@ -202,4 +222,11 @@ test "a row's gap is finite under the widest max_gap" {
   (lower, upper) = broken_slab(1)
   settings = Settings { max_gap: F64.max_value(), overlap_allowance: 0.0 }
   expect not checked_joins([lower, upper], settings).is_empty()
+}
+
+test "a crumb is accepted, and joins nothing" {
+  crumb = Shard { outline: rectangle(0.0, 0.0, 2.0, 1.0), colors: List.filled(4, ochre) }
+  (lower, upper) = broken_slab(1)
+  pairs = pairs_of(checked_joins([crumb, lower, crumb, upper, crumb], any_contact))
+  expect not pairs.is_empty() and pairs.all(pair => pair == (1, 3))
 }

@@ -45,7 +45,8 @@ test "a flawed fragment is named, with its flaw" {
   expect flaw_of(rectangle(0.0, 0.0, 5000.0, 5000.0)) is none
   expect flaw_of(rectangle(0.0, 0.0, 5000.0, each(5001.0, 1e308))) == :too_long
   expect flaw_of(triangle + [point(9.0, 9.0)]) == :crosses_itself
-  expect flaw_of(rectangle(0.0, 0.0, 5.0, 0.0)) == :no_area
+  expect flaw_of(rectangle(0.0, 0.0, 5.0, each(0.0, 1e-8))) == :no_area
+  expect flaw_of(rectangle(0.0, 0.0, 0.001, 0.001)) is none
 }
 
 test "a setting that's out of range is named" {

@@ -1,6 +1,6 @@
 import random
 import ./geometry { point }
-import ./paint { Color }
+import ./paint { Color, color_difference }
 import ./shapes { distance_to }
 import ./slabs { Shard, blue, broken_slab, ochre, pack, slab_width, somewhere_on_a_tray }
 
@@ -211,4 +211,18 @@ test "two fragments are joined along each stretch where they meet" {
   }
 
   expect not joins.any(join => join.moved.has_edge(15) and join.moved.has_edge(65))
+}
+
+test "a row's color difference is between the spots that face each other" {
+  var (lower, upper) = broken_slab(each(0..5))
+  var total = 0.0
+  for x in 0..=slab_width {
+    (below, above) =
+      (Color { ..ochre, blue: u8(2 * x) }, Color { ..ochre, green: 145, blue: u8(2 * x) })
+    (lower.colors[slab_width - x], upper.colors[x]) = (below, above)
+    total += color_difference(below.lab(), above.lab())
+  }
+
+  [join] = joins_of(lower, upper, Settings { min_contact_length: 60.0 }) else panic("not one join")
+  expect join.color_difference.is_near(total / F64(slab_width + 1), 0.5)
 }

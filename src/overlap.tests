@@ -69,3 +69,7 @@ test "a repeated point or a spur with no width isn't a crossing" {
   expect not crosses_itself(outline_of([(0, 0), (9, 0), (9, 0), (0, 9), (0, 0)]))
   expect not crosses_itself(outline_of([(0, 0), (9, 0), (12, 1), (9, 0), (0, 9)]))
 }
+
+test "a tiny loop in a large outline is a crossing" {
+  expect crosses_itself(outline_of([(0, 0), (901, 0), (900, -1), (900, 900), (0, 900)]))
+}

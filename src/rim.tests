@@ -74,3 +74,5 @@ test "the dividers give up at their limit, even if the steps are too small to mo
   expect steps_around(corners, 1.0, 101) is some(steps) and steps.size == 100
   expect steps_around(corners, each(1.0, 1e-300), 99) is none
 }
+
+expect black_rim(rectangle(0.0, 0.0, 2.0, 2.0), 1.0).size() == 8
