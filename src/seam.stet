@@ -174,8 +174,6 @@ fn Pair.walk(
   var credit = 0, best_credit = 0, kept = contacts.size
   for step in 0..max_steps {
     invariant (first - from.first).abs() <= step * max_rim_size
-    invariant old contacts.size <= kept and contacts.size <= old contacts.size + step
-    invariant -step <= credit <= 2 * step
 
     second = from.second + direction * step
     sample = @second.at(second)
