@@ -13,6 +13,8 @@
 5. The best joins come first, and a short table loses only the worst.
 6. Bad measurements are refused with a reason, and the table is left as it was.
 7. Pieces that broke apart are found again, however they lie on the tray, and even if their edges have crumbled a little.
+8. A row names edges that its outlines have, and keeps the limits on thickness, contact length, color and score.
+9. No input makes a call panic or go on forever.
 
 ## Other rules
 - In a join, the fragment with the lower number stays fixed, and the rotation is from -pi to pi.
@@ -23,5 +25,6 @@
 - A straight seam earns half of its score. So two long sawn edges of one color may still outrank a short true break.
 - Each join is judged alone, and two rows may contradict each other.
 - An outline may repeat a point or touch itself. One with fewer than three points or no area is refused, as is a thickness that isn't over 0.
+- Contact is counted along the moved fragment's outline, so a spur that's traced several times counts each time.
 - A crumb with six samples or fewer is accepted, and joins nothing.
 - Gaps are measured between samples, so even a clean break shows one of up to about a twentieth of `sample_spacing`.

@@ -45,17 +45,27 @@ It prints `Move fragment 1 by -100 mm`.
 | `max_samples` | 20,000 | The most samples that an outline may need, which catches a mistake in the units. Anything over ten million counts as ten million |
 
 ## What's proved
-For every call that returns:
-- No fragment is matched with itself.
-- No two rows have stretches that share an edge on both fragments.
-- Each row's overlap, measured on the whole outlines that you gave and with the placement that you get, is within the allowance. That's checked on every call, and the proof is that no row escapes the check. The measuring itself is only tested.
-- The rows are in order of score, and a short table is the start of a longer one.
-- A refused call leaves the table as it was, and any other changes only the rows that it counts.
+These hold for any input, as long as its pointers and sizes are true. They assume the claims of Stet's own library, and that a parallel loop gives a plain loop's result.
+
+| Proved | Where the proof stops |
+|-|-|
+| No call panics, and `fresco_find_joins` always ends | Time and memory have no proved limit. Running out of memory, or giving `fresco_describe` a problem that you made up and that isn't valid, still aborts the process unless the call is inside `fresco_TRY` |
+| No fragment is matched with itself | |
+| A row's fragments and edges exist, so you can index your arrays by them | That they're the edges which meet is only tested |
+| No two rows have stretches that share an edge on both fragments | |
+| A row's overlap, measured on the whole outlines that you gave and with the placement that you get, is within the allowance | That's checked on every call, and the proof is that no row escapes the check. The measuring is only tested |
+| A row's score, contact length and color difference, and its fragments' thicknesses, keep the limits that you set | These are checked on every call too. Working out the first three is only tested |
+| `fresco_place` uses the formula for a rotation and a shift, which can't mirror | Its rounding is only tested, and so is that a mirrored piece loses its joins |
+| The rows are in order of score, ties are in order of the fragments' numbers, and a short table is the start of a longer one | |
+| Every two fragments of like thickness are searched. A join that passes the checks is only dropped for a repeat that scores at least as much, or for lack of rows | What the search finds, and that good joins pass the checks, are only tested |
+| A call is refused just when its arrays don't belong together, a setting is out of range or a fragment is flawed, and a good setting or fragment is never blamed | Each setting's range, which flaw is named, and whether an outline is too long, crosses itself or has no area are only tested |
+| A refused call leaves the table as it was, and any other changes only the rows that it counts | |
 
 ## What's only tested
-- **No mirroring.** A placement is an angle and a shift, so it has no way to mirror. Tests check that placing keeps an outline's handedness, and that a mirrored piece loses its joins.
-- **The overlap's area, and the edges that a row names,** which hosts/cpp/tests.cpp checks with geometry of its own.
-- **Which input is refused,** and that a call doesn't panic. Indexes are checked at run time, and a panic would abort the process unless the call is inside `fresco_TRY`.
+- **A row's overlap and edges** are compared with geometry that shares nothing with the library's, on simulated ceilings and on generated rubble, which has slivers, rings, spurs and repeated points.
+- **A row's gap** is compared with the distance between the outlines at the placement that it gives, on worn breaks with no chips. At the default spacing, they agree to within 0.08 mm.
+- **A row's contact length, color difference and score** are tested on seams with known answers, and by scaling the pieces and the settings together.
+- **Drawing apart by at most half of `max_gap`.** A type rules out any larger share, and tests check how far the piece really moves.
 - **Finding the true joins.** The search tries only each pair's most promising stretches, so it can miss some. It has been tuned and tried on simulated ceilings, and not on real fragments. This is how many of a ceiling's n true joins were in the first n rows:
 
 | Ceiling | Pieces | Found |
