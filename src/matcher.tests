@@ -226,3 +226,11 @@ test "a row's color difference is between the spots that face each other" {
   [join] = joins_of(lower, upper, Settings { min_contact_length: 60.0 }) else panic("not one join")
   expect join.color_difference.is_near(total / F64(slab_width + 1), 0.5)
 }
+
+test "a narrow chip doesn't cost a join, whichever piece has the lower number" {
+  (lower, whole) = broken_slab(each(0..10))
+  upper = whole.notched(39, 42, 4.0)
+  (fixed, moved) = each((lower, upper), (upper, lower))
+  joins = joins_of(fixed, moved, Settings { min_contact_length: 60.0 })
+  expect joins is [join] and join.placement.shift.length() < 0.2
+}

@@ -59,6 +59,16 @@ pub fn Shard.chipped(self, from: Int, to: Int) -> Shard {
   Shard { ..self, outline }
 }
 
+// Returns an upper half that has lost a chip with upright walls, between two values of x.
+pub fn Shard.notched(self, from: Int, to: Int, depth: F64) -> Shard {
+  floor = @outline[from..=to].map(spot => spot + point(0.0, depth))
+  Shard {
+    ..self,
+    outline: @outline[..=from] + floor + @outline[to..],
+    colors: @colors[..=from] + @colors[from..=to] + @colors[to..],
+  }
+}
+
 // Returns an upper half whose break has lost from 0 to 0.5 mm, in gentle waves.
 pub fn Shard.worn(self) -> Shard {
   var outline = @outline
