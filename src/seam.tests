@@ -100,3 +100,47 @@ test "a plug's contact goes round its hole just once" {
   touched = Set.of(seam.contacts.map(contact => contact.second.floor_mod(second.size())))
   expect touched.size == seam.contacts.size and touched.size > second.size() / 2
 }
+
+type Tenths = Int where 0 <= it <= 60
+
+// A chip near the middle of a straight edge. Its walls may slope, or be undercut.
+data Chip { start: Tenths, mouth: Tenths, depth: Tenths, lean: Tenths, floor: Tenths }
+
+fn Chip.corners(self) -> List<Point> {
+  (lip, floor_start) = (450 + @start, 420 + @start + @lean)
+  [(lip, 0), (floor_start, @depth), (floor_start + @floor, @depth), (lip + 2 * @mouth, 0)].map(
+    ((x, y)) => point(F64(x), F64(y)) / 10.0
+  )
+}
+
+// Which rim has the chip, and from which end the contact is followed.
+data Approach { is_in_first: Bool, is_from_left: Bool }
+
+// Lays a chipped edge against a whole one, both 100 mm long. Returns the x of each of the second
+// rim's samples that has contact, and then of each that lies along the two edges but has none.
+fn follow_past(chip: [Point], approach: Approach, settings: Settings) -> (List<F64>, List<F64>) {
+  chipped = ochre_rim([point(0.0, 0.0)] + chip + rectangle(0.0, 0.0, 100.0, 30.0)[1..])
+  whole = ochre_rim(rectangle(0.0, 0.0, 100.0, -30.0))
+  (first, second) = if approach.is_in_first { (chipped, whole) } else { (whole, chipped) }
+  spot = point(if approach.is_from_left { 5.0 } else { 95.0 }, 0.0)
+  from = Contact { first: sample_near(first, spot), second: sample_near(second, spot), gap: 0.0 }
+  in_place = Placement { rotation: 0.0, shift: Point.zero() }
+  seam = Pair { first, second, settings }.follow(in_place, from)
+
+  touching = seam.contacts.map(contact => second.at(contact.second).position.x)
+  along = second.samples.map(sample => sample.position).filter(each => each.y == 0.0)
+  (touching, along.map(each => each.x).filter(x => 2.0 < x < 98.0 and not touching.has(x)))
+}
+
+fn sample_near(rim: Rim, spot: Point) -> Int {
+  rim.samples.find_min_by(sample => (sample.position - spot).length()) else panic("no samples")
+}
+
+test "a chip of any shape, in either rim, costs only the contact at its mouth" (
+  chip: Chip,
+  approach: Approach,
+) {
+  corners = chip.corners()
+  (_, missed) = follow_past(corners, approach, Settings { max_chip_length: 40.0 })
+  expect missed.all(x => corners[0].x - 2.0 < x < corners[3].x + 2.0)
+}
