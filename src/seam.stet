@@ -42,6 +42,9 @@ pub spec fn Seam.is_within(self, limit: Int) -> Bool {
   every contact in @contacts { contact.reach() <= limit }
 }
 
+// A sample of the second rim, where a placement puts it.
+data Probe { second: Int, position: Point, normal: Point }
+
 // Two rims that are being tried against each other.
 pub data Pair { first: read Rim, second: read Rim, settings: Settings }
   where first.size() > 0 and second.size() > 0
@@ -167,20 +170,25 @@ fn Pair.walk(
   }
 
   cos_sin = placement.cos_sin()
-  var first = from.first, chip_length = 0.0
+  var last = Contact { ..from, second: from.second - direction }, chip_length = 0.0
 
   // Contact beyond a chip is kept only if it's over half as long as the chip. Otherwise any chance
   // touch past the end of the break would become part of the seam.
   var credit = 0, best_credit = 0, kept = contacts.size
   for step in 0..max_steps {
-    invariant (first - from.first).abs() <= step * max_rim_size
+    invariant (last.first - from.first).abs() <= step * max_rim_size
 
     second = from.second + direction * step
     sample = @second.at(second)
-    position = sample.position.rotate(cos_sin) + placement.shift
-    first = nearest_sample(@first, position, first)
-    if @gap_to(first, position, sample.normal.rotate(cos_sin)) is some(gap) {
-      contacts.push(Contact { first, second, gap })
+    probe = Probe {
+      second,
+      position: sample.position.rotate(cos_sin) + placement.shift,
+      normal: sample.normal.rotate(cos_sin),
+    }
+
+    if @next_contact(last, direction, probe) is some(contact) {
+      contacts.push(contact)
+      last = contact
       (chip_length, credit) = (0.0, credit + 2)
       if credit > best_credit { (best_credit, kept) = (credit, contacts.size) }
     } else {
@@ -192,17 +200,52 @@ fn Pair.walk(
   contacts.truncate(kept)
 }
 
-// Returns the gap from a sample of the first rim to an edge, or none if they aren't in contact.
-fn Pair.gap_to(self, first: Int, position: Point, normal: Point) -> F64? {
+// Returns a probe's contact with the first rim, which is beside the last one or beyond a chip.
+fn Pair.next_contact(self, last: Contact, direction: Int, probe: Probe) -> Contact? {
+  proved require last.first.abs() <= max_index + max_drift and (direction == 1 or direction == -1)
+
+  claim if result is some(contact) {
+    contact.second == probe.second and (contact.first - last.first).abs() <= max_rim_size
+  }
+
+  beside = nearest_sample(@first, probe.position, last.first)
+  if @contact_at(beside, probe) is some(contact) { return contact }
+
+  // Sliding stops at the lip of a steep chip in the first rim, so this looks further along it.
+  lip = @first.at(last.first).position
+  var ahead = 1
+  while ahead < @first.size() / 2 {
+    first = last.first - direction * ahead
+    position = @first.at(first).position
+    steps_away =
+      ((position - probe.position).length() - @settings.max_gap) / @settings.sample_spacing
+    if steps_away < 2.0
+        and @contact_at(first, probe) is some(contact)
+        and nearest_sample(@first, probe.position, first) == first {
+      return contact
+    }
+
+    if (position - lip).length() > @settings.max_chip_length { break }
+
+    // The samples in between can't be near enough.
+    ahead += steps_away.to_int_clamped(1, @first.size())
+  }
+
+  none
+}
+
+// Returns none if this sample of the first rim isn't in contact with the probe.
+fn Pair.contact_at(self, first: Int, probe: Probe) -> Contact? {
   sample = @first.at(first)
-  offset = position - sample.position
+  offset = probe.position - sample.position
 
   // The samples are seldom in step. Along the mean of their normals, a curve doesn't count as a
   // gap.
-  gap = offset.dot(sample.normal - normal) / 2.0
+  gap = offset.dot(sample.normal - probe.normal) / 2.0
   is_opposite = offset.cross(sample.normal).abs() <= @settings.sample_spacing
-  is_facing = -normal.dot(sample.normal) >= min_facing
-  if gap.abs() <= @settings.max_gap and is_opposite and is_facing { gap } else { none }
+  is_facing = -probe.normal.dot(sample.normal) >= min_facing
+  if not (gap.abs() <= @settings.max_gap and is_opposite and is_facing) { return none }
+  Contact { first, second: probe.second, gap }
 }
 
 // Slides along a rim from `start` for as long as that gets nearer to the target.
