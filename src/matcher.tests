@@ -234,3 +234,11 @@ test "a narrow chip doesn't cost a join, whichever piece has the lower number" {
   joins = joins_of(fixed, moved, Settings { min_contact_length: 60.0 })
   expect joins is [join] and join.placement.shift.length() < 0.2
 }
+
+test "a chip that's shorter than max_chip_length doesn't cost a join, in either piece" {
+  (lower, whole) = broken_slab(each(0..10))
+  upper = whole.notched(35, 45, 4.0)
+  (fixed, moved) = each((lower, upper), (upper, lower))
+  joins = joins_of(fixed, moved, Settings { max_chip_length: 15.0, min_contact_length: 60.0 })
+  expect joins is [join] and join.placement.shift.length() < 0.2
+}
