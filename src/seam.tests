@@ -144,3 +144,26 @@ test "a chip of any shape, in either rim, costs only the contact at its mouth" (
   (_, missed) = follow_past(corners, approach, Settings { max_chip_length: 40.0 })
   expect missed.all(x => corners[0].x - 2.0 < x < corners[3].x + 2.0)
 }
+
+test "a chip is passed if it's no more than max_chip_length across, whatever its shape" (
+  chip: Chip,
+  approach: Approach,
+) {
+  corners = chip.corners()
+  spans = corners.flat_map(one => corners.map(other => (one - other).length()))
+
+  // The contact may be lost two samples early.
+  max_chip_length = (spans.max() else panic("no corners")) + 2.0
+  (_, missed) = follow_past(corners, approach, Settings { max_chip_length })
+  expect missed.all(x => corners[0].x - 2.0 < x < corners[3].x + 2.0)
+}
+
+test "a chip that's longer than max_chip_length ends the seam, in either rim" (
+  start: Tenths,
+  approach: Approach,
+) {
+  [a, b, c, d] = rectangle(45.0 + F64(start) / 10.0, 0.0, 12.0, 2.0) else panic("no corners")
+  (touching, _) = follow_past([a, d, c, b], approach, Settings { max_chip_length: 10.0 })
+  expect touching.size > 35
+  expect touching.all(x => if approach.is_from_left { x < a.x + 2.0 } else { x > b.x - 2.0 })
+}
