@@ -22,6 +22,7 @@
 - Joins that tie are in order of the moved fragment's number, and then the fixed one's. The table is the same on any number of cores.
 - If the closest fit overlaps too much, the pieces are drawn apart by up to half of `max_gap`, and the join is dropped if that isn't enough. Its score, contact and stretches are the closest fit's, while its placement, gap and overlap are the final ones.
 - An overlap is rounded to a square micrometer, so pieces that only touch keep an allowance of 0.
+- A chip's length is the straight line from where contact was lost to the chip's furthest point, whichever piece it's in. So a narrow crack that's deeper than `max_chip_length` may end a seam too.
 - A straight seam earns half of its score. So two long sawn edges of one color may still outrank a short true break.
 - Each join is judged alone, and two rows may contradict each other.
 - An outline may repeat a point or touch itself. One with fewer than three points or no area is refused, as is a thickness that isn't over 0.

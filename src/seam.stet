@@ -38,6 +38,11 @@ pub data Seam {
 // How far a contact's indexes are from 0.
 spec fn Contact.reach(self) -> Int { max(@first.abs(), @second.abs()) }
 
+// Counts the samples between two contacts on the rim that has fewer, which is the one with no chip.
+fn Contact.samples_between(self, other: Contact) -> Int {
+  max(min((other.first - @first).abs(), (other.second - @second).abs()) - 1, 0)
+}
+
 pub spec fn Seam.is_within(self, limit: Int) -> Bool {
   every contact in @contacts { contact.reach() <= limit }
 }
@@ -170,7 +175,7 @@ fn Pair.walk(
   }
 
   cos_sin = placement.cos_sin()
-  var last = Contact { ..from, second: from.second - direction }, chip_length = 0.0
+  var last = Contact { ..from, second: from.second - direction }
 
   // Contact beyond a chip is kept only if it's over half as long as the chip. Otherwise any chance
   // touch past the end of the break would become part of the seam.
@@ -188,12 +193,11 @@ fn Pair.walk(
 
     if @next_contact(last, direction, probe) is some(contact) {
       contacts.push(contact)
-      last = contact
-      (chip_length, credit) = (0.0, credit + 2)
+      credit += 2 - last.samples_between(contact)
       if credit > best_credit { (best_credit, kept) = (credit, contacts.size) }
-    } else {
-      (chip_length, credit) = (chip_length + @settings.sample_spacing, credit - 1)
-      if chip_length > @settings.max_chip_length { break }
+      last = contact
+    } else if @is_past_any_chip(@second, last.second, second) {
+      break
     }
   }
 
@@ -212,7 +216,6 @@ fn Pair.next_contact(self, last: Contact, direction: Int, probe: Probe) -> Conta
   if @contact_at(beside, probe) is some(contact) { return contact }
 
   // Sliding stops at the lip of a steep chip in the first rim, so this looks further along it.
-  lip = @first.at(last.first).position
   var ahead = 1
   while ahead < @first.size() / 2 {
     first = last.first - direction * ahead
@@ -225,13 +228,20 @@ fn Pair.next_contact(self, last: Contact, direction: Int, probe: Probe) -> Conta
       return contact
     }
 
-    if (position - lip).length() > @settings.max_chip_length { break }
+    if @is_past_any_chip(@first, last.first, first) { break }
 
     // The samples in between can't be near enough.
     ahead += steps_away.to_int_clamped(1, @first.size())
   }
 
   none
+}
+
+// A chip is measured in a straight line from its lip, so that its walls don't add to its length.
+fn Pair.is_past_any_chip(self, rim: Rim, lip: Int, index: Int) -> Bool {
+  proved require rim.size() > 0
+
+  (rim.at(index).position - rim.at(lip).position).length() > @settings.max_chip_length
 }
 
 // Returns none if this sample of the first rim isn't in contact with the probe.

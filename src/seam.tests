@@ -79,10 +79,10 @@ test "edges are in contact up to max_gap, whether they're apart or overlap" {
 }
 
 test "max_chip_length limits each chip, and not their total" {
-  // With its two walls, each of these interrupts the contact for 7 samples.
+  // From a lip to the far corner of its floor, each of these is 4.47 mm across.
   chips = [(20.0, 24.0), (45.0, 49.0), (70.0, 74.0)]
-  expect straight_seam(0.0, chips, Settings { max_chip_length: 7.0 }).contacts.size == 90
-  expect straight_seam(0.0, chips, Settings { max_chip_length: 6.0 }).contacts.size == 20
+  expect straight_seam(0.0, chips, Settings { max_chip_length: 4.5 }).contacts.size == 90
+  expect straight_seam(0.0, chips, Settings { max_chip_length: 4.4 }).contacts.size == 20
 }
 
 test "a brief touch beyond a chip isn't part of the seam" {

@@ -7,7 +7,8 @@ pub data Settings {
   overlap_allowance: F64 = 5.0,
   // Worn edges count as being in contact where they're no further apart than this.
   max_gap: F64 = 1.0,
-  // The longest chip that a seam may pass over without contact. It may be 0.
+  // The longest chip that a seam may pass over without contact, measured in a straight line from
+  // where the contact was lost. It may be 0.
   max_chip_length: F64 = 15.0,
   // The least contact that a join needs.
   min_contact_length: F64 = 25.0,
