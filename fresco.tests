@@ -230,3 +230,19 @@ test "a crumb is accepted, and joins nothing" {
   pairs = pairs_of(checked_joins([crumb, lower, crumb, upper, crumb], any_contact))
   expect not pairs.is_empty() and pairs.all(pair => pair == (1, 3))
 }
+
+test "a spur that's traced again and again doesn't make a seam longer than itself" {
+  var spurred = rectangle(0.0, 0.0, 10.0, 10.0)
+  for _ in 0..10 {
+    spurred.insert(2, point(10.0, 0.0))
+    spurred.insert(2, point(22.0, 0.0))
+  }
+
+  shards = [rectangle(0.0, 0.0, 40.0, 40.0), spurred].map(outline => {
+    Shard { outline, colors: outline.map(_ => ochre) }
+  })
+
+  // The side and its spur are 22 mm long.
+  joins = checked_joins(shards, any_contact)
+  expect not joins.is_empty() and joins.all(join => join.contact_length <= 23.0)
+}
