@@ -9,10 +9,13 @@ import ./slabs { Shard, ochre, somewhere_on_a_tray }
 
 pub type Shape = jagged | round | comb | sliver | ring | crumb
 
+pub type Tracings = Int where 0 <= it <= 6
+
 pub data Rubble {
   shape: Shape,
   seed: u16,
-  has_spur: Bool = false,
+  // How often the outline goes out and back along a spur.
+  spur_tracings: Tracings = 0,
   repeats_a_point: Bool = false,
   is_clockwise: Bool = false,
   // A piece that isn't scattered keeps its whole coordinates, so many comparisons tie.
@@ -23,7 +26,7 @@ pub fn Rubble.shard(self) -> Shard {
   var rng = random.new(@seed)
   var outline = @shape.outline(edit rng)
   at = rng.below(outline.size)
-  if @has_spur {
+  for _ in 0..@spur_tracings {
     outline.insert(at, outline[at])
     outline.insert(at + 1, outline[at] + point(6.0, 0.0))
   }

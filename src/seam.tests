@@ -1,5 +1,5 @@
 import ./geometry { point }
-import ./rubble { polygon, ring }
+import ./rubble { Rubble, polygon, ring }
 import ./seeds { Signature, find_seeds }
 import ./shapes { rectangle }
 import ./slabs { Shard, broken_slab, ochre, somewhere_on_a_tray }
@@ -166,4 +166,16 @@ test "a chip that's longer than max_chip_length ends the seam, in either rim" (
   (touching, _) = follow_past([a, d, c, b], approach, Settings { max_chip_length: 10.0 })
   expect touching.size > 35
   expect touching.all(x => if approach.is_from_left { x < a.x + 2.0 } else { x > b.x - 2.0 })
+}
+
+test "a seam doesn't go over the same part of the first rim again" (one: Rubble, other: Rubble) {
+  (first, second) = (one.shard().rim(), other.shard().rim())
+  settings = Settings { min_contact_length: 1.0, max_chip_length: each(15.0, 1e6) }
+  for seed in find_seeds(Signature(first, settings), Signature(second, settings)) {
+    seam = Pair { first, second, settings }.fit(seed) else continue
+
+    // Where the samples are out of step, two neighbors may touch the same one.
+    touched = Set.of(seam.contacts.map(contact => contact.first.floor_mod(first.size())))
+    expect seam.contacts.size <= 2 * touched.size + 2
+  }
 }
