@@ -26,6 +26,6 @@
 - A straight seam earns half of its score. So two long sawn edges of one color may still outrank a short true break.
 - Each join is judged alone, and two rows may contradict each other.
 - An outline may repeat a point or touch itself. One with fewer than three points or no area is refused, as is a thickness that isn't over 0.
-- Contact is counted along the moved fragment's outline, so a spur that's traced several times counts each time.
+- Contact is counted along the moved fragment's outline. A spur that's traced several times counts once.
 - A crumb with six samples or fewer is accepted, and joins nothing.
 - Gaps are measured between samples, so even a clean break shows one of up to about a twentieth of `sample_spacing`.

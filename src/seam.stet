@@ -19,8 +19,8 @@ const min_facing = 0.7
 const damping = 0.005
 
 // The furthest that following a seam can move an index. It takes at most a lap of the second rim,
-// and each step slides at most a lap of the first.
-const max_drift = max_rim_size * max_rim_size
+// and its start and each step slide at most a lap of the first.
+const max_drift = (max_rim_size + 1) * max_rim_size
 
 // How far two pieces are drawn apart from their closest fit, as a share of max_gap.
 pub type Clearance = F64 where 0.0 <= it <= 0.5
@@ -40,6 +40,10 @@ spec fn Contact.reach(self) -> Int { max(@first.abs(), @second.abs()) }
 
 // Counts the samples between two contacts on the rim that has fewer, which is the one with no chip.
 fn Contact.samples_between(self, other: Contact) -> Int {
+  proved require max(@reach(), other.reach()) <= 2 * max_index
+
+  claim 0 <= result <= (other.second - @second).abs()
+
   max(min((other.first - @first).abs(), (other.second - @second).abs()) - 1, 0)
 }
 
@@ -135,11 +139,13 @@ fn Pair.align(self, seed: Seed) -> Placement {
 }
 
 // Follows the contact both ways from a place where the rims are thought to meet.
-fn Pair.follow(self, placement: Placement, from: Contact) -> Seam {
-  proved require from.reach() < max_index
+fn Pair.follow(self, placement: Placement, near: Contact) -> Seam {
+  proved require near.reach() < max_index - max_rim_size
 
-  claim result.is_within(from.reach() + max_drift)
+  claim result.is_within(near.reach() + max_drift)
 
+  position = @second.at(near.second).position.rotate(placement.cos_sin()) + placement.shift
+  from = Contact { ..near, first: nearest_sample(@first, position, near.first) }
   var contacts = List<Contact>()
   @walk(placement, from, 1, @second.size(), edit contacts)
   used = if contacts.last() is some(last) { last.second + 1 - from.second } else { 0 }
@@ -167,10 +173,11 @@ fn Pair.walk(
     and (direction == 1 or direction == -1)
     and max_steps <= max_rim_size
   proved require contacts.size <= max_rim_size
+  proved require every contact in contacts { contact.reach() <= max_index + max_drift }
 
   claim (old contacts).is_prefix_of(contacts) and contacts.size <= old contacts.size + max_rim_size
   claim every contact in contacts[old contacts.size..] {
-    (contact.first - from.first).abs() <= max_drift
+    (contact.first - from.first).abs() <= max_drift - max_rim_size
       and 0 <= direction * (contact.second - from.second) < max_steps
   }
 
@@ -182,6 +189,8 @@ fn Pair.walk(
   var credit = 0, best_credit = 0, kept = contacts.size
   for step in 0..max_steps {
     invariant (last.first - from.first).abs() <= step * max_rim_size
+    invariant (last.second - from.second).abs() <= step + 1
+    invariant every contact in contacts { contact.reach() <= max_index + max_drift }
 
     second = from.second + direction * step
     sample = @second.at(second)
@@ -192,6 +201,11 @@ fn Pair.walk(
     }
 
     if @next_contact(last, direction, probe) is some(contact) {
+      // A seam goes round the first rim at most once.
+      if contacts.first() is some(end) and (contact.first - end.first).abs() >= @first.size() {
+        break
+      }
+
       contacts.push(contact)
       credit += 2 - last.samples_between(contact)
       if credit > best_credit { (best_credit, kept) = (credit, contacts.size) }
@@ -205,19 +219,28 @@ fn Pair.walk(
 }
 
 // Returns a probe's contact with the first rim, which is beside the last one or beyond a chip.
+// It's never behind the last one, or a spur could touch the same samples again.
 fn Pair.next_contact(self, last: Contact, direction: Int, probe: Probe) -> Contact? {
-  proved require last.first.abs() <= max_index + max_drift and (direction == 1 or direction == -1)
+  proved require last.reach() <= max_index + max_drift - max_rim_size
+    and (direction == 1 or direction == -1)
 
   claim if result is some(contact) {
     contact.second == probe.second and (contact.first - last.first).abs() <= max_rim_size
   }
 
-  beside = nearest_sample(@first, probe.position, last.first)
-  if @contact_at(beside, probe) is some(contact) { return contact }
+  if probe.second == last.second + direction {
+    beside = nearest_sample(@first, probe.position, last.first)
+    is_behind = direction * (beside - last.first) > 0
+    if not is_behind and @contact_at(beside, probe) is some(contact) { return contact }
+  }
 
   // Sliding stops at the lip of a steep chip in the first rim, so this looks further along it.
+  // More than half a lap ahead would be behind.
   var ahead = 1
   while ahead < @first.size() / 2 {
+    invariant ahead > 0
+    decreases @first.size() - ahead
+
     first = last.first - direction * ahead
     position = @first.at(first).position
     steps_away =

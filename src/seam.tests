@@ -129,7 +129,12 @@ fn follow_past(chip: [Point], approach: Approach, settings: Settings) -> (List<F
 
   touching = seam.contacts.map(contact => second.at(contact.second).position.x)
   along = second.samples.map(sample => sample.position).filter(each => each.y == 0.0)
-  (touching, along.map(each => each.x).filter(x => 2.0 < x < 98.0 and not touching.has(x)))
+  missed = along.map(each => each.x).filter(x => {
+    // A shallow undercut's floor may have touched the same spot first, and it only counts once.
+    2.0 < x < 98.0 and not touching.any(other => (other - x).abs() < 0.999)
+  })
+
+  (touching, missed)
 }
 
 fn sample_near(rim: Rim, spot: Point) -> Int {
@@ -168,7 +173,7 @@ test "a chip that's longer than max_chip_length ends the seam, in either rim" (
   expect touching.all(x => if approach.is_from_left { x < a.x + 2.0 } else { x > b.x - 2.0 })
 }
 
-test "a seam doesn't go over the same part of the first rim again" (one: Rubble, other: Rubble) {
+fn expect_no_second_visits(one: Rubble, other: Rubble) {
   (first, second) = (one.shard().rim(), other.shard().rim())
   settings = Settings { min_contact_length: 1.0, max_chip_length: each(15.0, 1e6) }
   for seed in find_seeds(Signature(first, settings), Signature(second, settings)) {
@@ -178,4 +183,19 @@ test "a seam doesn't go over the same part of the first rim again" (one: Rubble,
     touched = Set.of(seam.contacts.map(contact => contact.first.floor_mod(first.size())))
     expect seam.contacts.size <= 2 * touched.size + 2
   }
+}
+
+test "a seam doesn't go over the same part of the first rim again" (one: Rubble, other: Rubble) {
+  expect_no_second_visits(one, other)
+}
+
+test "a spur doesn't lap a crumb, or step back along a rim" {
+  spurred = Rubble { shape: :crumb, seed: 51, spur_tracings: 1, is_clockwise: true }
+  expect_no_second_visits(spurred, Rubble { shape: :ring, seed: 0, spur_tracings: 3 })
+
+  scattered = Rubble { ..spurred, is_scattered: true }
+  expect_no_second_visits(
+    Rubble { ..scattered, shape: :jagged, seed: 12, spur_tracings: 2 },
+    Rubble { ..scattered, shape: :comb, seed: 8, spur_tracings: 4, repeats_a_point: true },
+  )
 }
