@@ -242,3 +242,9 @@ test "a chip that's shorter than max_chip_length doesn't cost a join, in either 
   joins = joins_of(fixed, moved, Settings { max_chip_length: 15.0, min_contact_length: 60.0 })
   expect joins is [join] and join.placement.shift.length() < 0.2
 }
+
+test "a break between two long straight sides is found" {
+  (lower, upper) = broken_slab(each(0..5))
+  joins = joins_of(lower.sawn(300.0), upper.sawn(300.0))
+  expect joins.any(join => join.placement.shift.length() < 0.2 and join.contact_length >= 78.0)
+}

@@ -76,6 +76,16 @@ pub fn Shard.worn(self) -> Shard {
   Shard { ..self, outline }
 }
 
+// Returns a half that's all ochre, and whose two straight sides reach this far from the break.
+pub fn Shard.sawn(self, length: F64) -> Shard {
+  var outline = @outline
+  for corner in [slab_width + 2, slab_width + 3] {
+    outline[corner].y = outline[corner].y.sign() * length
+  }
+
+  Shard { ..self, outline, colors: outline.map(_ => ochre) }
+}
+
 pub fn Shard.rim(self) -> Rim { Rim(@outline, @colors, 1.0) }
 
 // Owns the arrays that a Fragments borrows.
