@@ -248,3 +248,17 @@ test "a break between two long straight sides is found" {
   joins = joins_of(lower.sawn(300.0), upper.sawn(300.0))
   expect joins.any(join => join.placement.shift.length() < 0.2 and join.contact_length >= 78.0)
 }
+
+type SideLength = Int where 40 <= it <= 400
+
+test "straight sides of any length don't hide a break" (
+  seed: u32,
+  lengths: [SideLength; 2],
+  starts: [u8; 2],
+) {
+  (lower, upper) = broken_slab(seed)
+  fixed = lower.sawn(F64(lengths[0])).starting_at(Int(starts[0]) % lower.outline.size)
+  moved = upper.sawn(F64(lengths[1])).starting_at(Int(starts[1]) % upper.outline.size)
+  joins = joins_of(fixed, moved)
+  expect joins.any(join => join.placement.shift.length() < 0.2 and join.contact_length >= 78.0)
+}
