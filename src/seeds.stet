@@ -2,7 +2,8 @@
 //
 // Along a break, one rim's index rises as the other's falls, so their sum stays the same. Each
 // possible sum is an alignment. Each alignment is searched for its best run of samples, which is
-// the one with the greatest total gain.
+// the one with the greatest total gain. When a long run has become a seed, the alignments that it
+// led are searched again without it.
 
 import ./rim { Rim, max_rim_size }
 import ./settings { Settings }
@@ -23,8 +24,17 @@ const max_disagreement: F32 = 0.8
 // The search goes this many samples past the first rim's end, to find a run that spans its start.
 const wrap_around = 32
 
-// Two rims get one seed for this many of their samples, as longer rims agree in more places.
+// Two rims get one short seed for this many of their samples, as longer rims agree in more places.
 const samples_per_seed = 100
+
+// Any two straight sides make a long seed, so those don't count, up to this many quotas in all.
+const max_quotas = 3
+
+// Runs that end up to this many samples past a seed count as that seed again.
+const overshoot = 2
+
+// A shorter run seldom gains enough to hide a break, so searching behind it isn't worth the time.
+const min_hiding_length = 40
 
 // A seed's indexes may be past a rim's ends, but a run's end is a u32, so they're well within this.
 const max_seed_index = 1 << 33
@@ -83,19 +93,36 @@ pub fn find_seeds(first: Signature, second: Signature) -> List<Seed> {
 
   if first.size() == 0 or second.size() == 0 { return [] }
 
-  var runs = best_runs(first, second), seeds = List<Seed>()
-  for _ in 0..=(first.size() + second.size()) / samples_per_seed {
+  var is_seeded = List.filled(first.size(), false), seeds = List<Seed>()
+  var runs = best_runs(first, second, 0, second.size(), is_seeded)
+  quota = (first.size() + second.size()) / samples_per_seed + 1
+  var short_count = 0
+  for _ in 0..max_quotas * quota {
     best = runs.gains.find_max_by(each => each) else never
-    if runs.gains[best] == 0.0 { break }
+    if runs.gains[best] == 0.0 or short_count == quota { break }
     seed = run_ending_at(first, second, best, runs.ends[best], runs.gains[best])
     seeds.push(seed)
+    is_short = seed.length < min_hiding_length
+    if is_short { short_count += 1 }
+    span = seed.length + overshoot
+    for k in 0..span { is_seeded[(seed.first + k).floor_mod(first.size())] = true }
 
-    // Other alignments slide the same two stretches along each other. If those were kept, one pair
-    // of straight edges would use up all the seeds.
-    for alignment, end in runs.ends {
-      if is_within(end - seed.first, seed.length, first.size())
-          and is_within(seed.second - (alignment - end), seed.length, second.size()) {
-        runs.gains[alignment] = 0.0
+    // Two straight sides that start at one end of a break have the same alignment as the break, and
+    // may gain more. So each alignment that passes through the seed gets its next best run.
+    lowest = best - span
+    count = if is_short { 0 } else { min(2 * span, second.size()) }
+    next = best_runs(first, second, lowest, count, is_seeded)
+
+    // Other alignments slide the same two stretches along each other, until one of them ends. If
+    // those runs were kept, one pair of straight edges would use up all the seeds.
+    for alignment in 0..second.size() {
+      end: Int = runs.ends[alignment]
+      along_first = (end - seed.first).floor_mod(first.size())
+      along_second = (seed.second - (alignment - end)).floor_mod(second.size())
+      if min(along_first, along_second) < span and (along_first - along_second).abs() < span {
+        at = (alignment - lowest).floor_mod(second.size())
+        runs.gains[alignment] = if at < count { next.gains[at] } else { 0.0 }
+        if at < count { runs.ends[alignment] = next.ends[at] }
       }
     }
   }
@@ -103,26 +130,33 @@ pub fn find_seeds(first: Signature, second: Signature) -> List<Seed> {
   seeds
 }
 
-// Says whether going this many samples round a rim from a run's start ends in the run, or just past
-// it.
-fn is_within(steps: Int, run_length: Size, rim_size: Size) -> Bool {
-  proved require rim_size > 0
+// Searches `count` alignments, from `lowest` up, for runs that have none of the first rim's samples
+// that are already in a seed.
+fn best_runs(
+  first: Signature,
+  second: Signature,
+  lowest: SeedIndex,
+  count: Size,
+  is_seeded: [Bool],
+) -> BestRuns {
+  proved require is_seeded.size == first.size() > 0 and count <= second.size()
 
-  steps.floor_mod(rim_size) < run_length + 2
-}
+  claim result.gains.size == result.ends.size == count
 
-fn best_runs(first: Signature, second: Signature) -> BestRuns {
-  proved require first.size() > 0 and second.size() > 0
-
-  claim result.gains.size == result.ends.size == second.size()
-
-  var current = List.filled(second.size(), F32(0))
-  var best = BestRuns { gains: current, ends: List.filled(second.size(), u32(0)) }
+  var current = List.filled(count, F32(0))
+  var best = BestRuns { gains: current, ends: List.filled(count, u32(0)) }
+  if count == 0 { return best }
   for index in 0..first.size() + wrap_around {
+    if is_seeded[index % first.size()] {
+      current.fill(0.0)
+      continue
+    }
+
     extend_runs(
       first.mark(index),
       u32(index),
       second,
+      lowest,
       edit current,
       edit best.gains,
       edit best.ends,
@@ -132,19 +166,20 @@ fn best_runs(first: Signature, second: Signature) -> BestRuns {
   best
 }
 
-// Adds one sample of the first rim to the current run of every alignment.
+// Adds one sample of the first rim to the current run of each alignment from `lowest` up.
 simd fn extend_runs(
   mark: Mark,
   index: u32,
   second: Signature,
+  lowest: SeedIndex,
   edit current: [F32],
   edit gains: [F32],
   edit ends: [u32],
 ) {
   require gains.size == current.size, ends.size == current.size
-  proved require current.size == second.size() > 0
+  proved require 0 < current.size <= second.size()
 
-  from = (-Int(index)).floor_mod(current.size)
+  from = (lowest - Int(index)).floor_mod(second.size())
   to = from + current.size
   turn = second.turn[from..to]
   (l, a, b) = (second.l[from..to], second.a[from..to], second.b[from..to])
@@ -165,6 +200,8 @@ fn run_ending_at(
   run_gain: F32,
 ) -> Seed {
   proved require 0 <= alignment < second.size() and 0 <= end <= u32.max_value()
+
+  claim result.length <= second.size()
 
   var length = 0, total = F32(0)
   while total < 0.999 * run_gain and length < min(first.size(), second.size()) {

@@ -22,20 +22,24 @@ test "each alignment's best run is the one that trying every run finds" {
   (lower, upper) = broken_slab(each(1, 2))
   first = Signature(Rim(lower.outline, lower.colors, 4.0), Settings {})
   second = Signature(Rim(upper.outline, upper.colors, 4.0), Settings {})
-  runs = best_runs(first, second)
+  (lowest, count) = each((0, second.size()), (-9, 20))
+  is_seeded = each(List.filled(first.size(), false), List.filled_by(first.size(), k => 5 <= k < 12))
+  runs = best_runs(first, second, lowest, count, is_seeded)
 
   limit = first.size() + wrap_around
-  for alignment in 0..second.size() {
+  for at in 0..count {
+    alignment = lowest + at
     var best = F32(0), best_end = 0
     for start in 0..limit {
       var total = F32(0)
       for end in start..limit {
+        if is_seeded[end % first.size()] { break }
         total += gain(first.mark(end), second.mark(alignment - end))
         if total > best { (best, best_end) = (total, end) }
       }
     }
 
-    expect runs.gains[alignment] == best and runs.ends[alignment] == best_end
+    expect runs.gains[at] == best and runs.ends[at] == best_end
   }
 }
 
