@@ -73,3 +73,18 @@ test "a repeated point or a spur with no width isn't a crossing" {
 test "a tiny loop in a large outline is a crossing" {
   expect crosses_itself(outline_of([(0, 0), (901, 0), (900, -1), (900, 900), (0, 900)]))
 }
+
+// A sawn side as a camera traces it. It's 200 mm long, and wobbles by 0.04 mm.
+fn finely_traced(point_count: Size) -> List<Point> {
+  var rng = random.new(1), outline = List<Point>()
+  for k in 0..point_count {
+    outline.push(point(0.04 * rng.float(), 200.0 * F64(k) / F64(point_count)))
+  }
+
+  outline + [point(0.0, 200.0), point(-50.0, 200.0), point(-50.0, 0.0)]
+}
+
+test "a finely traced side is measured quickly when it lies along the y axis" {
+  outline = finely_traced(50_000)
+  expect shared_area(outline, outline).is_near(10_004.0, 0.1)
+}
