@@ -84,7 +84,8 @@ fn finely_traced(point_count: Size) -> List<Point> {
   outline + [point(0.0, 200.0), point(-50.0, 200.0), point(-50.0, 0.0)]
 }
 
-test "a finely traced side is measured quickly when it lies along the y axis" {
-  outline = finely_traced(50_000)
+test "a finely traced side is measured quickly, at each angle that it's likely to be laid at" {
+  turn = Placement { rotation: F64(15 * each(0..12)).to_radians(), shift: point(500.0, -900.0) }
+  outline = turn.apply(finely_traced(50_000))
   expect shared_area(outline, outline).is_near(10_004.0, 0.1)
 }
