@@ -6,7 +6,12 @@
 // the area. It never has to decide where two edges cross, so edges that touch or coincide, as they
 // do all along a good join, aren't a special case.
 
-import ./geometry { Point, edge_end, signed_area }
+import ./geometry { Point, edge_end, point, signed_area }
+
+// Each two edges that one vertical line crosses are compared, so a finely traced side that's
+// vertical takes the square of its points. Sides are often laid square to a tray, so both outlines
+// are first turned by an angle that nobody would choose, about 37 degrees.
+const askew = point(0.8, 0.6)
 
 // An edge that isn't vertical. Its direction is 1 if it runs rightward, and otherwise -1.
 type Edge { left: Point, right: Point, direction: F64 }
@@ -14,8 +19,10 @@ type Edge { left: Point, right: Point, direction: F64 }
 // Returns the area in mm² that's inside both outlines, whichever way they run. Neither may cross
 // itself. It's rounded to a square micrometer, so that pieces which only touch share exactly 0.
 pub fn shared_area(first: [Point], second: [Point]) -> F64 {
-  first_edges = edges_from_left(first)
-  second_edges = edges_from_left(second)
+  // Turning about a nearby point keeps the precision of a piece that's far from the origin.
+  pivot = first.first() else return 0.0
+  first_edges = edges_from_left(first, pivot)
+  second_edges = edges_from_left(second, pivot)
 
   // Each pair of edges is counted when the sweep reaches the one that starts first.
   var doubled = 0.0, i = 0, j = 0
@@ -42,10 +49,11 @@ pub fn crosses_itself(outline: [Point]) -> Bool {
   shared_area(outline, outline) > area + rounding_error
 }
 
-fn edges_from_left(outline: [Point]) -> List<Edge> {
+fn edges_from_left(outline: [Point], pivot: Point) -> List<Edge> {
   var edges = List<Edge>()
-  for index, start in outline {
-    end = edge_end(outline, index)
+  turned = outline.map(each => (each - pivot).rotate(askew))
+  for index, start in turned {
+    end = edge_end(turned, index)
     if start.x < end.x { edges.push(Edge { left: start, right: end, direction: 1.0 }) }
     if end.x < start.x {
       edges.push(Edge { left: end, right: start, direction: -1.0 })
