@@ -278,3 +278,8 @@ test "straight sides don't use up the seeds, by sliding or by their number" {
     joins_of(lower.sawn(lengths[0]).starting_at(start), upper.sawn(lengths[1]))
   )
 }
+
+test "a false join that only meets a break at a corner doesn't displace it" {
+  (lower, upper) = broken_slab(2)
+  expect has_whole_break(joins_of(lower.sawn(178.0), upper.sawn(131.0)))
+}
