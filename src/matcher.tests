@@ -262,13 +262,7 @@ test "straight sides of any length don't hide a break" (
   (lower, upper) = broken_slab(seed)
   fixed = lower.sawn(F64(lengths[0])).starting_at(Int(starts[0]) % lower.outline.size)
   moved = upper.sawn(F64(lengths[1])).starting_at(Int(starts[1]) % upper.outline.size)
-
-  // These are the joins before repeats are dropped. NOTES.md says how that can still lose a break.
-  packed = pack([fixed, moved])
-  matcher = Matcher(packed.fragments(), Settings {})
-  seeds = find_seeds(matcher.signatures[0], matcher.signatures[1])
-  seams = seeds.filter_map(each => matcher.pair(0, 1).fit(each))
-  expect has_whole_break(seams.filter_map(seam => matcher.propose(0, 1, seam)))
+  expect has_whole_break(joins_of(fixed, moved))
 }
 
 test "straight sides don't use up the seeds, by sliding or by their number" {
