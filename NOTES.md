@@ -18,6 +18,7 @@
 
 ## Other rules
 - In a join, the fragment with the lower number stays fixed, and the rotation is from -pi to pi.
+- A row's stretches leave out the last sample at each end of the seam, so joins on the two sides of a corner aren't taken for repeats.
 - Of two joins for the same pair of stretches, the one with the higher score is kept.
 - Joins that tie are in order of the moved fragment's number, and then the fixed one's. The table is the same on any number of cores.
 - If the closest fit overlaps too much, the pieces are drawn apart by up to half of `max_gap`, and the join is dropped if that isn't enough. Its score, contact and stretches are the closest fit's, while its placement, gap and overlap are the final ones.

@@ -214,9 +214,11 @@ fn Matcher.propose(self, fixed: Int, moved: Int, closest: Seam) -> Join? {
 }
 
 fn Matcher.stretch(self, fragment: Int, samples: [Int]) -> Stretch {
-  proved require @has_samples(fragment) and samples.size > 0
+  proved require @has_samples(fragment) and samples.size >= 3
   proved require every index in samples { -max_index <= index <= max_index }
 
-  (first_edge, last_edge) = @rims[fragment].edges_under(samples)
+  // An end sample may be just round a corner. With its edge, the join on that side of the corner
+  // would count as a repeat of this one.
+  (first_edge, last_edge) = @rims[fragment].edges_under(samples[1..samples.size - 1])
   Stretch { fragment, first_edge, last_edge }
 }
