@@ -238,7 +238,6 @@ fn Pair.next_contact(self, last: Contact, direction: Int, probe: Probe) -> Conta
   // More than half a lap ahead would be behind.
   var ahead = 1
   while ahead < @first.size() / 2 {
-    invariant ahead > 0
     decreases @first.size() - ahead
 
     first = last.first - direction * ahead
