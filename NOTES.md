@@ -1,8 +1,9 @@
 # Notes
 
 ## Open questions
+- **Are many pieces unevenly faded or sooty?** The search favors close colors, and can miss a join that keeps every limit: a perfect but gentle 150 mm break with a ΔE of 16.5 is missed at a `max_color_difference` of 20, and found at 30. Weighing color less in the search found a fifth more joins on faded ceilings, but 1 to 6% fewer on other worn ones, and was slower. So it's tuned for pieces that have faded alike.
 - **Is the overlap allowance an area or a depth?** It's taken as an area, in mm², that the two whole outlines share. So a thin spike may reach further into its neighbor than a broad edge may.
-- **When are two pairs of stretches the same pair?** Here, when they share an edge on both fragments. So one stretch may still appear with several rival partners, and two fragments may appear again along other stretches.
+- **When are two pairs of stretches the same pair?** Here, when they share an edge on both fragments. So one stretch may still appear with several rival partners, and two fragments may appear again along other stretches. One shared edge is enough, so a false join that scores more can displace a true one that it barely overlaps. The alternative is to ask for most of both stretches, and list more near repeats.
 - **What is thickness for?** It's taken as one number for each fragment, and pieces that differ by more than a setting aren't compared. If backs have flaked off, set that to infinity.
 
 ## Rules that must always hold
@@ -12,7 +13,7 @@
 4. No fragment is matched with itself.
 5. The best joins come first, and a short table loses only the worst.
 6. Bad measurements are refused with a reason, and the table is left as it was.
-7. Pieces that broke apart are found again, however they lie on the tray, and even if their edges have crumbled a little.
+7. Pieces that broke apart are found again, however they lie on the tray, and even if their edges have crumbled a little. The search misses some, and README.md says how many.
 8. A row names edges that its outlines have, and keeps the limits on thickness, contact length, color and score.
 9. No input makes a call panic or go on forever.
 

@@ -27,22 +27,24 @@ int main() {
 ```
 It prints `Move fragment 1 by -100 mm`.
 
-- Lengths are in millimeters. Every outline is seen from the painted side, with the same axes, and may run either way round.
+- Lengths are in millimeters. Outlines in meters would pass for crumbs, and give an empty table.
+- Trace outlines to within about a quarter of a millimeter. With pixels of 1 mm, most joins were missed.
+- Every outline is seen from the painted side, with the same axes, and may run either way round.
 - A join rotates the moved fragment's points about the origin, and then shifts them. `fresco_place` does that to one point.
 - Bad input, such as a NaN or an outline that crosses itself, fails the whole call. `fresco_describe` says which fragment or setting it was, and why.
 - A call keeps no state, and uses every core. Several threads may call at once, each with its own table.
 
 | Setting | Default | Meaning |
 |-|-|-|
-| `sample_spacing` | 1 | The step between samples. Halving it finds more joins, in up to four times as long |
+| `sample_spacing` | 1 | The step between samples. Halving it takes up to four times as long. On worn edges, 0.5 found the most joins, and 0.25 or less found fewer, as the turns drown in the camera's noise |
 | `overlap_allowance` | 5 | The most area that two joined pieces may share, in mm² |
 | `max_gap` | 1 | The widest gap that counts as contact. Raise it for badly worn edges |
-| `max_chip_length` | 15 | The longest chip that a seam may pass over |
+| `max_chip_length` | 15 | The longest chip that a seam may pass over, in either piece, measured in a straight line |
 | `min_contact_length` | 25 | The least contact that a join needs |
-| `max_color_difference` | 20 | The most that the paint may differ on average, as a CIE 1976 ΔE |
+| `max_color_difference` | 20 | The most that the paint may differ on average, as a CIE 1976 ΔE. The search can miss a gentle break whose paint differs by over half of this, so raise it for faded or sooty pieces |
 | `max_thickness_difference` | 3 | The most that two thicknesses may differ |
 | `min_score` | 12 | The lowest score that's proposed. A score is the contact length, marked down for gaps, color and straightness |
-| `max_samples` | 20,000 | The most samples that an outline may need, which catches a mistake in the units. Anything over ten million counts as ten million |
+| `max_samples` | 20,000 | The most samples that an outline may need, which catches units that make the pieces too large. Anything over ten million counts as ten million |
 
 ## What's proved
 These hold for any input, as long as its pointers and sizes are true. They assume the claims of Stet's own library, and that a parallel loop gives a plain loop's result.
@@ -65,15 +67,16 @@ These hold for any input, as long as its pointers and sizes are true. They assum
 - **A row's overlap and edges** are compared with geometry that shares nothing with the library's, on simulated ceilings and on generated rubble, which has slivers, rings, spurs and repeated points.
 - **A row's gap** is compared with the distance between the outlines at the placement that it gives, on worn breaks with no chips. At the default spacing, they agree to within 0.08 mm.
 - **A row's contact length, color difference and score** are tested on seams with known answers, and by scaling the pieces and the settings together.
+- **Passing over chips** is tested with generated chips in either piece, whose walls slope, stand upright or are undercut.
 - **Drawing apart by at most half of `max_gap`.** A type rules out any larger share, and tests check how far the piece really moves.
-- **Finding the true joins.** The search tries only each pair's most promising stretches, so it can miss some. It has been tuned and tried on simulated ceilings, and not on real fragments. This is how many of a ceiling's n true joins were in the first n rows:
+- **Finding the true joins.** The search tries only each pair's most promising stretches, so it can miss some. It has been tried on simulated ceilings and on slabs with long straight sides, and not on real fragments. This is how many of a ceiling's n true joins were in the first n rows:
 
 | Ceiling | Pieces | Found |
 |-|-|-|
 | Clean breaks | 100 | 261 of 261 |
 | Wear up to 0.4 mm, and chips up to 3 mm deep | 500 | 1,379 of 1,411 |
-| The same, with no overlap allowed | 100 | 258 of 261 |
-| The same wear, all in one color | 100 | 214 of 261 |
-| Wear up to 1 mm and chips up to 4 mm, with a `max_gap` of 2 | 100 | 220 of 261 |
+| The same, with no overlap allowed | 100 | 257 of 261 |
+| The same wear, all in one color | 100 | 215 of 261 |
+| Wear up to 1 mm and chips up to 4 mm, with a `max_gap` of 2 | 100 | 222 of 261 |
 
-On four cores, 500 pieces of about 90 by 60 mm take 4 seconds, and 900 take 14 seconds and about 100 MB.
+On four cores, 500 pieces of about 90 by 60 mm take 6 seconds, and 900 take 18 seconds and under 100 MB.
