@@ -246,3 +246,11 @@ test "a spur that's traced again and again doesn't make a seam longer than itsel
   joins = checked_joins(shards, any_contact)
   expect not joins.is_empty() and joins.all(join => join.contact_length <= 23.0)
 }
+
+test "a stretch that's only a repeated point is beside its partner" {
+  sliver = Rubble { shape: :sliver, seed: 0, spur_tracings: 2, is_clockwise: true }
+  round = Rubble { ..sliver, shape: :round, spur_tracings: 4, repeats_a_point: true }
+  settings = Settings { ..any_contact, sample_spacing: 3.0, max_chip_length: 1e6 }
+  joins = checked_joins([sliver.shard(), round.shard()], settings)
+  expect joins is [join] and join.moved == Stretch { fragment: 1, first_edge: 0, last_edge: 0 }
+}

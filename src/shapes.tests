@@ -23,6 +23,7 @@ pub fn distance_to(outline: [Point], spot: Point) -> F64 {
   var least = F64.infinity()
   for k, start in outline {
     along = outline[(k + 1) % outline.size] - start
+    least = min(least, (start - spot).length())
     if along == Point.zero() { continue }
     share = ((spot - start).dot(along) / along.length_squared()).clamp(0.0, 1.0)
     least = min(least, (start + along * share - spot).length())
