@@ -1,23 +1,27 @@
 # Notes
 
 ## Open questions
-- **Are many pieces unevenly faded or sooty?** The search favors close colors, and can miss a join that keeps every limit: a perfect but gentle 150 mm break with a ΔE of 16.5 is missed at a `max_color_difference` of 20, and found at 30. Weighing color less in the search found a fifth more joins on faded ceilings, but 1 to 6% fewer on other worn ones, and was slower. So it's tuned for pieces that have faded alike.
-- **Is the overlap allowance an area or a depth?** It's taken as an area, in mm², that the two whole outlines share. So a thin spike may reach further into its neighbor than a broad edge may.
-- **When are two pairs of stretches the same pair?** Here, when they share an edge on both fragments. So one stretch may still appear with several rival partners, and two fragments may appear again along other stretches. One shared edge is enough, so a false join that scores more can displace a true one that it barely overlaps. The alternative is to ask for most of both stretches, and list more near repeats.
-- **What is thickness for?** It's taken as one number for each fragment, and pieces that differ by more than a setting aren't compared. If backs have flaked off, set that to infinity.
+- **May two loose fragments be listed twice in one placement?** One way of fitting two groups together is to appear once, but with no decisions the table is to be the first call's, which lists two fragments once for each stretch where they meet. So two loose fragments keep the first call's rows, less the rejected ones, whatever else has been decided. Their seams are only added up once either is in a larger group.
 
 ## Rules that must always hold
-1. No proposed join makes two pieces overlap by more than the allowance, at the seam or anywhere else.
-2. No proposed join needs a piece to be mirrored.
-3. Each pair of edge stretches appears at most once, in either order.
-4. No fragment is matched with itself.
+1. No proposed join makes any fragment of one group overlap any fragment of the other by more than the allowance, at the seam or anywhere else. A loose fragment is a group of one.
+2. Nothing is mirrored, in the table or the layout.
+3. Each pair of edge stretches appears at most once, in either order. So does each way of fitting two groups together, unless both are loose fragments.
+4. No fragment is matched with itself, and no group is joined to itself.
 5. The best joins come first, and a short table loses only the worst.
-6. Bad measurements are refused with a reason, and the table is left as it was.
+6. Bad measurements and bad decisions are refused with a reason, and every output is left as it was.
 7. Pieces that broke apart are found again, however they lie on the tray, and even if their edges have crumbled a little. The search misses some, and README.md says how many.
-8. A row names edges that its outlines have, and keeps the limits on thickness, contact length, color and score.
+8. A row names edges that its outlines have, and keeps the limits on thickness, contact length, color and score. Between groups, the last three apply to the totals of the seams whose fragments are alike in thickness.
 9. No input makes a call panic or go on forever.
+10. A rejected join never comes back: no row puts any two fragments, named or not, in the same placement as a rejected row does.
+11. The conservator's word stands. A confirmed row's fragments are in one group, whatever its overlap or misfit, and a group's lowest fragment names it and doesn't move.
+12. With no decisions, the second call's table is exactly the first call's.
 
 ## Other rules
+- The search is tuned for pieces that have faded alike.
+- The overlap allowance is an area, so a thin spike may reach further into its neighbor than a broad edge may.
+- Two joins are repeats if they share an edge on both fragments. So a stretch may appear with several rival partners, and a false join that scores more can displace a true one that it barely overlaps, until it's rejected.
+- Thickness only filters, and doesn't change a score.
 - In a join, the fragment with the lower number stays fixed, and the rotation is from -pi to pi.
 - A row's stretches leave out the last sample at each end of the seam, so joins on the two sides of a corner aren't taken for repeats.
 - Of two joins for the same pair of stretches, the one with the higher score is kept.
@@ -31,3 +35,6 @@
 - Contact is counted along the moved fragment's outline. A spur that's traced several times counts once.
 - A crumb with six samples or fewer is accepted, and joins nothing.
 - Gaps are measured between samples, so even a clean break shows one of up to about a twentieth of `sample_spacing`.
+- The first call doesn't read `same_placement_distance`, even to check it, so a caller that leaves it at 0 still works.
+- A ring's error is spread by least squares over its joins. So one wrong row also gives its neighbors a misfit, and a row that's confirmed twice counts twice.
+- The second call is refused if the layout has fewer entries than there are fragments, or the misfits fewer than there are confirmed rows. Spare entries are left as they were.
