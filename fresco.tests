@@ -92,7 +92,14 @@ test "the defaults are the ones in README.md" {
     max_thickness_difference: 3.0,
     min_score: 12.0,
     max_samples: 20_000,
+    same_placement_distance: 5.0,
   }
+}
+
+test "the first call doesn't read the setting that's for decisions" {
+  packed = pack(three_slabs())
+  unset = Settings { same_placement_distance: each(0.0, F64.nan()) }
+  expect ranked_joins(packed.fragments(), unset) == ranked_joins(packed.fragments(), Settings {})
 }
 
 test "an outline whose samples would fill the memory is refused, whatever max_samples is" {

@@ -1,5 +1,6 @@
 // The measurements that the workstation supplies, and why they may be refused.
 
+import ./decisions { Contradiction, FlawedRow }
 import ./geometry { Point, perimeter, signed_area }
 import ./overlap { crosses_itself }
 import ./paint { Color }
@@ -30,7 +31,13 @@ pub table Flaw   | description: Str {
 
 pub data FlawedFragment { fragment: Int, flaw: Flaw }
 
-pub type Problem = sizes_differ | bad_starts | bad_setting(Setting) | bad_fragment(FlawedFragment)
+pub type Problem =
+  | sizes_differ
+  | bad_starts
+  | bad_setting(Setting)
+  | bad_fragment(FlawedFragment)
+  | bad_row(FlawedRow)
+  | contradiction(Contradiction)
 
 pub Problem is Shown {
   fn text(self) -> Text {
@@ -39,6 +46,9 @@ pub Problem is Shown {
       :bad_starts => "the starts must rise from 0, and stay within the points"
       :bad_setting(setting) => "the setting {setting.name} is out of range"
       :bad_fragment(flawed) => "fragment {flawed.fragment} {flawed.flaw.description}"
+      :bad_row(flawed) => "{flawed.list.name} row {flawed.row} {flawed.flaw.description}"
+      :contradiction(rows) =>
+        "confirmed row {rows.confirmed} has the same placement as rejected row {rows.rejected}"
     }
   }
 }
@@ -95,10 +105,13 @@ pub spec fn is_sound(outline: [Point], thickness: F64, settings: Settings) -> Bo
     and has_area(outline)
 }
 
-// Returns the first reason that these fragments can't be matched with these settings.
+// Returns the first reason that these fragments can't be matched with these settings. The
+// setting that's only for decisions is checked with those.
 pub fn Fragments.problem(self, settings: Settings) -> Problem? {
   claim (result is none)
-    == (Setting.all.all(setting => settings.is_in_range(setting))
+    == (Setting.all.all(
+      setting => setting is :same_placement_distance or settings.is_in_range(setting)
+    )
       and @is_packed()
       and every fragment in 0..@count() {
         is_sound(@outline(fragment), @thicknesses[fragment], settings)
@@ -113,6 +126,7 @@ pub fn Fragments.problem(self, settings: Settings) -> Problem? {
   }
 
   for setting in Setting.all {
+    if setting is :same_placement_distance { continue }
     if not settings.is_in_range(setting) { return :bad_setting(setting) }
   }
 

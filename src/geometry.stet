@@ -35,6 +35,20 @@ pub fn Placement.then(self, next: Placement) -> Placement {
   }
 }
 
+// Returns the placement that undoes this one.
+pub fn Placement.inverse(self) -> Placement { Placement.taking(@shift, Point.zero(), -@rotation) }
+
+// Returns the furthest that any point lies from where the other placement puts it.
+pub fn Placement.distance_to(self, other: Placement, points: [Point]) -> F64 {
+  (turn, shift) = (@cos_sin() - other.cos_sin(), @shift - other.shift)
+  var furthest = 0.0
+  for each in points {
+    furthest = max(furthest, (each.rotate(turn) + shift).length())
+  }
+
+  furthest
+}
+
 // Returns the angle through which one direction turns to become another, from -pi to pi.
 pub fn angle_between(from: Point, to: Point) -> F64 { from.cross(to).atan2(from.dot(to)) }
 

@@ -30,3 +30,16 @@ test "two placements make one" (first: i16, second: i16) {
   expect (both.apply(spots)[0] - other.apply(one.apply(spots))[0]).length() < 1e-9
   expect -pi <= both.rotation <= pi
 }
+
+test "a placement and its inverse move nothing" (degrees: i16, x: i16, y: i16) {
+  placement = Placement { rotation: F64(degrees).to_radians(), shift: point(F64(x), F64(y)) }
+  spot = point(7.0, -2.0)
+  expect (placement.inverse().apply(placement.apply([spot]))[0] - spot).length() < 1e-9
+}
+
+test "two placements are as far apart as the point that differs most" {
+  shifted = Placement { rotation: 0.0, shift: point(1.0, 0.0) }
+  turned = Placement { rotation: pi, shift: point(1.0, 0.0) }
+  expect shifted.distance_to(turned, rectangle(0.0, 0.0, 3.0, 4.0)).is_near(10.0, 1e-12)
+  expect turned.distance_to(turned, rectangle(0.0, 0.0, 3.0, 4.0)) == 0.0
+}

@@ -23,6 +23,9 @@ pub data Settings {
   // samples, so this catches a mistake in the units before it takes hours. Anything over ten
   // million counts as ten million.
   max_samples: Int = 20_000,
+  // Two placements of a pair of fragments are the same if, with the lower-numbered one held still,
+  // no point of the other differs by more than this. find_joins doesn't read it.
+  same_placement_distance: F64 = 5.0,
 }
 
 pub type Setting =
@@ -35,6 +38,7 @@ pub type Setting =
   | max_thickness_difference
   | min_score
   | max_samples
+  | same_placement_distance
 
 // Every test here is false of a NaN.
 pub fn Settings.is_in_range(self, setting: Setting) -> Bool {
@@ -48,5 +52,6 @@ pub fn Settings.is_in_range(self, setting: Setting) -> Bool {
     :max_thickness_difference => 0.0 <= @max_thickness_difference
     :min_score => 0.0 <= @min_score < F64.infinity()
     :max_samples => 0 < @max_samples
+    :same_placement_distance => 0.0 < @same_placement_distance < F64.infinity()
   }
 }
