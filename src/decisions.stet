@@ -4,6 +4,7 @@ import math { pi }
 import ./fragments { Fragments, Problem }
 import ./geometry { Placement }
 import ./join { Join }
+import ./overlap { shared_area }
 import ./settings { Settings }
 
 // The rows that the conservator has tried. Only a row's two fragments, which may be in either
@@ -46,10 +47,19 @@ pub spec fn Link.is_within(self, count: Int) -> Bool {
   0 <= @fixed < count and 0 <= @moved < count and @fixed != @moved
 }
 
+pub fn Link.reversed(self) -> Link {
+  Link { fixed: @moved, moved: @fixed, placement: @placement.inverse() }
+}
+
 // Returns the same link, with the lower-numbered fragment held still.
 pub fn Link.in_order(self) -> Link {
-  if @fixed < @moved { return self }
-  Link { fixed: @moved, moved: @fixed, placement: @placement.inverse() }
+  if @fixed < @moved { self } else { @reversed() }
+}
+
+pub fn Link.overlap(self, fragments: Fragments) -> F64 {
+  proved require fragments.is_packed() and @is_within(fragments.count())
+
+  shared_area(fragments.outline(@fixed), @placement.apply(fragments.outline(@moved)))
 }
 
 // Says whether two links put the same two fragments in the same placement.

@@ -14,8 +14,13 @@ pub fn point(x: F64, y: F64) -> Point { vectors.vec2(x, y) }
 // Unlike a matrix, it has no way to mirror or scale a piece.
 pub data Placement { rotation: F64, shift: Point }
 
+// The placement that moves nothing.
+pub const unmoved = Placement { rotation: 0.0, shift: point(0.0, 0.0) }
+
 // Returns the rotation's cosine and sine, as `rotate` takes them.
 pub fn Placement.cos_sin(self) -> Point { point(@rotation.cos(), @rotation.sin()) }
+
+pub fn Placement.place(self, spot: Point) -> Point { spot.rotate(@cos_sin()) + @shift }
 
 pub fn Placement.apply(self, points: [Point]) -> List<Point> {
   cos_sin = @cos_sin()
@@ -74,4 +79,29 @@ pub fn signed_area(outline: [Point]) -> F64 {
   }
 
   doubled / 2.0
+}
+
+// A circle that holds a whole outline.
+pub data Disc { center: Point, radius: F64 }
+
+// Its center is the outline's own, however finely each part is traced.
+pub fn Disc.around(outline: [Point]) -> Disc {
+  var center = Point.zero(), radius = 0.0
+  length = perimeter(outline)
+  for edge, start in outline {
+    end = edge_end(outline, edge)
+    center += start.mix(end, 0.5) * ((end - start).length() / length)
+  }
+
+  for each in outline { radius = max(radius, (each - center).length()) }
+  Disc { center, radius }
+}
+
+pub fn Disc.placed(self, placement: Placement) -> Disc {
+  Disc { ..self, center: placement.place(@center) }
+}
+
+// Says whether there's more than this gap between two discs.
+pub fn Disc.is_clear_of(self, other: Disc, gap: F64) -> Bool {
+  (@center - other.center).length() > @radius + other.radius + gap
 }

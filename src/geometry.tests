@@ -43,3 +43,14 @@ test "two placements are as far apart as the point that differs most" {
   expect shifted.distance_to(turned, rectangle(0.0, 0.0, 3.0, 4.0)).is_near(10.0, 1e-12)
   expect turned.distance_to(turned, rectangle(0.0, 0.0, 3.0, 4.0)) == 0.0
 }
+
+test "a disc holds its outline, and lies the same however that's placed" (seed: u32, degrees: i16) {
+  var rng = random.new(seed)
+  outline = star(edit rng, 9)
+  disc = Disc.around(outline)
+  expect outline.all(each => (each - disc.center).length() <= disc.radius)
+
+  placement = Placement { rotation: F64(degrees).to_radians(), shift: point(300.0, -40.0) }
+  expect (Disc.around(placement.apply(outline)).center - disc.placed(placement).center).length()
+    < 1e-9
+}

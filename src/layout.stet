@@ -1,0 +1,82 @@
+// Links fragments into groups by the confirmed rows, and lays each group out.
+
+import ./decisions { Link }
+import ./fragments { Fragments }
+import ./geometry { Disc, Placement, unmoved }
+
+// Where a fragment lies.
+pub data LaidFragment {
+  // The lowest fragment of its group, which stays where it is. A loose fragment is a group of one.
+  group: Int,
+  // Takes the fragment's points, as they were given, to their place in the group.
+  placement: Placement,
+  // The largest area in mm² that it shares with another fragment of the group.
+  overlap: F64,
+}
+
+// Each list has an item for each fragment.
+pub type Layout {
+  pub readonly fragments: Fragments,
+  pub readonly groups: List<Int>,
+  pub readonly placements: List<Placement>,
+  // Where each fragment lies in its group.
+  pub readonly discs: List<Disc>,
+}
+
+pub fn Layout.new(fragments: Fragments, confirmed: [Link]) -> Layout {
+  (groups, placements) = chained(fragments.count(), confirmed)
+  discs = List.filled_by(fragments.count(), fragment => {
+    Disc.around(fragments.outline(fragment)).placed(placements[fragment])
+  })
+
+  Layout { fragments, groups, placements, discs }
+}
+
+// Returns each fragment's group and placement, by the links that don't close a ring.
+fn chained(count: Size, links: [Link]) -> (List<Int>, List<Placement>) {
+  var groups = List.filled_by(count, fragment => fragment)
+  var placements = List.filled(count, unmoved)
+  for written in links {
+    if groups[written.fixed] == groups[written.moved] { continue }
+    link = if groups[written.fixed] < groups[written.moved] { written } else { written.reversed() }
+    (kept, absorbed) = (groups[link.fixed], groups[link.moved])
+    motion = motion_of(link, placements)
+    for fragment in 0..count {
+      if groups[fragment] == absorbed {
+        groups[fragment] = kept
+        placements[fragment] = placements[fragment].then(motion)
+      }
+    }
+  }
+
+  (groups, placements)
+}
+
+// Returns how the moved fragment's whole group has to move to make a link.
+fn motion_of(link: Link, placements: [Placement]) -> Placement {
+  placements[link.moved].inverse().then(link.placement).then(placements[link.fixed])
+}
+
+// Returns how two fragments lie when the moved one's group has made a motion.
+pub fn Layout.link(self, fixed: Int, moved: Int, motion: Placement) -> Link {
+  placement = @placements[moved].then(motion).then(@placements[fixed].inverse())
+  Link { fixed, moved, placement }
+}
+
+// Returns the furthest that any point of a link's moved fragment lies from where the link puts it.
+pub fn Layout.misfit(self, link: Link) -> F64 {
+  laid = @link(link.fixed, link.moved, unmoved)
+  laid.placement.distance_to(link.placement, @fragments.outline(link.moved))
+}
+
+pub fn Layout.laid_fragment(self, fragment: Int) -> LaidFragment {
+  var overlap = 0.0
+  for other, group in @groups {
+    if other == fragment or group != @groups[fragment] { continue }
+    if @discs[fragment].is_clear_of(@discs[other], 0.0) { continue }
+    link = @link(min(fragment, other), max(fragment, other), unmoved)
+    overlap = max(overlap, link.overlap(@fragments))
+  }
+
+  LaidFragment { group: @groups[fragment], placement: @placements[fragment], overlap }
+}
