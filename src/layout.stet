@@ -3,6 +3,7 @@
 import ./decisions { Link }
 import ./fragments { Fragments }
 import ./geometry { Disc, Placement, unmoved }
+import ./rings { spread_errors }
 
 // Where a fragment lies.
 pub data LaidFragment {
@@ -24,12 +25,24 @@ pub type Layout {
 }
 
 pub fn Layout.new(fragments: Fragments, confirmed: [Link]) -> Layout {
-  (groups, placements) = chained(fragments.count(), confirmed)
-  discs = List.filled_by(fragments.count(), fragment => {
-    Disc.around(fragments.outline(fragment)).placed(placements[fragment])
-  })
+  count = fragments.count()
+  discs = List.filled_by(count, fragment => Disc.around(fragments.outline(fragment)))
+  var (groups, placements) = chained(count, confirmed)
+  for group in 0..count {
+    close_rings(members_of(group, groups), confirmed, discs, edit placements)
+  }
 
-  Layout { fragments, groups, placements, discs }
+  laid_discs = List.filled_by(count, fragment => discs[fragment].placed(placements[fragment]))
+  Layout { fragments, groups, placements, discs: laid_discs }
+}
+
+pub fn members_of(group: Int, groups: [Int]) -> List<Int> {
+  var members = List<Int>()
+  for fragment, each in groups {
+    if each == group { members.push(fragment) }
+  }
+
+  members
 }
 
 // Returns each fragment's group and placement, by the links that don't close a ring.
@@ -50,6 +63,18 @@ fn chained(count: Size, links: [Link]) -> (List<Int>, List<Placement>) {
   }
 
   (groups, placements)
+}
+
+fn close_rings(members: [Int], confirmed: [Link], discs: [Disc], edit placements: [Placement]) {
+  links = confirmed.filter_map(link => {
+    Link { ..link, fixed: try members.find(link.fixed), moved: try members.find(link.moved) }
+  })
+
+  // It takes one link for each fragment but the first to hold a group together.
+  if members.is_empty() or links.size < members.size { return }
+  chain = members.map(member => placements[member])
+  spread = spread_errors(links, members.map(member => discs[member]), chain)
+  for at, member in members { placements[member] = spread[at] }
 }
 
 // Returns how the moved fragment's whole group has to move to make a link.

@@ -1,5 +1,6 @@
-import ./geometry { signed_area }
-import ./pieces { a_b_c, shift }
+import random
+import ./geometry { point, signed_area }
+import ./pieces { a_b_c, piece, shift }
 import ./rubble { Rubble }
 import ./shapes { clipped_area }
 import ./slabs { Shard, pack, somewhere_on_a_tray }
@@ -73,5 +74,115 @@ test "links that agree are laid out as they say, in any order" (pile: [Rubble; 6
     }
 
     expect each.overlap.is_near(overlap, 1e-5)
+  }
+}
+
+fn squares(count: Size) -> List<Shard> {
+  List.filled(count, piece([(0, 0), (40, 0), (40, 40), (0, 40)]))
+}
+
+fn beside(fixed: Int, moved: Int, x: F64, y: F64) -> Link {
+  Link { fixed, moved, placement: shift(x, y) }
+}
+
+const open_ring = [
+  beside(0, 1, 40.0, 0.0),
+  beside(1, 2, 0.0, 40.0),
+  beside(2, 3, -42.0, 0.0),
+  beside(0, 3, 0.0, 40.0),
+]
+
+test "a ring's error is spread over its joins, and no others" {
+  (laid, misfits) = lay_out(squares(5), open_ring[..] + [beside(2, 4, 40.0, 0.0)])
+  expect laid.all(each => each.group == 0) and laid[0].placement == unmoved
+  expect misfits[..4].all(misfit => 0.4 < misfit < 0.8) and misfits[4] < 1e-6
+
+  // This measures a misfit as the workstation would.
+  corners = squares(1)[0].outline
+  for at, link in open_ring {
+    wanted = laid[link.fixed].placement.apply(link.placement.apply(corners))
+    given = laid[link.moved].placement.apply(corners)
+    misses = List.filled_by(4, k => (wanted[k] - given[k]).length())
+    expect misses.max() is some(furthest) and furthest.is_near(misfits[at], 1e-9)
+  }
+}
+
+test "a ring is laid out the same, whichever way round and in whatever order it's written" {
+  (start, turned) = (each(0..4), each(0..4))
+  var links = open_ring[start..] + open_ring[..start]
+  links[turned] = links[turned].reversed()
+  (usual, laid) = (lay_out(squares(4), open_ring).0, lay_out(squares(4), links).0)
+  for at in 0..4 {
+    expect laid[at].placement.distance_to(usual[at].placement, squares(1)[0].outline) < 1e-6
+  }
+}
+
+test "two rows for one pair meet halfway" {
+  (laid, misfits) = lay_out(squares(2), [beside(0, 1, 40.0, 0.0), beside(1, 0, -43.0, 0.0)])
+  expect (laid[1].placement.shift - point(41.5, 0.0)).length() < 1e-6
+  expect misfits.all(misfit => misfit.is_near(1.5, 1e-6))
+}
+
+test "a long ring's error reaches all of its joins" {
+  sides = [point(40.0, 0.0), point(0.0, 40.0), point(-40.0, 0.0), point(0.0, -40.0)]
+  var links =
+    List.filled_by(200, at => beside(at, (at + 1) % 200, sides[at / 50].x, sides[at / 50].y))
+  links[17].placement.shift.y += 10.0
+  expect lay_out(squares(200), links).1.all(misfit => misfit < 0.06)
+}
+
+// Links a 10 by 10 grid of squares. Each link is off by up to this much in x, in y and in degrees.
+fn grid_links(seed: Int, error: F64) -> List<Link> {
+  var rng = random.new(seed), links = List<Link>()
+  for at in 0..100 {
+    if at % 10 < 9 { links.push(beside(at, at + 1, 40.0, 0.0)) }
+    if at < 90 { links.push(beside(at, at + 10, 0.0, 40.0)) }
+  }
+
+  for edit link in links {
+    off = List.filled_by(3, _ => error * (2.0 * rng.float() - 1.0))
+    link.placement = Placement {
+      rotation: off[2].to_radians(),
+      shift: link.placement.shift + point(off[0], off[1]),
+    }
+  }
+
+  rng.shuffle(edit links)
+  links
+}
+
+test "small errors don't add up across a large group" {
+  links = grid_links(each(0..5), 0.3)
+  expect lay_out(squares(100), links).1.all(misfit => misfit < 0.7)
+}
+
+test "the greatest misfit shows where a wrong row is, even if the group was chained by it" {
+  (x, do_touch) = each((60.0, true), (320.0, false))
+  placement = Placement.taking(point(20.0, 20.0), point(x, 30.0), each(0.0, 1.5, 3.0))
+  wrong = Link { fixed: each(0, 44, 77), moved: 45, placement }
+  links = [wrong][..] + grid_links(each(0..2), 0.1)
+  worst = lay_out(squares(100), links).1.find_max_by(misfit => misfit) else never
+
+  // A row that holds its pieces far apart is a lever, and may strain the next row more than itself.
+  ends = [links[worst].fixed, links[worst].moved]
+  expect if do_touch { worst == 0 } else { ends.has(wrong.fixed) or ends.has(wrong.moved) }
+}
+
+test "links that disagree wildly still give a rigid layout" (
+  rows: [(Number, Number, i16, i16, i8)],
+) {
+  links = rows.filter(row => row.0 != row.1).map(((fixed, moved, x, y, turn)) => {
+    Link {
+      fixed,
+      moved,
+      placement: Placement { ..shift(F64(x), F64(y)), rotation: F64(turn) / 41.0 },
+    }
+  })
+
+  (laid, misfits) = lay_out(squares(6), links)
+  expect misfits.all(misfit => misfit.is_finite())
+  for at, each in laid {
+    expect each.group == lowest_reached(at, links) and laid[each.group].placement == unmoved
+    expect signed_area(each.placement.apply(squares(1)[0].outline)).is_near(1600.0, 1e-6)
   }
 }

@@ -1,0 +1,145 @@
+// Spreads the error of a group's rings over its joins, by least squares.
+//
+// Each link is a spring, whose energy is about the mean square of how far its two fragments lie
+// from where it wants them. A step is a shift in x, a shift in y and a small rotation about a
+// fragment's center. Each round finds every fragment's step at once, since moving one at a time
+// would take thousands of rounds to pass an error along a long ring.
+
+import vectors { Vec3, vec3 }
+import ./decisions { Link }
+import ./geometry { Disc, Placement, Point, unmoved }
+
+// Links that nearly agree settle in three or four rounds. A wrong one takes more.
+const max_rounds = 30
+
+// A step that overshoots, as one may for a wrong link, is tried again at these shares.
+const step_shares = [1.0, 0.5, 0.25, 0.1, 0.01]
+
+// Nothing else keeps the whole group from drifting.
+const damping = 1e-12
+
+// Solving stops when the squared forces have fallen to this share of what they were.
+const tolerance = 1e-12
+
+type Step = Vec3<F64>
+
+type Spring {
+  fixed: Int,
+  moved: Int,
+  // From each fragment's center to the spring's end, which is halfway to the other's center.
+  fixed_arm: Point,
+  moved_arm: Point,
+  // Turns a rotation into a length. It's about how far the fragments' points are from the spring.
+  radius: F64,
+  // How far the link is from being kept, in x, in y and in rotation times the radius.
+  strain: Vec3<F64>,
+}
+
+// Returns placements that come closest to keeping all the links. The first fragment doesn't move.
+// The discs are around the outlines as they were given.
+pub fn spread_errors(
+  links: [Link],
+  discs: [Disc],
+  take placements: List<Placement>,
+) -> List<Placement> {
+  for _ in 0..max_rounds { placements = improved(links, discs, placements) else break }
+
+  back = placements[0].inverse()
+  List.filled_by(placements.size, at => if at == 0 { unmoved } else { placements[at].then(back) })
+}
+
+// Returns placements that strain the links less, by a step of Gauss and Newton's method.
+fn improved(links: [Link], discs: [Disc], placements: [Placement]) -> List<Placement>? {
+  springs = links.map(link => Spring(link, discs, placements))
+  energy = springs.sum(spring => spring.strain.length_squared())
+  steps = relaxing_steps(springs, placements.size)
+  for share in step_shares {
+    next = List.filled_by(placements.size, at => {
+      (center, step) = (discs[at].placed(placements[at]).center, steps[at] * share)
+      placements[at].then(Placement.taking(center, center + step.xy(), step.z))
+    })
+
+    if links.sum(link => Spring(link, discs, next).strain.length_squared()) < energy { return next }
+  }
+
+  none
+}
+
+fn Spring.new(link: Link, discs: [Disc], placements: [Placement]) -> Spring {
+  (fixed, moved) = (discs[link.fixed], discs[link.moved])
+  (to_fixed, to_moved) = (placements[link.fixed], placements[link.moved])
+  half_way = (moved.placed(link.placement).center - fixed.center) / 2.0
+  radius = (half_way.length_squared() + (fixed.radius.powi(2) + moved.radius.powi(2)) / 4.0).sqrt()
+
+  // This takes the fixed fragment's side of the link to where the moved one would have it.
+  from_moved = link.placement.inverse().then(to_moved)
+  end = fixed.center + half_way
+  (fixed_end, moved_end) = (to_fixed.place(end), from_moved.place(end))
+  Spring {
+    fixed: link.fixed,
+    moved: link.moved,
+    fixed_arm: fixed_end - to_fixed.place(fixed.center),
+    moved_arm: moved_end - to_moved.place(moved.center),
+    radius,
+    strain: Vec3.of(moved_end - fixed_end, radius * from_moved.then(to_fixed.inverse()).rotation),
+  }
+}
+
+// Returns the strain that these steps would add.
+fn Spring.stretch(self, steps: [Step]) -> Vec3<F64> {
+  (fixed, moved) = (steps[@fixed], steps[@moved])
+  turning = @moved_arm.perpendicular() * moved.z - @fixed_arm.perpendicular() * fixed.z
+  Vec3.of(moved.xy() - fixed.xy() + turning, @radius * (moved.z - fixed.z))
+}
+
+// Adds the force and the torque with which a strain pulls on each of the two fragments.
+fn Spring.pull(self, strain: Vec3<F64>, edit forces: [Step]) {
+  forces[@fixed] += Vec3.of(strain.xy(), @fixed_arm.cross(strain.xy()) + @radius * strain.z)
+  forces[@moved] -= Vec3.of(strain.xy(), @moved_arm.cross(strain.xy()) + @radius * strain.z)
+}
+
+// Returns the steps that would balance all the forces, by conjugate gradients.
+fn relaxing_steps(springs: [Spring], count: Size) -> List<Step> {
+  var steps = List.filled(count, Step.zero()), forces = copy steps, stiffness = copy steps
+  for spring in springs {
+    spring.pull(spring.strain, edit forces)
+    twist = spring.radius * spring.radius
+    stiffness[spring.fixed] += vec3(1.0, 1.0, twist + spring.fixed_arm.length_squared())
+    stiffness[spring.moved] += vec3(1.0, 1.0, twist + spring.moved_arm.length_squared())
+  }
+
+  var direction = List.filled_by(count, at => forces[at].over(stiffness[at]))
+  var imbalance = dot(forces, direction)
+  enough = imbalance * tolerance
+
+  // Without rounding, it would take at most a pass for each of the three unknowns of a fragment.
+  for _ in 0..10 * count {
+    if not imbalance > enough { break }
+    var change = List.filled_by(count, at => direction[at].times(stiffness[at]) * -damping)
+    for spring in springs { spring.pull(spring.stretch(direction), edit change) }
+
+    distance = -imbalance / dot(direction, change)
+    for at in 0..count {
+      steps[at] += direction[at] * distance
+      forces[at] += change[at] * distance
+    }
+
+    downhill = List.filled_by(count, at => forces[at].over(stiffness[at]))
+    left = dot(forces, downhill)
+    for at in 0..count {
+      direction[at] = downhill[at] + direction[at] * (left / imbalance)
+    }
+
+    imbalance = left
+  }
+
+  steps
+}
+
+fn dot(first: [Step], second: [Step]) -> F64 {
+  proved require first.size == second.size
+
+  var total = 0.0
+  for at, each in first { total += each.dot(second[at]) }
+  total
+}
