@@ -4,9 +4,13 @@
 // A panic would abort the workstation.
 must not panic
 
+import parallel
+import ./src/assembler { Assembler }
+import ./src/decisions { Decisions, Link }
 import ./src/fragments { Fragments, Problem }
 import ./src/geometry { Placement, Point }
 import ./src/join { Join, has_no_repeats, has_ties_in_order, is_ranked, rank }
+import ./src/layout { LaidFragment }
 import ./src/matcher { Matcher, is_allowed }
 import ./src/settings { Settings }
 
@@ -46,10 +50,32 @@ export fn find_joins(fragments: Fragments, settings: Settings, edit rows: [Join]
       and identical(rows[..result.written], all[..result.written])
   }
 
-  joins = ranked_joins(fragments, settings)
-  written = min(joins.size, rows.size)
-  rows[..written].copy_from(joins[..written])
-  Counts { written, found: joins.size }
+  fill_table(ranked_joins(fragments, settings), edit rows)
+}
+
+// Carries on from the conservator's decisions. It lays out the groups that the confirmed rows make,
+// and fills the start of `rows` with possible joins between the groups, best first.
+//
+// `layout` gets an entry for each fragment. `misfits` gets one for each confirmed row, which is the
+// furthest that any point of its moved fragment lies, in the layout, from where the row puts it.
+// Spare entries and rows are left as they were, and so are all of them if the call fails. No output
+// may share memory with another argument, so copy the rows that are decided out of the table.
+export fn assemble(
+  fragments: Fragments,
+  settings: Settings,
+  decisions: Decisions,
+  edit layout: [LaidFragment],
+  edit misfits: [F64],
+  edit rows: [Join],
+) -> Counts fails Problem {
+  if decisions.problem(fragments, settings) is some(problem) { fail problem }
+  if layout.size < fragments.count() or misfits.size < decisions.confirmed.size { fail :no_room }
+
+  assembler = Assembler(fragments, settings, decisions)
+  laid = parallel.filled_by(fragments.count(), at => assembler.layout.laid_fragment(at))
+  layout[..laid.size].copy_from(laid)
+  for at, row in decisions.confirmed { misfits[at] = assembler.layout.misfit(Link.of(row)) }
+  fill_table(assembler.ranked_joins(), edit rows)
 }
 
 // Returns where a placement puts one of the moved fragment's points.
@@ -66,6 +92,12 @@ export fn place(placement: Placement, point: Point) -> Point {
 
 // Says in English why a call was refused.
 export fn describe(problem: Problem) -> Text { "{problem}" }
+
+fn fill_table(joins: [Join], edit rows: [Join]) -> Counts {
+  written = min(joins.size, rows.size)
+  rows[..written].copy_from(joins[..written])
+  Counts { written, found: joins.size }
+}
 
 fn ranked_joins(fragments: Fragments, settings: Settings) -> List<Join> {
   claim fails == (fragments.problem(settings) is not none)

@@ -1,4 +1,5 @@
 import math { pi }
+import ./src/decisions { FlawedRow }
 import ./src/fragments { FlawedFragment }
 import ./src/geometry { point }
 import ./src/join { Stretch }
@@ -79,6 +80,7 @@ test describe {
   :sizes_differ          => "there must be a color for each point, and a thickness for each start"
   :bad_starts            => "the starts must rise from 0, and stay within the points"
   :bad_setting(:max_gap) => "the setting max_gap is out of range"
+  :bad_row(FlawedRow { list: :rejected, row: 3, flaw: :same_fragment }) => "rejected row 3 names one fragment twice"
 }
 
 test "the defaults are the ones in README.md" {

@@ -38,6 +38,7 @@ pub type Problem =
   | bad_fragment(FlawedFragment)
   | bad_row(FlawedRow)
   | contradiction(Contradiction)
+  | no_room
 
 pub Problem is Shown {
   fn text(self) -> Text {
@@ -49,6 +50,8 @@ pub Problem is Shown {
       :bad_row(flawed) => "{flawed.list.name} row {flawed.row} {flawed.flaw.description}"
       :contradiction(rows) =>
         "confirmed row {rows.confirmed} has the same placement as rejected row {rows.rejected}"
+      :no_room =>
+        "the layout needs an entry for each fragment, and the misfits one for each confirmed row"
     }
   }
 }

@@ -25,6 +25,8 @@ pub type Layout {
 }
 
 pub fn Layout.new(fragments: Fragments, confirmed: [Link]) -> Layout {
+  from fragments
+
   count = fragments.count()
   discs = List.filled_by(count, fragment => Disc.around(fragments.outline(fragment)))
   var (groups, placements) = chained(count, confirmed)

@@ -17,9 +17,9 @@ import ./settings { Settings }
 const clearances: List<Clearance> = [0.0, 0.03, 0.06, 0.12, 0.2, 0.3, 0.5]
 
 pub type Matcher {
-  fragments: Fragments,
-  settings: Settings,
-  rims: List<Rim>,
+  pub readonly fragments: Fragments,
+  pub readonly settings: Settings,
+  pub readonly rims: List<Rim>,
   signatures: List<Signature>,
 }
   claim @fragments.is_packed() and @rims.size == @signatures.size == @fragments.count()
@@ -141,8 +141,29 @@ fn Matcher.joins_between(self, fixed: Int, moved: Int) -> List<Join> {
     }
   }
 
-  thickness_difference = (@fragments.thicknesses[fixed] - @fragments.thicknesses[moved]).abs()
-  if not thickness_difference <= @settings.max_thickness_difference { return [] }
+  without_repeats(@proposals(fixed, moved))
+}
+
+// Returns the join of each seed that's allowed, repeats and all.
+pub fn Matcher.proposals(self, fixed: Int, moved: Int) -> List<Join> {
+  proved require 0 <= fixed < moved < @fragments.count()
+
+  claim every join in result {
+    join.fixed.fragment == fixed
+      and join.moved.fragment == moved
+      and is_allowed(join, @fragments, @settings)
+  }
+
+  claim if is_as_thick(@fragments, fixed, moved, @settings) {
+    every seed in find_seeds(@signatures[fixed], @signatures[moved]) {
+      if @pair(fixed, moved).fit(seed) is some(seam)
+          and @propose(fixed, moved, seam) is some(join) {
+        any row in result { identical(row, join) }
+      }
+    }
+  }
+
+  if not @are_as_thick(fixed, moved) { return [] }
 
   seeds = find_seeds(@signatures[fixed], @signatures[moved])
   var joins = List<Join>()
@@ -158,7 +179,14 @@ fn Matcher.joins_between(self, fixed: Int, moved: Int) -> List<Join> {
     if @propose(fixed, moved, seam) is some(join) { joins.push(join) }
   }
 
-  without_repeats(joins)
+  joins
+}
+
+pub fn Matcher.are_as_thick(self, one: Int, other: Int) -> Bool {
+  proved require 0 <= one < @fragments.count() and 0 <= other < @fragments.count()
+
+  (@fragments.thicknesses[one] - @fragments.thicknesses[other]).abs()
+    <= @settings.max_thickness_difference
 }
 
 spec fn Matcher.has_samples(self, fragment: Int) -> Bool {

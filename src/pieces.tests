@@ -27,10 +27,10 @@ pub fn decided(fixed: Int, moved: Int, placement: Placement) -> Join {
     fixed: Stretch { fragment: fixed, first_edge: -7, last_edge: 999 },
     moved: Stretch { fragment: moved, first_edge: 999, last_edge: -7 },
     placement,
-    score: F64.nan(),
-    contact_length: F64.nan(),
-    mean_gap: F64.nan(),
-    color_difference: F64.nan(),
-    overlap: F64.nan(),
+    score: F64.infinity(),
+    contact_length: F64.infinity(),
+    mean_gap: F64.infinity(),
+    color_difference: F64.infinity(),
+    overlap: F64.infinity(),
   }
 }

@@ -1,0 +1,130 @@
+import ../fresco { Counts, assemble, describe, find_joins }
+import ../src/decisions { Decisions }
+import ../src/geometry { Placement, unmoved }
+import ../src/join { Join }
+import ../src/layout { LaidFragment }
+import ../src/pieces { a_b_c, decided, shift }
+import ../src/rubble { Rubble }
+import ../src/settings { Settings }
+import ../src/slabs { Shard, broken_slab, pack }
+import ./rounds { blank_round, round_of }
+
+fn first_call(shards: [Shard], settings: Settings = Settings {}) -> List<Join> {
+  packed = pack(shards)
+  var rows = blank_round(0, 0, 1000).rows
+  rows.truncate(find_joins(packed.fragments(), settings, edit rows).written)
+  rows
+}
+
+fn is_about(placement: Placement, wanted: Placement) -> Bool {
+  (placement.shift - wanted.shift).length() <= 0.5
+    and placement.rotation.is_near(wanted.rotation, 0.02)
+}
+
+test "with no decisions, nothing moves, and the table is the first call's" {
+  a_b = a_b_c()[..2]
+  round = round_of(a_b)
+  expect round.rows == first_call(a_b) and is_about(round.rows[0].placement, shift(-100.0, 0.0))
+  expect round.layout
+    == [0, 1].map(group => LaidFragment { group, placement: unmoved, overlap: 0.0 })
+}
+
+type Pile = List<Rubble> where it.size <= 5
+
+const any_contact = Settings { min_score: 0.0, min_contact_length: 1.0 }
+
+test "with no decisions, any rubble gets the first call's table" (pile: Pile) {
+  shards = pile.map(rubble => rubble.shard())
+  expect round_of(shards, settings: any_contact).rows == first_call(shards, any_contact)
+}
+
+test "two loose fragments keep a row for each stretch where they meet" {
+  (lower, whole) = broken_slab(1)
+  (shards, settings) = ([lower, whole.chipped(37, 43)], Settings { max_chip_length: 3.0 })
+  rows = round_of(shards, settings: settings).rows
+  expect rows == first_call(shards, settings)
+  expect rows.count(row => is_about(row.placement, unmoved)) == 2
+}
+
+test "a confirmed row makes a group, and isn't proposed again" {
+  a_b = a_b_c()[..2]
+  row = first_call(a_b)[0]
+  round = round_of(a_b, [row])
+  expect round.layout.all(each => each.group == 0) and round.layout[0].placement == unmoved
+  expect round.layout[1].placement.distance_to(row.placement, a_b[1].outline) < 1e-12
+  expect round.misfits is [misfit] and misfit < 1e-12 and round.rows.is_empty()
+}
+
+test "a rejected row doesn't come back, whichever way round it's written" {
+  a_b = a_b_c()[..2]
+  all = first_call(a_b)
+  rows = round_of(a_b, rejected: [each(all[0], decided(1, 0, shift(100.0, 0.0)))]).rows
+  expect rows.all(row => row.placement.distance_to(all[0].placement, a_b[1].outline) > 5.0)
+  expect all[1..].all(row => rows.has(row))
+}
+
+test "a rejected row no longer displaces its repeats" {
+  (lower, upper) = broken_slab(1)
+  shards = [lower.sawn(100.0), upper.sawn(60.0)]
+  all = first_call(shards, any_contact)
+  expect all.any(best => {
+    round_of(shards, [], [best], any_contact).rows
+      .any(row => row.repeats(best) and not all.has(row))
+  })
+}
+
+test "a refusal says why, and leaves every output alone" {
+  packed = pack(a_b_c()[..2])
+  good = decided(0, 1, shift(-100.0, 0.0))
+  wild = decided(0, 1, Placement { ..good.placement, rotation: F64.nan() })
+  cases: List<(List<Join>, List<Join>, Text)> = [
+    ([good, decided(0, 2, unmoved)], [], "confirmed row 1 names a fragment that isn't there"),
+    ([], [decided(1, 1, unmoved)], "rejected row 0 names one fragment twice"),
+    ([wild], [], "confirmed row 0 has a placement that isn't finite"),
+    (
+      [good],
+      [decided(0, 1, shift(-97.0, 0.0))],
+      "confirmed row 0 has the same placement as rejected row 0",
+    ),
+  ]
+
+  (confirmed, rejected, reason) = cases[each(0..4)]
+  decisions = Decisions { confirmed, rejected }
+  var round = blank_round(2, 2, 4), said = ""
+  _ = assemble(
+    packed.fragments(),
+    Settings {},
+    decisions,
+    edit round.layout,
+    edit round.misfits,
+    edit round.rows,
+  ) catch problem {
+    said = describe(problem)
+  }
+
+  expect said == reason and round == blank_round(2, 2, 4)
+  expect round_of(a_b_c()[..2], [good], [decided(0, 1, shift(-94.0, 0.0))]).misfits == [0.0]
+}
+
+test "the layout and the misfits need room, and what's spare is left alone" {
+  packed = pack(a_b_c()[..2])
+  confirmed = [decided(0, 1, shift(-100.0, 0.0))]
+  decisions = Decisions { confirmed, rejected: [] }
+  blank = blank_round(each(1, 2, 3), each(0, 1, 2), 2)
+  var round = copy blank
+  counts = assemble(
+    packed.fragments(),
+    Settings {},
+    decisions,
+    edit round.layout,
+    edit round.misfits,
+    edit round.rows,
+  ) catch problem {
+    expect problem == :no_room and round == blank
+    expect blank.layout.size < 2 or blank.misfits.is_empty()
+    return
+  }
+
+  expect counts == Counts { written: 0, found: 0 } and round.rows == blank.rows
+  expect round.layout[2..] == blank.layout[2..] and round.misfits[1..] == blank.misfits[1..]
+}

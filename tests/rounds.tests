@@ -1,0 +1,41 @@
+// Calls assemble as the workstation would, for the other tests to use.
+
+import ../fresco { assemble }
+import ../src/decisions { Decisions }
+import ../src/geometry { unmoved }
+import ../src/join { Join }
+import ../src/layout { LaidFragment }
+import ../src/pieces { decided }
+import ../src/settings { Settings }
+import ../src/slabs { Shard, pack }
+
+pub data Round { layout: List<LaidFragment>, misfits: List<F64>, rows: List<Join> }
+
+pub fn blank_round(fragments: Size, confirmed: Size, rows: Size) -> Round {
+  Round {
+    layout: List.filled(fragments, LaidFragment { group: -1, placement: unmoved, overlap: -1.0 }),
+    misfits: List.filled(confirmed, -1.0),
+    rows: List.filled(rows, decided(-1, -1, unmoved)),
+  }
+}
+
+pub fn round_of(
+  shards: [Shard],
+  confirmed: [Join] = [],
+  rejected: [Join] = [],
+  settings: Settings = Settings {},
+) -> Round {
+  packed = pack(shards)
+  var round = blank_round(shards.size, confirmed.size, 1000)
+  decisions = Decisions { confirmed, rejected }
+  counts = assemble(
+    packed.fragments(),
+    settings,
+    decisions,
+    edit round.layout,
+    edit round.misfits,
+    edit round.rows,
+  )
+  round.rows.truncate(counts.written)
+  round
+}
