@@ -10,7 +10,7 @@ import ./settings { Settings }
 const fitting_rounds = 5
 
 // A placement has three unknowns.
-const min_contacts = 3
+pub const min_contacts = 3
 
 // Edges are in contact only if they face each other to within about 45 degrees. This is its cosine.
 const min_facing = 0.7
@@ -79,6 +79,70 @@ pub fn Pair.fit(self, seed: Seed) -> Seam? {
   if @is_long_enough(seam) { seam } else { none }
 }
 
+// Returns every seam that two rims have at a placement, however short. No sample is in two of them.
+pub fn Pair.seams_at(self, placement: Placement) -> List<Seam> {
+  claim every seam in result {
+    seam.contacts.size >= min_contacts and seam.is_within(max_index)
+  }
+
+  var seams = List<Seam>()
+  var first_is_used = List.filled(@first.size(), false)
+  var second_is_used = List.filled(@second.size(), false)
+  cos_sin = placement.cos_sin()
+  for second in 0..@second.size() {
+    if second_is_used[second] { continue }
+    start = @contact_anywhere(@probe(second, cos_sin, placement.shift)) else continue
+    if first_is_used[start.first] { continue }
+
+    // The start may be a chance touch, which following from the middle leaves out.
+    rough = @follow(placement, start)
+    if rough.contacts.is_empty() { continue }
+    contacts = @follow(placement, rough.middle()).contacts.filter(contact => {
+      not first_is_used[contact.first.floor_mod(@first.size())]
+        and not second_is_used[contact.second.floor_mod(@second.size())]
+    })
+
+    if contacts.size < min_contacts { continue }
+    for contact in contacts {
+      first_is_used[contact.first.floor_mod(@first.size())] = true
+      second_is_used[contact.second.floor_mod(@second.size())] = true
+    }
+
+    seams.push(Seam { placement, contacts })
+  }
+
+  seams
+}
+
+inline fn Pair.probe(self, second: Int, cos_sin: Point, shift: Point) -> Probe {
+  sample = @second.at(second)
+  Probe {
+    second,
+    position: sample.position.rotate(cos_sin) + shift,
+    normal: sample.normal.rotate(cos_sin),
+  }
+}
+
+fn Pair.contact_anywhere(self, probe: Probe) -> Contact? {
+  claim if result is some(contact) {
+    0 <= contact.first < @first.size() and contact.second == probe.second
+  }
+
+  var first = 0
+  while first < @first.size() {
+    decreases @first.size() - first
+
+    distance = (@first.at(first).position - probe.position).length()
+    steps_away = (distance - @settings.max_gap) / @settings.sample_spacing
+    if steps_away < 2.0 and @contact_at(first, probe) is some(contact) { return contact }
+
+    // The samples in between can't be near enough.
+    first += steps_away.to_int_clamped(1, @first.size())
+  }
+
+  none
+}
+
 // Draws the second rim straight back from a seam.
 pub fn Pair.draw_apart(self, seam: Seam, clearance: Clearance) -> Seam {
   var outward = Point.zero()
@@ -94,6 +158,11 @@ pub fn Pair.draw_apart(self, seam: Seam, clearance: Clearance) -> Seam {
 // Returns a seam's placement in the caller's coordinates.
 pub fn Pair.placement(self, seam: Seam) -> Placement {
   Placement.taking(@second.origin, @first.origin + seam.placement.shift, seam.placement.rotation)
+}
+
+// Returns a placement in the caller's coordinates as a seam would have it.
+pub fn Pair.rim_placement(self, placement: Placement) -> Placement {
+  Placement { ..placement, shift: placement.place(@second.origin) - @first.origin }
 }
 
 pub fn Pair.contact_length(self, seam: Seam) -> F64 {
@@ -193,13 +262,7 @@ fn Pair.walk(
     invariant every contact in contacts { contact.reach() <= max_index + max_drift }
 
     second = from.second + direction * step
-    sample = @second.at(second)
-    probe = Probe {
-      second,
-      position: sample.position.rotate(cos_sin) + placement.shift,
-      normal: sample.normal.rotate(cos_sin),
-    }
-
+    probe = @probe(second, cos_sin, placement.shift)
     if @next_contact(last, direction, probe) is some(contact) {
       // A seam goes round the first rim at most once.
       if contacts.first() is some(end) and (contact.first - end.first).abs() >= @first.size() {
@@ -304,23 +367,36 @@ fn nearest_sample(rim: Rim, target: Point, start: Int) -> Int {
 fn Pair.tighten(self, seam: Seam) -> Placement {
   proved require seam.contacts.size > 0
 
-  pivot = @first.at(seam.middle().first).position
-
-  // The unknowns are a shift in x, a shift in y and a small rotation about the pivot.
-  var rows = [Vec3<F64>.zero(); 3], pull = Vec3<F64>.zero()
+  var balance = Balance { pivot: @first.at(seam.middle().first).position }
   for contact in seam.contacts {
     sample = @first.at(contact.first)
-    arm = sample.position - pivot
-    slope = vec3(sample.normal.x, sample.normal.y, arm.cross(sample.normal))
-    weight = @closeness(contact)
-    rows[0] += (slope * slope.x + vec3(damping, 0.0, 0.0)) * weight
-    rows[1] += (slope * slope.y + vec3(0.0, damping, 0.0)) * weight
-    rows[2] += (slope * slope.z + vec3(0.0, 0.0, damping * arm.length_squared())) * weight
-    pull -= slope * (contact.gap * weight)
+    balance.add(sample.position, sample.normal, contact.gap, @closeness(contact))
   }
 
-  step = solve(rows, pull)
-  seam.placement.then(Placement.taking(pivot, pivot + step.xy(), step.z))
+  seam.placement.then(balance.step(1.0))
+}
+
+// The equations for the step that best closes some gaps. The unknowns are a shift in x, a shift in
+// y and a small rotation about the pivot.
+pub data Balance {
+  pivot: Point,
+  rows: [Vec3<F64>; 3] = [Vec3<F64>.zero(); 3],
+  pull: Vec3<F64> = Vec3<F64>.zero(),
+}
+
+pub inline fn Balance.add(edit self, position: Point, normal: Point, gap: F64, weight: F64) {
+  arm = position - @pivot
+  slope = vec3(normal.x, normal.y, arm.cross(normal))
+  @rows[0] += (slope * slope.x + vec3(damping, 0.0, 0.0)) * weight
+  @rows[1] += (slope * slope.y + vec3(0.0, damping, 0.0)) * weight
+  @rows[2] += (slope * slope.z + vec3(0.0, 0.0, damping * arm.length_squared())) * weight
+  @pull -= slope * (gap * weight)
+}
+
+// Returns this share of the step.
+pub fn Balance.step(self, share: F64) -> Placement {
+  step = solve(@rows, @pull) * share
+  Placement.taking(@pivot, @pivot + step.xy(), step.z)
 }
 
 // Solves three linear equations by Cramer's rule.

@@ -199,3 +199,20 @@ test "a spur doesn't lap a crumb, or step back along a rim" {
     Rubble { ..scattered, shape: :comb, seed: 8, spur_tracings: 4, repeats_a_point: true },
   )
 }
+
+test "every seam at a placement is found, once" {
+  (lower, whole) = broken_slab(each(0..5))
+  (max_chip_length, count) = each((15.0, 1), (3.0, 2))
+  tray = somewhere_on_a_tray(1)
+  upper = whole.chipped(37, 43).starting_at(each(0, 20, 60)).moved(tray)
+  (first, second) = (lower.rim(), upper.rim())
+  pair = Pair { first, second, settings: Settings { max_chip_length } }
+  seams = pair.seams_at(pair.rim_placement(tray.inverse()))
+  expect seams.size == count
+
+  contacts = seams.flat_map(seam => seam.contacts)
+  expect Set.of(contacts.map(contact => contact.second.floor_mod(second.size()))).size
+    == contacts.size
+  expect 70 <= contacts.size <= 100
+  expect pair.seams_at(pair.rim_placement(tray)).is_empty()
+}
