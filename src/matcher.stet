@@ -14,7 +14,7 @@ import ./settings { Settings }
 
 // The closest fit of two worn edges has as much overlap as gap. So the pieces are drawn apart by
 // each of these shares of max_gap in turn, until the overlap is allowed.
-const clearances: List<Clearance> = [0.0, 0.03, 0.06, 0.12, 0.2, 0.3, 0.5]
+pub const clearances: List<Clearance> = [0.0, 0.03, 0.06, 0.12, 0.2, 0.3, 0.5]
 
 pub type Matcher {
   pub readonly fragments: Fragments,
@@ -189,7 +189,7 @@ pub fn Matcher.are_as_thick(self, one: Int, other: Int) -> Bool {
     <= @settings.max_thickness_difference
 }
 
-spec fn Matcher.has_samples(self, fragment: Int) -> Bool {
+pub fn Matcher.has_samples(self, fragment: Int) -> Bool {
   0 <= fragment < @rims.size and @rims[fragment].size() > 0
 }
 
@@ -241,7 +241,7 @@ fn Matcher.propose(self, fixed: Int, moved: Int, closest: Seam) -> Join? {
   none
 }
 
-fn Matcher.stretch(self, fragment: Int, samples: [Int]) -> Stretch {
+pub fn Matcher.stretch(self, fragment: Int, samples: [Int]) -> Stretch {
   proved require @has_samples(fragment) and samples.size >= 3
   proved require every index in samples { -max_index <= index <= max_index }
 

@@ -21,6 +21,16 @@ pub fn a_b_c() -> List<Shard> {
   [a, b, b.moved(shift(100.0, 0.0))]
 }
 
+// Q fits P when it's shifted by (-100, 0), and R then fits the notch between them by (-200, 0). R
+// meets P for 17 mm and Q for 18.
+pub fn p_q_r() -> List<Shard> {
+  [
+    piece([(0, 0), (40, 0), (44, 12), (36, 25), (40, 40), (33, 43), (30, 52), (0, 60)]),
+    piece([(140, 0), (185, 0), (185, 55), (153, 51), (145, 48), (140, 40), (136, 25), (144, 12)]),
+    piece([(240, 40), (245, 48), (253, 51), (244, 70), (230, 52), (233, 43)]),
+  ]
+}
+
 // Only its fragments and its placement make sense, since nothing else may be read.
 pub fn decided(fixed: Int, moved: Int, placement: Placement) -> Join {
   Join {

@@ -1,7 +1,6 @@
 import ./geometry { Placement }
 import ./paint { Color }
 import ./seam { Contact }
-import ./settings { Settings }
 import ./slabs { Shard, broken_slab, ochre }
 
 // Rates 30 mm of a rim against itself in another color. The break is at 10, and a cut side at 160.

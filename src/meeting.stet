@@ -1,0 +1,163 @@
+// Fits one group to another along all the seams that they make, and adds those seams up.
+//
+// The first group stays as it's laid out. The second makes a motion, and everything here is
+// measured in the first one's layout.
+
+import ./geometry { Placement, Point, unmoved }
+import ./join { Join }
+import ./layout { Layout }
+import ./matcher { Matcher }
+import ./score { Tally }
+import ./seam { Balance, Clearance, Pair, Seam }
+import ./settings { Settings }
+
+// A motion that came from one short seam may miss the others by more than max_gap. So the rounds of
+// fitting take contact to be this many times as wide.
+const widenings = [3.0, 1.5, 1.0]
+
+// Two groups that are being tried against each other, by their members.
+pub data Meeting { matcher: read Matcher, layout: read Layout, first: [Int], second: [Int] }
+
+// A seam between a fragment of each group. As in a row, the fixed one has the lower number.
+data GroupSeam {
+  fixed: Int,
+  moved: Int,
+  pair: Pair,
+  seam: Seam,
+  // Takes the fixed rim's positions to the first group's layout.
+  frame: Placement,
+  is_fixed_first: Bool,
+  // A seam between unlike thicknesses keeps its fragments apart, but isn't in any total.
+  counts: Bool,
+}
+
+// A contact, whose normal points from the first group to the second.
+data Touch { position: Point, normal: Point, gap: F64, closeness: F64 }
+
+// The seams that a motion makes.
+pub data Fit { motion: Placement, seams: List<GroupSeam> }
+
+// Returns the closest fit near a motion, or none if there's too little contact there.
+pub fn Meeting.fit(self, start: Placement) -> Fit? {
+  settings = @matcher.settings
+  var motion = start
+  for widening in widenings {
+    fit = @fit_at(motion, Settings { ..settings, max_gap: settings.max_gap * widening })
+    if fit.tally().contact_length(settings) < settings.min_contact_length / 2.0 { return none }
+    touches = fit.touches()
+    var balance = Balance { pivot: middle_of(touches) }
+    for touch in touches {
+      balance.add(touch.position, touch.normal, touch.gap, touch.closeness)
+    }
+
+    motion = motion.then(balance.step(1.0))
+  }
+
+  @fit_at(motion, settings)
+}
+
+fn Meeting.fit_at(self, motion: Placement, settings: Settings) -> Fit {
+  var seams = List<GroupSeam>()
+  for other in @second {
+    disc = @layout.discs[other].placed(motion)
+    for one in @first {
+      if @layout.discs[one].is_clear_of(disc, settings.max_gap) { continue }
+      if not (@matcher.has_samples(one) and @matcher.has_samples(other)) { continue }
+
+      link = @layout.link(one, other, motion).in_order()
+      (fixed, moved) = (link.fixed, link.moved)
+      pair = Pair { first: @matcher.rims[fixed], second: @matcher.rims[moved], settings }
+      is_fixed_first = fixed == one
+      laid = Placement { ..unmoved, shift: pair.first.origin }.then(@layout.placements[fixed])
+      frame = if is_fixed_first { laid } else { laid.then(motion) }
+      counts = @matcher.are_as_thick(fixed, moved)
+      for seam in pair.seams_at(pair.rim_placement(link.placement)) {
+        seams.push(GroupSeam { fixed, moved, pair, seam, frame, is_fixed_first, counts })
+      }
+    }
+  }
+
+  Fit { motion, seams }
+}
+
+// Returns the cosine and sine that turn the fixed rim's normals to point at the second group.
+fn GroupSeam.normal_turn(self) -> Point {
+  if @is_fixed_first { @frame.cos_sin() } else { -@frame.cos_sin() }
+}
+
+fn GroupSeam.touches(self) -> List<Touch> {
+  (cos_sin, normal_turn) = (@frame.cos_sin(), @normal_turn())
+  @seam.contacts.map(contact => {
+    sample = @pair.first.at(contact.first)
+    Touch {
+      position: sample.position.rotate(cos_sin) + @frame.shift,
+      normal: sample.normal.rotate(normal_turn),
+      gap: contact.gap,
+      closeness: @pair.closeness(contact),
+    }
+  })
+}
+
+fn Fit.touches(self) -> List<Touch> { @seams.flat_map(each => each.touches()) }
+
+fn middle_of(touches: [Touch]) -> Point {
+  var middle = Point.zero()
+  for touch in touches { middle += touch.position / F64(touches.size) }
+  middle
+}
+
+pub fn Fit.tally(self) -> Tally {
+  var tally = Tally {}
+  for each in @seams {
+    if each.counts {
+      tally.add(Tally.of(each.pair, each.seam), each.normal_turn())
+    }
+  }
+
+  tally
+}
+
+// Returns the step that draws the second group back from a fit. A piece in a notch or a hole can't
+// go straight back, so it's the step that comes closest to opening every contact by this much.
+fn Fit.retreat(self, distance: F64) -> Placement {
+  if distance == 0.0 { return unmoved }
+  touches = @touches()
+  var balance = Balance { pivot: middle_of(touches) }
+  for touch in touches {
+    balance.add(touch.position, touch.normal, touch.gap - distance, 1.0)
+  }
+
+  // Leaving a narrow notch takes a longer step than that, but no contact may move any further.
+  furthest = balance.step(1.0).distance_to(unmoved, touches.map(touch => touch.position))
+  balance.step(min(1.0, distance / furthest))
+}
+
+// Returns a fit's row, with the groups drawn apart. Its overlap is still to be measured.
+pub fn Meeting.row(self, fit: Fit, clearance: Clearance) -> Join? {
+  settings = @matcher.settings
+  counted = fit.seams.filter(each => each.counts)
+  longest = try counted.max_by(each => each.seam.contacts.size)
+
+  step = fit.retreat(clearance * settings.max_gap)
+  (fixed, moved, motion) = (longest.fixed, longest.moved, fit.motion.then(step))
+  link = @layout.link(fixed, moved, if longest.is_fixed_first { motion } else { motion.inverse() })
+
+  tally = fit.tally()
+  var mean_gap = 0.0
+  for touch in counted.flat_map(each => each.touches()) {
+    gap = touch.gap + (step.place(touch.position) - touch.position).dot(touch.normal)
+    mean_gap += gap.abs() / tally.count
+  }
+
+  rating = tally.rating(settings)
+  Join {
+    fixed: @matcher.stretch(fixed, longest.seam.contacts.map(contact => contact.first)),
+    moved: @matcher.stretch(moved, longest.seam.contacts.map(contact => contact.second)),
+    placement: link.placement,
+    score: rating.score,
+    contact_length: tally.contact_length(settings),
+    mean_gap,
+    color_difference: rating.color_difference,
+    overlap: F64.nan(),
+  }
+}
