@@ -29,7 +29,8 @@ pub data Sample {
 }
 
 pub type Rim {
-  // These run counterclockwise. A crumb that's too small to measure a turn on has none.
+  // These run with the plaster on their left, so counterclockwise unless they go round a hole. A
+  // crumb that's too small to measure a turn on has none.
   pub readonly samples: List<Sample>,
   // Positions are measured from here, so that they're as precise anywhere on a tray.
   pub readonly origin: Point,
@@ -51,12 +52,20 @@ pub fn Rim.new(outline: [Point], colors: [Color], spacing: F64) -> Rim {
 
   claim result.edge_count == outline.size
 
+  Rim.traced(outline, colors.map(color => color.lab()), spacing, signed_area(outline) < 0.0)
+}
+
+// An outline is reversed if the plaster is on its right.
+pub fn Rim.traced(outline: [Point], paints: [Lab], spacing: F64, is_reversed: Bool) -> Rim {
+  proved require paints.size == outline.size > 0 and fits_in_rim(outline, spacing)
+
+  claim result.edge_count == outline.size
+
   steps = steps_around(outline, spacing, max_rim_size) else never
-  var samples = painted(steps, colors)
+  var samples = painted(steps, paints)
   if samples.size <= 2 * turn_reach { samples.clear() }
 
   // Only the order changes. Flipping an axis would also make it counterclockwise, but mirrored.
-  is_reversed = signed_area(outline) < 0.0
   if is_reversed { samples.reverse() }
 
   positions = samples.map(sample => sample.position)
@@ -134,10 +143,9 @@ fn steps_around(outline: [Point], spacing: F64, limit: Size) -> List<Step>? {
   steps
 }
 
-fn painted(steps: [Step], colors: [Color]) -> List<Sample> {
-  proved require every step in steps { 0 <= step.edge < colors.size }
+fn painted(steps: [Step], paints: [Lab]) -> List<Sample> {
+  proved require every step in steps { 0 <= step.edge < paints.size }
 
-  paints = colors.map(color => color.lab())
   steps.map(step => {
     paint = paints[step.edge].mix(paints[(step.edge + 1) % paints.size], step.share)
     Sample { position: step.position, paint, edge: step.edge }

@@ -114,6 +114,14 @@ pub fn Pair.seams_at(self, placement: Placement) -> List<Seam> {
   seams
 }
 
+// Marks each sample of the second rim that's in contact with the first at a placement.
+pub fn Pair.mark_contacts(self, placement: Placement, edit marks: [Bool]) {
+  cos_sin = placement.cos_sin()
+  for second, edit mark in marks {
+    mark = mark or @contact_anywhere(@probe(second, cos_sin, placement.shift)) is not none
+  }
+}
+
 inline fn Pair.probe(self, second: Int, cos_sin: Point, shift: Point) -> Probe {
   sample = @second.at(second)
   Probe {

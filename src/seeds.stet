@@ -5,7 +5,7 @@
 // the one with the greatest total gain. When a long run has become a seed, the alignments that it
 // led are searched again without it.
 
-import ./rim { Rim, max_rim_size }
+import ./rim { Rim, Sample, max_rim_size }
 import ./settings { Settings }
 
 // Gains are in radians of turn. Two samples gain this much if they agree exactly.
@@ -58,9 +58,17 @@ type BestRuns { gains: List<F32>, ends: List<u32> }
 pub fn Signature.new(rim: Rim, settings: Settings) -> Signature {
   claim result.size() == rim.size()
 
+  Signature.of(rim.samples, settings)
+}
+
+pub fn Signature.of(samples: [Sample], settings: Settings) -> Signature {
+  proved require samples.size <= max_rim_size
+
+  claim result.size() == samples.size
+
   // The greatest color difference that's allowed cancels an agreement.
   paint_weight = F64(agreement_gain) / settings.max_color_difference
-  twice = rim.samples + rim.samples
+  twice = samples + samples
   Signature {
     turn: twice.map(sample => F32(sample.turn)),
     l: twice.map(sample => F32(sample.paint.x * paint_weight)),
