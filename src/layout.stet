@@ -4,6 +4,7 @@ import ./decisions { Link }
 import ./fragments { Fragments }
 import ./geometry { Disc, Placement, unmoved }
 import ./rings { spread_errors }
+import ./settings { Settings }
 
 // Where a fragment lies.
 pub data LaidFragment {
@@ -88,6 +89,30 @@ fn motion_of(link: Link, placements: [Placement]) -> Placement {
 pub fn Layout.link(self, fixed: Int, moved: Int, motion: Placement) -> Link {
   placement = @placements[moved].then(motion).then(@placements[fixed].inverse())
   Link { fixed, moved, placement }
+}
+
+pub fn Layout.motion(self, link: Link) -> Placement { motion_of(link, @placements) }
+
+// Returns how a link between two groups puts a member of the fixed one's and a member of the moved
+// one's, with the lower-numbered of those held still.
+pub fn Layout.implied(self, link: Link, one: Int, other: Int) -> Link {
+  is_named = one == link.fixed and other == link.moved
+  (if is_named { link } else { @link(one, other, @motion(link)) }).in_order()
+}
+
+// Says whether a link between two groups puts another link's fragments as that one does.
+pub fn Layout.implies(self, link: Link, other: Link, settings: Settings) -> Bool {
+  groups = (@groups[link.fixed], @groups[link.moved])
+  (one, two) = (other.fixed, other.moved)
+  implied = if groups == (@groups[one], @groups[two]) {
+    @implied(link, one, two)
+  } else if groups == (@groups[two], @groups[one]) {
+    @implied(link, two, one)
+  } else {
+    return false
+  }
+
+  other.is_same_as(implied, @fragments, settings)
 }
 
 // Returns the furthest that any point of a link's moved fragment lies from where the link puts it.

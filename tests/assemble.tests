@@ -1,13 +1,14 @@
+import random
 import ../fresco { Counts, assemble, describe, find_joins }
 import ../src/decisions { Decisions }
 import ../src/geometry { Placement, unmoved }
 import ../src/join { Join }
 import ../src/layout { LaidFragment }
-import ../src/pieces { a_b_c, decided, shift }
+import ../src/pieces { a_b_c, decided, p_q_r, shift }
 import ../src/rubble { Rubble }
 import ../src/settings { Settings }
-import ../src/slabs { Shard, broken_slab, pack }
-import ./rounds { blank_round, round_of }
+import ../src/slabs { Shard, broken_slab, pack, somewhere_on_a_tray }
+import ./rounds { Round, blank_round, round_of }
 
 fn first_call(shards: [Shard], settings: Settings = Settings {}) -> List<Join> {
   packed = pack(shards)
@@ -127,4 +128,78 @@ test "the layout and the misfits need room, and what's spare is left alone" {
 
   expect counts == Counts { written: 0, found: 0 } and round.rows == blank.rows
   expect round.layout[2..] == blank.layout[2..] and round.misfits[1..] == blank.misfits[1..]
+}
+
+// Returns the rows that put a fragment near a placement in its partner's group.
+fn rows_putting(round: Round, fragment: Int, wanted: Placement, shards: [Shard]) -> List<Join> {
+  round.rows.filter(row => {
+    (partner, placement) = if row.moved.fragment == fragment {
+      (row.fixed.fragment, row.placement)
+    } else if row.fixed.fragment == fragment {
+      (row.moved.fragment, row.placement.inverse())
+    } else {
+      return false
+    }
+
+    laid = placement.then(round.layout[partner].placement)
+    laid.distance_to(wanted, shards[fragment].outline) <= 5.0
+  })
+}
+
+test "a filled edge isn't offered again, unless the conservator says so" {
+  (b_on_a, c_on_a) = (decided(0, 1, shift(-100.0, 0.0)), decided(0, 2, shift(-200.0, 0.0)))
+  expect first_call(a_b_c()).any(row => is_about(row.placement, c_on_a.placement))
+  expect rows_putting(round_of(a_b_c(), [b_on_a]), 2, c_on_a.placement, a_b_c()).is_empty()
+
+  both = round_of(a_b_c(), [b_on_a, c_on_a])
+  expect both.layout.map(each => (each.group, each.overlap)) == [(0, 0.0), (0, 927.5), (0, 927.5)]
+}
+
+const q_on_p = decided(0, 1, shift(-100.0, 0.0))
+const in_notch = shift(-200.0, 0.0)
+
+test "two seams that are too short alone make one join" {
+  expect rows_putting(round_of(p_q_r()), 2, in_notch, p_q_r()).is_empty()
+
+  round = round_of(p_q_r(), [q_on_p])
+  [row] = rows_putting(round, 2, in_notch, p_q_r()) else panic("not one row")
+  expect is_about(row.placement.then(round.layout[row.fixed.fragment].placement), in_notch)
+  expect 32.0 <= row.contact_length <= 38.0
+
+  last = round_of(p_q_r(), [q_on_p, row])
+  expect last.layout.all(each => each.group == 0) and last.rows.is_empty()
+}
+
+test "a rejected placement is ruled out, whichever fragments a row would name" {
+  rejected = each(
+    decided(0, 2, in_notch),
+    decided(1, 2, shift(-100.0, 0.0)),
+    decided(2, 0, shift(200.0, 0.0)),
+  )
+  expect rows_putting(round_of(p_q_r(), [q_on_p], [rejected]), 2, in_notch, p_q_r()).is_empty()
+}
+
+test "a rejected placement that's further off rules nothing out" {
+  rejected = decided(each(0, 1), 2, shift(-206.0, 0.0))
+  expect rows_putting(round_of(p_q_r(), [q_on_p], [rejected]), 2, in_notch, p_q_r()).size == 1
+}
+
+test "the notch is found however the pieces are numbered and traced, and wherever they lie" (
+  seed: u32,
+) {
+  var rng = random.new(seed), order = [0, 1, 2]
+  rng.shuffle(edit order)
+  trays = List.filled_by(3, at => somewhere_on_a_tray(3 * Int(seed) + at))
+  shards = order.map(at => {
+    var shard = p_q_r()[at].moved(trays[at]).starting_at(rng.below(6))
+    if rng.below(2) == 0 { shard.outline.reverse() }
+    shard
+  })
+
+  [p, q, r] = [0, 1, 2].map(at => order.find(at) else never) else never
+  round =
+    round_of(shards, [decided(p, q, trays[1].inverse().then(q_on_p.placement).then(trays[0]))])
+  wanted = trays[2].inverse().then(in_notch).then(trays[0]).then(round.layout[p].placement)
+  [row] = rows_putting(round, r, wanted, shards) else panic("not one row")
+  expect 32.0 <= row.contact_length <= 38.0 and row.fixed.fragment < row.moved.fragment
 }
