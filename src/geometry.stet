@@ -82,7 +82,12 @@ pub fn signed_area(outline: [Point]) -> F64 {
 }
 
 // A circle that holds a whole outline.
-pub data Disc { center: Point, radius: F64 }
+pub data Disc {
+  center: Point,
+  radius: F64,
+  // The radius of a circle about the same center that's inside the outline. It may be 0.
+  core: F64,
+}
 
 // Its center is the outline's own, however finely each part is traced.
 pub fn Disc.around(outline: [Point]) -> Disc {
@@ -93,8 +98,20 @@ pub fn Disc.around(outline: [Point]) -> Disc {
     center += start.mix(end, 0.5) * ((end - start).length() / length)
   }
 
-  for each in outline { radius = max(radius, (each - center).length()) }
-  Disc { center, radius }
+  var nearest = F64.infinity(), is_inside = false
+  for edge, start in outline {
+    (from, to) = (start - center, edge_end(outline, edge) - center)
+    radius = max(radius, from.length())
+
+    along = to - from
+    share = if from == to { 0.0 } else { -from.dot(along) / along.length_squared() }
+    nearest = min(nearest, from.mix(to, share.clamp(0.0, 1.0)).length())
+    if (from.y > 0.0) != (to.y > 0.0) and from.cross(to) * along.y > 0.0 {
+      is_inside = not is_inside
+    }
+  }
+
+  Disc { center, radius, core: if is_inside { nearest } else { 0.0 } }
 }
 
 pub fn Disc.placed(self, placement: Placement) -> Disc {
@@ -104,4 +121,9 @@ pub fn Disc.placed(self, placement: Placement) -> Disc {
 // Says whether there's more than this gap between two discs.
 pub fn Disc.is_clear_of(self, other: Disc, gap: F64) -> Bool {
   (@center - other.center).length() > @radius + other.radius + gap
+}
+
+// Returns the width of a circle that's inside both cores, which isn't over 0 if there is none.
+pub fn Disc.shared_width(self, other: Disc) -> F64 {
+  min(@core + other.core - (@center - other.center).length(), 2.0 * min(@core, other.core))
 }

@@ -1,5 +1,6 @@
 import random
-import ./shapes { rectangle, star }
+import ./rubble { Rubble }
+import ./shapes { clipped_area, distance_to, rectangle, star }
 
 expect perimeter(rectangle(1.0, 2.0, 3.0, 4.0)) == 14.0
 expect signed_area(rectangle(1e9, 1e9, 3.0, 4.0)) == 12.0
@@ -53,4 +54,19 @@ test "a disc holds its outline, and lies the same however that's placed" (seed: 
   placement = Placement { rotation: F64(degrees).to_radians(), shift: point(300.0, -40.0) }
   expect (Disc.around(placement.apply(outline)).center - disc.placed(placement).center).length()
     < 1e-9
+}
+
+test "a disc's core is inside its outline" (rubble: Rubble) {
+  outline = rubble.shard().outline
+  disc = Disc.around(outline)
+  side = disc.core * 2.0.sqrt()
+  square = rectangle(disc.center.x - side / 2.0, disc.center.y - side / 2.0, side, side)
+  expect clipped_area(outline, square).is_near(side * side, 1e-6)
+  expect disc.core <= distance_to(outline, disc.center) + 1e-9
+}
+
+test "two cores share a circle no wider than the smaller" {
+  large = Disc.around(rectangle(0.0, 0.0, 40.0, 40.0))
+  (left, width) = each((15.0, 10.0), (33.0, 7.0), (45.0, -5.0))
+  expect large.shared_width(Disc.around(rectangle(left, 15.0, 10.0, 10.0))).is_near(width, 1e-9)
 }

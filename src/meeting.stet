@@ -15,6 +15,9 @@ import ./settings { Settings }
 // fitting take contact to be this many times as wide.
 const widenings = [3.0, 1.5, 1.0]
 
+// In drawing apart, a contact that's open enough already weighs only this much.
+const open_weight = 0.1
+
 // Two groups that are being tried against each other, by their members.
 pub data Meeting { matcher: read Matcher, layout: read Layout, first: [Int], second: [Int] }
 
@@ -40,6 +43,8 @@ pub data Fit { motion: Placement, seams: List<GroupSeam> }
 // Returns the closest fit near a motion, or none if there's too little contact there.
 pub fn Meeting.fit(self, start: Placement) -> Fit? {
   settings = @matcher.settings
+  if @collides(start) { return none }
+
   var motion = start
   for widening in widenings {
     fit = @fit_at(motion, Settings { ..settings, max_gap: settings.max_gap * widening })
@@ -54,6 +59,17 @@ pub fn Meeting.fit(self, start: Placement) -> Fit? {
   }
 
   @fit_at(motion, settings)
+}
+
+// Most motions drive one group through the other, far deeper than any fitting could mend. This
+// tells many of those at a glance.
+fn Meeting.collides(self, motion: Placement) -> Bool {
+  settings = @matcher.settings
+  limit = 2.0 * (settings.overlap_allowance.sqrt() + widenings[0] * settings.max_gap)
+  @second.any(other => {
+    disc = @layout.discs[other].placed(motion)
+    @first.any(one => @layout.discs[one].shared_width(disc) > limit)
+  })
 }
 
 fn Meeting.fit_at(self, motion: Placement, settings: Settings) -> Fit {
@@ -124,7 +140,8 @@ fn Fit.retreat(self, distance: F64) -> Placement {
   touches = @touches()
   var balance = Balance { pivot: middle_of(touches) }
   for touch in touches {
-    balance.add(touch.position, touch.normal, touch.gap - distance, 1.0)
+    weight = if touch.gap < distance { 1.0 } else { open_weight }
+    balance.add(touch.position, touch.normal, touch.gap - distance, weight)
   }
 
   // Leaving a narrow notch takes a longer step than that, but no contact may move any further.

@@ -22,6 +22,9 @@ const damping = 0.005
 // and its start and each step slide at most a lap of the first.
 const max_drift = (max_rim_size + 1) * max_rim_size
 
+// Looking for seams passes over this many samples at once, where they're far from the other rim.
+const block_size = 18
+
 // How far two pieces are drawn apart from their closest fit, as a share of max_gap.
 pub type Clearance = F64 where 0.0 <= it <= 0.5
 
@@ -89,7 +92,7 @@ pub fn Pair.seams_at(self, placement: Placement) -> List<Seam> {
   var first_is_used = List.filled(@first.size(), false)
   var second_is_used = List.filled(@second.size(), false)
   cos_sin = placement.cos_sin()
-  for second in 0..@second.size() {
+  for second in @samples_to_try(placement) {
     if second_is_used[second] { continue }
     start = @contact_anywhere(@probe(second, cos_sin, placement.shift)) else continue
     if first_is_used[start.first] { continue }
@@ -114,6 +117,24 @@ pub fn Pair.seams_at(self, placement: Placement) -> List<Seam> {
   seams
 }
 
+// Returns enough of the second rim's samples that any seam has one of them.
+fn Pair.samples_to_try(self, placement: Placement) -> List<Int> {
+  claim every second in result { 0 <= second < @second.size() }
+
+  cos_sin = placement.cos_sin()
+  reach = @settings.max_gap + F64(block_size / 2 + 1) * @settings.sample_spacing
+  var samples = List<Int>()
+  for start in 0..@second.size() by block_size {
+    middle = @probe(start + block_size / 2, cos_sin, placement.shift).position
+    if @sample_within(reach, middle, 0) is none { continue }
+    for second in start..min(start + block_size, @second.size()) by min_contacts {
+      samples.push(second)
+    }
+  }
+
+  samples
+}
+
 // Marks each sample of the second rim that's in contact with the first at a placement.
 pub fn Pair.mark_contacts(self, placement: Placement, edit marks: [Bool]) {
   cos_sin = placement.cos_sin()
@@ -136,16 +157,32 @@ fn Pair.contact_anywhere(self, probe: Probe) -> Contact? {
     0 <= contact.first < @first.size() and contact.second == probe.second
   }
 
-  var first = 0
+  reach = @settings.max_gap + 2.0 * @settings.sample_spacing
+  var from = 0
+  while @sample_within(reach, probe.position, from) is some(first) {
+    decreases @first.size() - from
+
+    if @contact_at(first, probe) is some(contact) { return contact }
+    from = first + 1
+  }
+
+  none
+}
+
+// Returns the first rim's next sample that's within reach of a spot.
+fn Pair.sample_within(self, reach: F64, spot: Point, from: Size) -> Int? {
+  claim if result is some(first) { from <= first < @first.size() }
+
+  per_millimeter = 1.0 / @settings.sample_spacing
+  var first: Int = from
   while first < @first.size() {
     decreases @first.size() - first
 
-    distance = (@first.at(first).position - probe.position).length()
-    steps_away = (distance - @settings.max_gap) / @settings.sample_spacing
-    if steps_away < 2.0 and @contact_at(first, probe) is some(contact) { return contact }
+    excess = (@first.samples[first].position - spot).length() - reach
+    if excess <= 0.0 { return first }
 
     // The samples in between can't be near enough.
-    first += steps_away.to_int_clamped(1, @first.size())
+    first += 1 + (excess * per_millimeter).to_int_clamped(0, @first.size())
   }
 
   none

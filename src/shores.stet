@@ -19,7 +19,7 @@ const filled_widening = 2.0
 
 // Finding seeds takes the square of a rim's samples, so a long shore is searched in sections of up
 // to this many. Each also runs on into the next, so that a run that spans two is found.
-const section_size = 400
+const section_size = 800
 const section_overlap = 40
 
 // The rim's positions are in the group's layout, measured from its origin.

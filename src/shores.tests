@@ -56,7 +56,7 @@ test "a seed is found anywhere along a long shore" {
   at = each(0..8)
   [long] = shores_of([0, 1, 2, 3, 4, 5, 6, 7], matcher, layout) else panic("not one shore")
   [short] = shores_of([8 + at], matcher, layout) else panic("not one shore")
-  expect long.sections.size > 2 and long.seeds(short).any(seed => {
+  expect long.sections.size == 2 and long.seeds(short).any(seed => {
     middle = seed.length / 2
     spot = long.rim.at(seed.first + middle).position + long.rim.origin
     facing = short.rim.at(seed.second - middle).position + short.rim.origin
