@@ -109,9 +109,6 @@ fn find_flaw(row: Join, count: Size) -> RowFlaw? {
   (fixed, moved) = (row.fixed.fragment, row.moved.fragment)
   if not (0 <= fixed < count and 0 <= moved < count) { return :missing_fragment }
   if fixed == moved { return :same_fragment }
-  if not (row.placement.rotation.is_finite() and row.placement.shift.is_finite()) {
-    return :not_finite
-  }
-
+  if not row.placement.is_finite() { return :not_finite }
   none
 }

@@ -20,6 +20,8 @@ pub const unmoved = Placement { rotation: 0.0, shift: point(0.0, 0.0) }
 // Returns the rotation's cosine and sine, as `rotate` takes them.
 pub fn Placement.cos_sin(self) -> Point { point(@rotation.cos(), @rotation.sin()) }
 
+pub fn Placement.is_finite(self) -> Bool { @rotation.is_finite() and @shift.is_finite() }
+
 pub fn Placement.place(self, spot: Point) -> Point { spot.rotate(@cos_sin()) + @shift }
 
 pub fn Placement.apply(self, points: [Point]) -> List<Point> {

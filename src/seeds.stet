@@ -96,14 +96,14 @@ inline fn gain(first: Mark, second: Mark) -> F32 {
 }
 
 // Returns the most promising runs, best first.
-pub fn find_seeds(first: Signature, second: Signature) -> List<Seed> {
+pub fn find_seeds(first: Signature, second: Signature, min_quota: u8 = 0) -> List<Seed> {
   claim result.is_empty() or (first.size() > 0 and second.size() > 0)
 
   if first.size() == 0 or second.size() == 0 { return [] }
 
   var is_seeded = List.filled(first.size(), false), seeds = List<Seed>()
   var runs = best_runs(first, second, 0, second.size(), is_seeded)
-  quota = (first.size() + second.size()) / samples_per_seed + 1
+  quota = max((first.size() + second.size()) / samples_per_seed + 1, Int(min_quota))
   var short_count = 0
   for _ in 0..max_quotas * quota {
     best = runs.gains.find_max_by(each => each) else never

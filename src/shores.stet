@@ -22,6 +22,9 @@ const filled_widening = 2.0
 const section_size = 800
 const section_overlap = 40
 
+// A seam that's too short alone makes a weak seed, so even small shores get this many.
+const min_seeds = 16
+
 // The rim's positions are in the group's layout, measured from its origin.
 pub type Shore { pub readonly rim: Rim, sections: List<Section> }
 
@@ -116,7 +119,7 @@ pub fn Shore.seeds(self, other: Shore) -> List<Seed> {
   var seeds = List<Seed>()
   for first in @sections {
     for second in other.sections {
-      for seed in find_seeds(first.signature, second.signature) {
+      for seed in find_seeds(first.signature, second.signature, min_seeds) {
         seeds.push(Seed {
           first: first.start + seed.first.floor_mod(first.signature.size()),
           second: second.start + seed.second.floor_mod(second.signature.size()),

@@ -2,7 +2,7 @@ import random
 import ../fresco { Counts, assemble, describe, find_joins }
 import ../src/decisions { Decisions }
 import ../src/geometry { Placement, unmoved }
-import ../src/join { Join }
+import ../src/join { Join, Stretch }
 import ../src/layout { LaidFragment }
 import ../src/pieces { a_b_c, decided, p_q_r, shift }
 import ../src/rubble { Rubble }
@@ -202,4 +202,16 @@ test "the notch is found however the pieces are numbered and traced, and whereve
   wanted = trays[2].inverse().then(in_notch).then(trays[0]).then(round.layout[p].placement)
   [row] = rows_putting(round, r, wanted, shards) else panic("not one row")
   expect 32.0 <= row.contact_length <= 38.0 and row.fixed.fragment < row.moved.fragment
+}
+
+test "a row names the fragments and the edges of the longest seam" {
+  // Cutting off either end of R leaves its other seam the longer.
+  (corner, inward, fixed, first_edge) = each((4, 5, 1, 3), (2, 1, 0, 4))
+  var shards = p_q_r()
+  edit outline = shards[2].outline
+  outline[corner] = outline[corner].mix(outline[inward], 0.6)
+
+  round = round_of(shards, [q_on_p])
+  [row] = rows_putting(round, 2, in_notch, shards) else panic("not one row")
+  expect row.fixed == Stretch { fragment: fixed, first_edge, last_edge: first_edge + 1 }
 }
