@@ -9,6 +9,17 @@
 
 using Point = fresco_Vec2F64;
 using Outline = std::vector<Point>;
+using Joins = std::vector<fresco_Join>;
+
+struct Decisions {
+  Joins confirmed, rejected;
+};
+
+struct Round {
+  std::vector<fresco_LaidFragment> layout;  // One for each fragment.
+  std::vector<double> misfits;              // One for each confirmed row.
+  Joins joins;
+};
 
 class Trays {
  public:
@@ -22,27 +33,48 @@ class Trays {
   }
 
   // Returns the best joins, or throws std::invalid_argument if the library refuses the input.
-  std::vector<fresco_Join> find_joins(const fresco_Settings &settings, size_t max_rows) const {
-    const fresco_Fragments fragments = {
+  Joins find_joins(const fresco_Settings &settings, size_t max_rows) const {
+    const fresco_Fragments fragments = packed();
+    Joins rows(max_rows);
+    rows.resize(written(fresco_find_joins(&fragments, &settings, {rows.data(), rows.size()})));
+    return rows;
+  }
+
+  // Returns the groups that the decisions make, and the best joins between them. It throws likewise.
+  Round assemble(const fresco_Settings &settings, const Decisions &decisions, size_t max_rows) const {
+    const fresco_Fragments fragments = packed();
+    const fresco_Decisions decided = {
+        .confirmed = {decisions.confirmed.data(), decisions.confirmed.size()},
+        .rejected = {decisions.rejected.data(), decisions.rejected.size()},
+    };
+    std::vector<fresco_LaidFragment> layout(starts_.size());
+    std::vector<double> misfits(decisions.confirmed.size());
+    Joins rows(max_rows);
+    rows.resize(written(fresco_assemble(&fragments, &settings, &decided, {layout.data(), layout.size()},
+                                        {misfits.data(), misfits.size()}, {rows.data(), rows.size()})));
+    return {layout, misfits, rows};
+  }
+
+ private:
+  fresco_Fragments packed() const {
+    return {
         .points = {points_.data(), points_.size()},
         .colors = {colors_.data(), colors_.size()},
         .starts = {starts_.data(), starts_.size()},
         .thicknesses = {thicknesses_.data(), thicknesses_.size()},
     };
-    std::vector<fresco_Join> rows(max_rows);
-    const auto answer = fresco_find_joins(&fragments, &settings, {rows.data(), rows.size()});
+  }
+
+  static size_t written(const fresco_CountsOrProblem &answer) {
     if (answer.kind == fresco_CountsOrProblem_failed) {
       fresco_Text text = fresco_describe(&answer.failed);
       const std::string message(text.data, text.size);
       fresco_drop_Text(&text);
       throw std::invalid_argument(message);
     }
-
-    rows.resize(static_cast<size_t>(answer.ok.written));
-    return rows;
+    return static_cast<size_t>(answer.ok.written);
   }
 
- private:
   std::vector<Point> points_;
   std::vector<fresco_Color> colors_;
   std::vector<uint32_t> starts_;
