@@ -48,10 +48,30 @@ class Ceiling {
     }
   }
 
+  // Scales the pieces, and their damage with them.
+  Ceiling &scale(double factor) {
+    for (Piece &piece : pieces) {
+      for (Point &point : piece.outline) point = {point.x * factor, point.y * factor};
+      piece.shift *= factor;
+    }
+    return *this;
+  }
+
   Trays trays() const {
     Trays trays;
     for (const Piece &piece : pieces) trays.add(piece.outline, piece.colors, piece.thickness);
     return trays;
+  }
+
+  // Returns the row that puts two pieces exactly as they lay.
+  fresco_Join true_join(int64_t fixed, int64_t moved) const {
+    const Complex turn = pieces[fixed].turn / pieces[moved].turn;
+    const Complex shift = pieces[fixed].shift - pieces[moved].shift * turn;
+    fresco_Join join = {};
+    join.fixed.fragment = fixed;
+    join.moved.fragment = moved;
+    join.placement = {.rotation = std::arg(turn), .shift = {shift.real(), shift.imag()}};
+    return join;
   }
 
   // Whether a join is between neighbors, and puts every point within 3 mm of where it belongs.

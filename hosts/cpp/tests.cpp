@@ -1,61 +1,9 @@
 // Tests the built library as the workstation sees it. The rules are checked here with geometry that
 // shares nothing with the library's.
-#include <cstdio>
-#include <cstdlib>
 #include <cstring>
 #include <future>
 
-#include "ceiling.hpp"
-
-using Joins = std::vector<fresco_Join>;
-
-constexpr size_t plenty_of_rows = 20000;
-
-static void expect(bool is_true, const char *what) {
-  if (is_true) return;
-  std::printf("FAILED: %s\n", what);
-  std::exit(1);
-}
-
-static Outline placed(Outline outline, const fresco_Placement &placement) {
-  const double cos = std::cos(placement.rotation), sin = std::sin(placement.rotation);
-  for (Point &point : outline) {
-    point = {point.x * cos - point.y * sin + placement.shift.x,
-             point.x * sin + point.y * cos + placement.shift.y};
-  }
-  return outline;
-}
-
-// Returns where each of many horizontal lines, `step` apart, crosses an outline.
-static std::map<long, std::vector<double>> scan(const Outline &outline, double step) {
-  std::map<long, std::vector<double>> lines;
-  for (size_t at = 0; at < outline.size(); at++) {
-    const Point a = outline[at], b = outline[(at + 1) % outline.size()];
-    const long end = std::lround(std::ceil(std::max(a.y, b.y) / step));
-    for (long line = std::lround(std::ceil(std::min(a.y, b.y) / step)); line < end; line++) {
-      lines[line].push_back(a.x + (b.x - a.x) * (line * step - a.y) / (b.y - a.y));
-    }
-  }
-  for (auto &[line, crossings] : lines) std::ranges::sort(crossings);
-  return lines;
-}
-
-// Measures an overlap in thin strips, to within about `scan_error` mm².
-constexpr double scan_error = 0.15;
-static double scanned_overlap(const Outline &first, const Outline &second) {
-  const double step = 0.02;
-  auto second_lines = scan(second, step);
-  double length = 0;
-  for (const auto &[line, a] : scan(first, step)) {
-    const std::vector<double> &b = second_lines[line];
-    for (size_t i = 0; i < a.size(); i += 2) {
-      for (size_t j = 0; j < b.size(); j += 2) {
-        length += std::max(0.0, std::min(a[i + 1], b[j + 1]) - std::max(a[i], b[j]));
-      }
-    }
-  }
-  return length * step;
-}
+#include "checks.hpp"
 
 static std::vector<int64_t> edges_of(const Ceiling &ceiling, const fresco_Stretch &stretch) {
   const int64_t count = std::ssize(ceiling.pieces.at(stretch.fragment).outline);
