@@ -5,10 +5,10 @@
 must not panic
 
 import parallel
-import ./src/assembler { Assembler }
+import ./src/assembler { Assembler, is_allowed_in }
 import ./src/decisions { Decisions, Link }
 import ./src/fragments { Fragments, Problem }
-import ./src/geometry { Placement, Point }
+import ./src/geometry { Placement, Point, unmoved }
 import ./src/join { Join, has_no_repeats, has_ties_in_order, is_ranked, rank }
 import ./src/layout { LaidFragment }
 import ./src/matcher { Matcher, is_allowed }
@@ -68,13 +68,73 @@ export fn assemble(
   edit misfits: [F64],
   edit rows: [Join],
 ) -> Counts fails Problem {
+  spec count = fragments.count()
+
+  claim terminates
+  claim fails
+    == (decisions.problem(fragments, settings) is not none
+      or layout.size < count
+      or misfits.size < decisions.confirmed.size)
+  claim if fails {
+    identical(layout, old layout) and identical(misfits, old misfits) and identical(rows, old rows)
+  }
+
+  claim if succeeds {
+    result.written == min(result.found, rows.size)
+      and identical(rows[result.written..], (old rows)[result.written..])
+      and identical(layout[count..], (old layout)[count..])
+      and identical(misfits[decisions.confirmed.size..], (old misfits)[decisions.confirmed.size..])
+  }
+
+  // A group is named by its lowest fragment, which stays where it is.
+  claim if succeeds {
+    every fragment, laid in layout[..count] {
+      0 <= laid.group <= fragment
+        and layout[laid.group].group == laid.group
+        and identical(layout[laid.group].placement, unmoved)
+    }
+  }
+
+  // The conservator's word stands, and no proposal joins a group to itself.
+  claim if succeeds {
+    every row in decisions.confirmed {
+      layout[row.fixed.fragment].group == layout[row.moved.fragment].group
+    }
+  }
+
+  claim if succeeds {
+    every row in rows[..result.written] {
+      layout[row.fixed.fragment].group != layout[row.moved.fragment].group
+    }
+  }
+
+  // The rows are checked against the layout that's given out, and a short table loses only the
+  // worst.
+  claim if succeeds {
+    Assembler(fragments, settings, decisions) returns made
+      and (every fragment, laid in layout[..count] {
+        laid.group == made.layout.groups[fragment]
+          and identical(laid.placement, made.layout.placements[fragment])
+      })
+      and (every row in rows[..result.written] {
+        is_allowed_in(made.layout, row, made.rejected, settings)
+      })
+      and made.has_each_way_once(rows[..result.written])
+      and result.found == made.ranked_joins().size
+      and identical(rows[..result.written], made.ranked_joins()[..result.written])
+  }
+
+  claim if succeeds { has_no_repeats(rows[..result.written]) }
+  claim if succeeds { is_ranked(rows[..result.written]) }
+  claim if succeeds { has_ties_in_order(rows[..result.written]) }
+
   if decisions.problem(fragments, settings) is some(problem) { fail problem }
   if layout.size < fragments.count() or misfits.size < decisions.confirmed.size { fail :no_room }
 
   assembler = Assembler(fragments, settings, decisions)
   laid = parallel.filled_by(fragments.count(), at => assembler.layout.laid_fragment(at))
   layout[..laid.size].copy_from(laid)
-  for at, row in decisions.confirmed { misfits[at] = assembler.layout.misfit(Link.of(row)) }
+  for at, row in decisions.confirmed { misfits[at] = assembler.layout.misfit(Link.decided(row)) }
   fill_table(assembler.ranked_joins(), edit rows)
 }
 

@@ -5,9 +5,9 @@ import parallel
 import ./decisions { Decisions, Link }
 import ./fragments { Fragments }
 import ./geometry { Placement }
-import ./join { Join, rank, without_repeats }
-import ./layout { Layout, members_of }
-import ./matcher { Matcher, clearances }
+import ./join { Join, has_no_repeats, has_ties_in_order, is_ranked, rank, without_repeats }
+import ./layout { Layout, lists_group, members_of }
+import ./matcher { Matcher, clearances, could_meet, keeps_limits }
 import ./meeting { Meeting }
 import ./score { rate }
 import ./seam { Pair }
@@ -20,56 +20,205 @@ const promising_share = 0.25
 type Group { members: List<Int>, shores: List<Shore> }
 
 pub type Assembler {
-  matcher: Matcher,
+  pub readonly matcher: Matcher,
   pub readonly layout: Layout,
-  rejected: List<Link>,
+  pub readonly rejected: List<Link>,
   // For each fragment, the group that it names, which is empty if it's in a lower one's.
   groups: List<Group>,
 }
+  claim identical(@matcher.fragments, @layout.fragments) and @groups.size == @layout.groups.size
+  claim every name, group in @groups { lists_group(group.members, name, @layout.groups) }
+  claim @matcher.settings.is_in_range(:overlap_allowance)
+  claim every link in @rejected { link.is_within(@groups.size) }
+
+// The rules that each proposed join between groups keeps.
+pub spec fn is_allowed_in(
+  layout: Layout,
+  join: Join,
+  rejected: [Link],
+  settings: Settings,
+) -> Bool {
+  is_sound(layout, join, settings) and every link in rejected {
+    link.is_within(layout.groups.size) and not layout.implies(Link.of(join), link, settings)
+  }
+}
+
+spec fn is_sound(layout: Layout, join: Join, settings: Settings) -> Bool {
+  could_meet(join, layout.fragments, settings)
+    and keeps_limits(join, settings)
+    and layout.is_bridged_by(Link.of(join))
+    and overlaps_at_most(layout, Link.of(join), join.overlap)
+}
+
+spec fn overlaps_at_most(layout: Layout, link: Link, area: F64) -> Bool {
+  layout.is_bridged_by(link) and every one, first in layout.groups {
+    every other, second in layout.groups {
+      if first == layout.groups[link.fixed] and second == layout.groups[link.moved] {
+        pair_overlaps_at_most(layout, link, one, other, area)
+      }
+    }
+  }
+}
+
+// Only fragments that the link doesn't name may go unmeasured, and only if their discs are apart.
+spec fn pair_overlaps_at_most(layout: Layout, link: Link, one: Int, other: Int, area: F64) -> Bool {
+  require layout.is_bridged_by(link), layout.has(one), layout.has(other), one != other
+
+  layout.implied(link, one, other).overlap(layout.fragments) <= area
+    or ((one != link.fixed or other != link.moved)
+      and layout.discs[one].is_clear_of(layout.discs[other].placed(layout.motion(link)), 0.0))
+}
+
+spec fn Assembler.allows(self, join: Join) -> Bool {
+  is_allowed_in(@layout, join, @rejected, @matcher.settings)
+}
+
+// Unless both of its groups are loose fragments, no row puts another's two fragments as that does.
+pub spec fn Assembler.has_each_way_once(self, joins: [Join]) -> Bool {
+  every one in joins {
+    every other in joins { identical(one, other) or not @says_again(one, other) }
+  }
+}
+
+spec fn Assembler.says_again(self, one: Join, other: Join) -> Bool {
+  Link.of(one).is_within(@groups.size)
+    and Link.of(other).is_within(@groups.size)
+    and not @are_loose(@groups_of(one).1, @groups_of(one).0)
+    and @layout.implies(Link.of(one), Link.of(other), @matcher.settings)
+}
+
+// The higher and the lower of the two groups that a row joins.
+spec fn Assembler.groups_of(self, join: Join) -> (Int, Int) {
+  one = @layout.groups.get(join.fixed.fragment) else -1
+  other = @layout.groups.get(join.moved.fragment) else -1
+  (max(one, other), min(one, other))
+}
 
 pub fn Assembler.new(fragments: Fragments, settings: Settings, decisions: Decisions) -> Assembler {
+  proved require decisions.are_sound(fragments.count())
+
+  claim fails == (fragments.problem(settings) is not none)
+  claim if succeeds {
+    identical(result.layout.fragments, fragments)
+      and identical(result.matcher.settings, settings)
+      and identical(result.rejected, decisions.rejected.map(Link.decided))
+  }
+
   matcher = Matcher(fragments, settings)
-  layout = Layout(fragments, decisions.confirmed.map(Link.of))
+  layout = Layout(fragments, decisions.confirmed.map(Link.decided))
   groups = parallel.filled_by(fragments.count(), group => {
     members = members_of(group, layout.groups)
     Group { shores: shores_of(members, matcher, layout), members }
   })
 
-  Assembler { matcher, layout, rejected: decisions.rejected.map(Link.of), groups }
+  Assembler { matcher, layout, rejected: decisions.rejected.map(Link.decided), groups }
 }
 
 pub fn Assembler.ranked_joins(self) -> List<Join> {
+  claim every join in result { @allows(join) }
+  claim has_no_repeats(result) and is_ranked(result) and has_ties_in_order(result)
+  claim @has_each_way_once(result)
+
   found = parallel.filled_by(@groups.size, second => @joins_to_earlier(second))
   var joins = List<Join>()
-  for second in 0..@groups.size { joins.extend(found[second]) }
+  for second in 0..@groups.size {
+    invariant every join in joins { @allows(join) and @groups_of(join).0 < second }
+
+    joins.extend(found[second])
+  }
+
   joins.sort_by(join => (join.moved.fragment, join.fixed.fragment))
   rank(edit joins)
   joins
 }
 
 fn Assembler.joins_to_earlier(self, second: Int) -> List<Join> {
+  proved require 0 <= second < @groups.size
+
+  claim every join in result { @allows(join) and @groups_of(join).0 == second }
+  claim has_no_repeats(result) and @has_each_way_once(result)
+
   found = parallel.filled_by(second, first => @joins_between(first, second))
   var joins = List<Join>()
-  for first in 0..second { joins.extend(found[first]) }
+  for first in 0..second {
+    invariant every join in joins {
+      @allows(join) and @groups_of(join).0 == second and @groups_of(join).1 < first
+    }
+
+    joins.extend(found[first])
+  }
+
   joins
 }
 
 fn Assembler.joins_between(self, first: Int, second: Int) -> List<Join> {
-  are_loose = @groups[first].members.size == 1 and @groups[second].members.size == 1
-  proposals = if are_loose { @matcher.proposals(first, second) } else { @proposals(first, second) }
+  proved require 0 <= first < second < @groups.size
+
+  claim every join in result { @allows(join) and @groups_of(join) == (second, first) }
+  claim has_no_repeats(result) and @has_each_way_once(result)
+
+  are_loose = @are_loose(first, second)
+  proposals = if are_loose { @loose_proposals(first, second) } else { @proposals(first, second) }
 
   // Rejected joins go first, or they'd displace others as repeats.
-  joins = proposals.filter(join => not @is_rejected(join))
+  joins = @without_rejected(proposals)
   without_repeats(if are_loose { joins } else { @each_way_once(joins) })
 }
 
+fn Assembler.are_loose(self, first: Int, second: Int) -> Bool {
+  proved require @layout.has(first) and @layout.has(second)
+
+  @groups[first].members.size == 1 and @groups[second].members.size == 1
+}
+
+// Two loose fragments are compared just as they are in the first call.
+fn Assembler.loose_proposals(self, first: Int, second: Int) -> List<Join> {
+  proved require 0 <= first < second < @groups.size
+  proved require @are_loose(first, second)
+
+  claim every join in result {
+    is_sound(@layout, join, @matcher.settings) and @groups_of(join) == (second, first)
+  }
+
+  prove @layout.groups[@groups[first].members[0]] == first and @layout.groups[first] == first
+  prove @layout.groups[@groups[second].members[0]] == second and @layout.groups[second] == second
+  prove every fragment, group in @layout.groups {
+    (group != first and group != second) or fragment == group
+  }
+
+  @matcher.proposals(first, second)
+}
+
+fn Assembler.without_rejected(self, joins: [Join]) -> List<Join> {
+  proved require every join in joins { is_sound(@layout, join, @matcher.settings) }
+
+  claim every row in result {
+    @allows(row) and any join in joins { identical(join, row) }
+  }
+
+  joins.filter(join => not @is_rejected(join))
+}
+
 fn Assembler.is_rejected(self, join: Join) -> Bool {
+  proved require Link.of(join).is_within(@groups.size)
+
+  claim result
+    == any rejected in @rejected { @layout.implies(Link.of(join), rejected, @matcher.settings) }
+
   link = Link.of(join)
   @rejected.any(rejected => @layout.implies(link, rejected, @matcher.settings))
 }
 
 // Drops each join that fits its groups together as a better one does.
 fn Assembler.each_way_once(self, take joins: List<Join>) -> List<Join> {
+  proved require every join in joins { Link.of(join).is_within(@groups.size) }
+
+  claim every row in result {
+    any join in old joins { identical(join, row) }
+  }
+
+  claim @has_each_way_once(result)
+
   rank(edit joins)
   var kept = List<Join>()
   for join in joins {
@@ -80,11 +229,19 @@ fn Assembler.each_way_once(self, take joins: List<Join>) -> List<Join> {
 }
 
 fn Assembler.is_same_way(self, one: Join, other: Join) -> Bool {
+  proved require Link.of(one).is_within(@groups.size) and Link.of(other).is_within(@groups.size)
+
   @layout.implies(Link.of(one), Link.of(other), @matcher.settings)
     or @layout.implies(Link.of(other), Link.of(one), @matcher.settings)
 }
 
 fn Assembler.proposals(self, first: Int, second: Int) -> List<Join> {
+  proved require 0 <= first < second < @groups.size
+
+  claim every join in result {
+    is_sound(@layout, join, @matcher.settings) and @groups_of(join) == (second, first)
+  }
+
   (one, other) = (@groups[first], @groups[second])
   if not one.members.any(a => other.members.any(b => @matcher.are_as_thick(a, b))) { return [] }
 
@@ -122,6 +279,16 @@ fn Assembler.motions(self, first: Shore, second: Shore) -> List<Placement> {
 
 // Returns the tightest join near a motion that's allowed, if there is one.
 fn Assembler.propose(self, meeting: Meeting, motion: Placement) -> Join? {
+  proved require meeting.is_valid() and identical(meeting.matcher, @matcher)
+  proved require every one in meeting.first {
+    every other in meeting.second { @layout.groups[one] != @layout.groups[other] }
+  }
+
+  claim if result is some(join) {
+    is_sound(@layout, join, @matcher.settings)
+      and meeting.has_pair(join.fixed.fragment, join.moved.fragment)
+  }
+
   settings = @matcher.settings
   fit = try meeting.fit(motion)
   for clearance in clearances {
@@ -141,17 +308,61 @@ fn Assembler.propose(self, meeting: Meeting, motion: Placement) -> Join? {
 
 // Returns the largest overlap that a link makes between its groups, or none if that's too much.
 fn Assembler.allowed_overlap(self, link: Link) -> F64? {
+  proved require @layout.is_bridged_by(link) and 0.0 <= @matcher.settings.overlap_allowance
+
+  claim if result is some(area) {
+    overlaps_at_most(@layout, link, area) and area <= @matcher.settings.overlap_allowance
+  }
+
   motion = @layout.motion(link)
+  (first, second) = (@layout.groups[link.fixed], @layout.groups[link.moved])
   var largest = 0.0
-  for other in @groups[@layout.groups[link.moved]].members {
-    disc = @layout.discs[other].placed(motion)
-    for one in @groups[@layout.groups[link.fixed]].members {
-      is_named = one == link.fixed and other == link.moved
-      if not is_named and @layout.discs[one].is_clear_of(disc, 0.0) { continue }
-      overlap = @layout.implied(link, one, other).overlap(@layout.fragments)
-      if not overlap <= @matcher.settings.overlap_allowance { return none }
-      largest = max(largest, overlap)
+  for at, other in @groups[second].members {
+    invariant largest <= @matcher.settings.overlap_allowance
+    invariant every done in @groups[second].members[..at] {
+      every one in @groups[first].members {
+        pair_overlaps_at_most(@layout, link, one, done, largest)
+      }
     }
+
+    overlap = @overlap_with_group(link, motion, other)
+    if not overlap <= @matcher.settings.overlap_allowance { return none }
+    if overlap > largest { largest = overlap }
+  }
+
+  prove every one in @groups[first].members {
+    every other in @groups[second].members {
+      pair_overlaps_at_most(@layout, link, one, other, largest)
+    }
+  }
+
+  prove every one, group in @layout.groups { group != first or @groups[first].members.has(one) }
+  prove every other, group in @layout.groups {
+    group != second or @groups[second].members.has(other)
+  }
+
+  largest
+}
+
+// Returns the largest overlap between one fragment of a link's moved group and its fixed group.
+fn Assembler.overlap_with_group(self, link: Link, motion: Placement, other: Int) -> F64 {
+  proved require @layout.is_bridged_by(link) and identical(motion, @layout.motion(link))
+  proved require @layout.has(other) and @layout.groups[other] == @layout.groups[link.moved]
+
+  claim result.is_nan() or every one in @groups[@layout.groups[link.fixed]].members {
+    pair_overlaps_at_most(@layout, link, one, other, result)
+  }
+
+  disc = @layout.discs[other].placed(motion)
+  members = @groups[@layout.groups[link.fixed]].members
+  var largest = 0.0
+  for at, one in members {
+    invariant largest.is_nan()
+      or every done in members[..at] { pair_overlaps_at_most(@layout, link, done, other, largest) }
+
+    is_named = one == link.fixed and other == link.moved
+    if not is_named and @layout.discs[one].is_clear_of(disc, 0.0) { continue }
+    largest = max(largest, @layout.implied(link, one, other).overlap(@layout.fragments))
   }
 
   largest

@@ -28,19 +28,18 @@ pub data Contradiction { confirmed: Int, rejected: Int }
 pub data Link { fixed: Int, moved: Int, placement: Placement }
 
 pub fn Link.of(row: Join) -> Link {
-  // Rotations get added up, and a huge one would swallow the others.
-  angle = row.placement.rotation
-  rotation = if angle.abs() <= pi {
-    angle
-  } else {
-    angle.sin_full_range().atan2(angle.cos_full_range())
-  }
+  Link { fixed: row.fixed.fragment, moved: row.moved.fragment, placement: row.placement }
+}
 
-  Link {
-    fixed: row.fixed.fragment,
-    moved: row.moved.fragment,
-    placement: Placement { ..row.placement, rotation },
-  }
+// Returns a decided row's link, with its rotation from -pi to pi. Rotations get added up, and a
+// huge one would swallow the others.
+pub fn Link.decided(row: Join) -> Link {
+  claim result.fixed == row.fixed.fragment and result.moved == row.moved.fragment
+
+  angle = row.placement.rotation
+  if angle.abs() <= pi { return Link.of(row) }
+  rotation = angle.sin_full_range().atan2(angle.cos_full_range())
+  Link { ..Link.of(row), placement: Placement { ..row.placement, rotation } }
 }
 
 pub spec fn Link.is_within(self, count: Int) -> Bool {
@@ -75,8 +74,43 @@ pub fn Link.is_same_as(self, other: Link, fragments: Fragments, settings: Settin
     <= settings.same_placement_distance
 }
 
+spec fn is_sound(row: Join, count: Int) -> Bool {
+  Link.of(row).is_within(count) and row.placement.is_finite()
+}
+
+pub spec fn Decisions.are_sound(self, count: Int) -> Bool {
+  (every row in @confirmed { is_sound(row, count) })
+    and every row in @rejected { is_sound(row, count) }
+}
+
+spec fn contradict(one: Join, other: Join, fragments: Fragments, settings: Settings) -> Bool {
+  fragments.is_packed()
+    and is_sound(one, fragments.count())
+    and Link.decided(one).is_same_as(Link.decided(other), fragments, settings)
+}
+
 // Returns the first reason that a call with these decisions is refused.
 pub fn Decisions.problem(self, fragments: Fragments, settings: Settings) -> Problem? {
+  claim (result is none)
+    == (fragments.problem(settings) is none
+      and settings.is_in_range(:same_placement_distance)
+      and @are_sound(fragments.count())
+      and every one in @confirmed {
+        every other in @rejected { not contradict(one, other, fragments, settings) }
+      })
+
+  // The rows that are blamed are at fault.
+  claim if result is some(:bad_row(FlawedRow { list, row, .. })) {
+    (if list is :confirmed { @confirmed } else { @rejected }).get(row) is some(blamed)
+      and not is_sound(blamed, fragments.count())
+  }
+
+  claim if result is some(:contradiction(rows)) {
+    @confirmed.get(rows.confirmed) is some(one)
+      and @rejected.get(rows.rejected) is some(other)
+      and contradict(one, other, fragments, settings)
+  }
+
   if fragments.problem(settings) is some(problem) { return problem }
   if not settings.is_in_range(:same_placement_distance) {
     return :bad_setting(:same_placement_distance)
@@ -85,11 +119,27 @@ pub fn Decisions.problem(self, fragments: Fragments, settings: Settings) -> Prob
   if first_flawed(@confirmed, :confirmed, fragments) is some(flawed) { return :bad_row(flawed) }
   if first_flawed(@rejected, :rejected, fragments) is some(flawed) { return :bad_row(flawed) }
 
-  for confirmed, row in @confirmed {
-    link = Link.of(row)
+  if @first_contradiction(fragments, settings) is some(rows) { return :contradiction(rows) }
+  none
+}
+
+fn Decisions.first_contradiction(self, fragments: Fragments, settings: Settings) -> Contradiction? {
+  proved require fragments.is_packed() and @are_sound(fragments.count())
+
+  claim (result is none) == every one in @confirmed {
+    every other in @rejected { not contradict(one, other, fragments, settings) }
+  }
+
+  claim if result is some(rows) {
+    0 <= rows.confirmed < @confirmed.size
+      and 0 <= rows.rejected < @rejected.size
+      and contradict(@confirmed[rows.confirmed], @rejected[rows.rejected], fragments, settings)
+  }
+
+  for confirmed, one in @confirmed {
     for rejected, other in @rejected {
-      if link.is_same_as(Link.of(other), fragments, settings) {
-        return :contradiction(Contradiction { confirmed, rejected })
+      if Link.decided(one).is_same_as(Link.decided(other), fragments, settings) {
+        return Contradiction { confirmed, rejected }
       }
     }
   }
@@ -98,6 +148,13 @@ pub fn Decisions.problem(self, fragments: Fragments, settings: Settings) -> Prob
 }
 
 fn first_flawed(rows: [Join], list: Verdict, fragments: Fragments) -> FlawedRow? {
+  claim (result is none) == every join in rows { is_sound(join, fragments.count()) }
+  claim if result is some(flawed) {
+    flawed.list == list
+      and 0 <= flawed.row < rows.size
+      and not is_sound(rows[flawed.row], fragments.count())
+  }
+
   for row, join in rows {
     if find_flaw(join, fragments.count()) is some(flaw) { return FlawedRow { list, row, flaw } }
   }

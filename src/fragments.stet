@@ -120,6 +120,8 @@ pub fn Fragments.problem(self, settings: Settings) -> Problem? {
         is_sound(@outline(fragment), @thicknesses[fragment], settings)
       })
 
+  claim result is not some(:bad_row(_) | :contradiction(_))
+
   // A good setting or a sound fragment is never blamed.
   claim if result is some(:bad_setting(setting)) { not settings.is_in_range(setting) }
   claim if result is some(:bad_fragment(FlawedFragment { fragment, .. })) {

@@ -24,22 +24,55 @@ pub type Layout {
   // Where each fragment lies in its group.
   pub readonly discs: List<Disc>,
 }
+  claim @fragments.is_packed()
+  claim @groups.size == @placements.size == @discs.size == @fragments.count()
+  claim are_named_by_lowest(@groups)
+
+pub spec fn are_named_by_lowest(groups: [Int]) -> Bool {
+  every fragment, group in groups { 0 <= group <= fragment and groups[group] == group }
+}
+
+spec fn keep_names_still(groups: [Int], placements: [Placement]) -> Bool {
+  groups.size == placements.size and every fragment, group in groups {
+    group != fragment or identical(placements[fragment], unmoved)
+  }
+}
+
+pub spec fn Layout.has(self, fragment: Int) -> Bool { 0 <= fragment < @groups.size }
+
+// The link is between two different groups.
+pub spec fn Layout.is_bridged_by(self, link: Link) -> Bool {
+  link.is_within(@groups.size) and @groups[link.fixed] != @groups[link.moved]
+}
 
 pub fn Layout.new(fragments: Fragments, confirmed: [Link]) -> Layout {
   from fragments
+  proved require fragments.is_packed()
+  proved require every link in confirmed { link.is_within(fragments.count()) }
+
+  claim identical(result.fragments, fragments)
+  claim every link in confirmed { result.groups[link.fixed] == result.groups[link.moved] }
+  claim keep_names_still(result.groups, result.placements)
 
   count = fragments.count()
   discs = List.filled_by(count, fragment => Disc.around(fragments.outline(fragment)))
   var (groups, placements) = chained(count, confirmed)
   for group in 0..count {
-    close_rings(members_of(group, groups), confirmed, discs, edit placements)
+    close_rings(group, groups, confirmed, discs, edit placements)
   }
 
   laid_discs = List.filled_by(count, fragment => discs[fragment].placed(placements[fragment]))
   Layout { fragments, groups, placements, discs: laid_discs }
 }
 
+pub spec fn lists_group(members: [Int], group: Int, groups: [Int]) -> Bool {
+  (every member in members { 0 <= member < groups.size and groups[member] == group })
+    and every fragment, each in groups { each != group or members.has(fragment) }
+}
+
 pub fn members_of(group: Int, groups: [Int]) -> List<Int> {
+  claim lists_group(result, group, groups)
+
   var members = List<Int>()
   for fragment, each in groups {
     if each == group { members.push(fragment) }
@@ -50,6 +83,12 @@ pub fn members_of(group: Int, groups: [Int]) -> List<Int> {
 
 // Returns each fragment's group and placement, by the links that don't close a ring.
 fn chained(count: Size, links: [Link]) -> (List<Int>, List<Placement>) {
+  proved require every link in links { link.is_within(count) }
+
+  claim result.0.size == count and are_named_by_lowest(result.0)
+  claim keep_names_still(result.0, result.1)
+  claim every link in links { result.0[link.fixed] == result.0[link.moved] }
+
   var groups = List.filled_by(count, fragment => fragment)
   var placements = List.filled(count, unmoved)
   for written in links {
@@ -68,7 +107,18 @@ fn chained(count: Size, links: [Link]) -> (List<Int>, List<Placement>) {
   (groups, placements)
 }
 
-fn close_rings(members: [Int], confirmed: [Link], discs: [Disc], edit placements: [Placement]) {
+fn close_rings(
+  group: Int,
+  groups: [Int],
+  confirmed: [Link],
+  discs: [Disc],
+  edit placements: [Placement],
+) {
+  proved require discs.size == groups.size and keep_names_still(groups, placements)
+
+  claim keep_names_still(groups, placements)
+
+  members = members_of(group, groups)
   links = confirmed.filter_map(link => {
     Link { ..link, fixed: try members.find(link.fixed), moved: try members.find(link.moved) }
   })
@@ -77,31 +127,51 @@ fn close_rings(members: [Int], confirmed: [Link], discs: [Disc], edit placements
   if members.is_empty() or links.size < members.size { return }
   chain = members.map(member => placements[member])
   spread = spread_errors(links, members.map(member => discs[member]), chain)
-  for at, member in members { placements[member] = spread[at] }
+  for at, member in members {
+    if member != group { placements[member] = spread[at] }
+  }
 }
 
 // Returns how the moved fragment's whole group has to move to make a link.
 fn motion_of(link: Link, placements: [Placement]) -> Placement {
+  proved require link.is_within(placements.size)
+
   placements[link.moved].inverse().then(link.placement).then(placements[link.fixed])
 }
 
 // Returns how two fragments lie when the moved one's group has made a motion.
 pub fn Layout.link(self, fixed: Int, moved: Int, motion: Placement) -> Link {
+  proved require @has(fixed) and @has(moved)
+
   placement = @placements[moved].then(motion).then(@placements[fixed].inverse())
   Link { fixed, moved, placement }
 }
 
-pub fn Layout.motion(self, link: Link) -> Placement { motion_of(link, @placements) }
+pub fn Layout.motion(self, link: Link) -> Placement {
+  proved require link.is_within(@groups.size)
+
+  motion_of(link, @placements)
+}
 
 // Returns how a link between two groups puts a member of the fixed one's and a member of the moved
 // one's, with the lower-numbered of those held still.
 pub fn Layout.implied(self, link: Link, one: Int, other: Int) -> Link {
+  proved require link.is_within(@groups.size) and @has(one) and @has(other)
+
   is_named = one == link.fixed and other == link.moved
   (if is_named { link } else { @link(one, other, @motion(link)) }).in_order()
 }
 
 // Says whether a link between two groups puts another link's fragments as that one does.
 pub fn Layout.implies(self, link: Link, other: Link, settings: Settings) -> Bool {
+  proved require link.is_within(@groups.size) and other.is_within(@groups.size)
+
+  claim if result {
+    (@groups[link.fixed] == @groups[other.fixed] and @groups[link.moved] == @groups[other.moved])
+      or (@groups[link.fixed] == @groups[other.moved]
+        and @groups[link.moved] == @groups[other.fixed])
+  }
+
   groups = (@groups[link.fixed], @groups[link.moved])
   (one, two) = (other.fixed, other.moved)
   implied = if groups == (@groups[one], @groups[two]) {
@@ -117,11 +187,17 @@ pub fn Layout.implies(self, link: Link, other: Link, settings: Settings) -> Bool
 
 // Returns the furthest that any point of a link's moved fragment lies from where the link puts it.
 pub fn Layout.misfit(self, link: Link) -> F64 {
+  proved require link.is_within(@groups.size)
+
   laid = @link(link.fixed, link.moved, unmoved)
   laid.placement.distance_to(link.placement, @fragments.outline(link.moved))
 }
 
 pub fn Layout.laid_fragment(self, fragment: Int) -> LaidFragment {
+  proved require @has(fragment)
+
+  claim result.group == @groups[fragment] and identical(result.placement, @placements[fragment])
+
   var overlap = 0.0
   for other, group in @groups {
     if other == fragment or group != @groups[fragment] { continue }

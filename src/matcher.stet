@@ -28,20 +28,29 @@ pub type Matcher {
 
 // The rules that each proposed join keeps.
 pub spec fn is_allowed(join: Join, fragments: Fragments, settings: Settings) -> Bool {
+  could_meet(join, fragments, settings)
+    and join.overlap
+      == overlap_of(fragments, join.fixed.fragment, join.moved.fragment, join.placement)
+    and keeps_limits(join, settings)
+}
+
+// The row names edges that two different fragments have, and those are alike in thickness.
+pub spec fn could_meet(join: Join, fragments: Fragments, settings: Settings) -> Bool {
   fragments.is_packed()
     and 0 <= join.fixed.fragment < join.moved.fragment < fragments.count()
     and join.fixed.is_within(fragments.edge_count(join.fixed.fragment))
     and join.moved.is_within(fragments.edge_count(join.moved.fragment))
-    and join.overlap
-      == overlap_of(fragments, join.fixed.fragment, join.moved.fragment, join.placement)
-    and join.overlap <= settings.overlap_allowance
-    and join.score >= settings.min_score
-    and join.contact_length >= settings.min_contact_length
-    and join.color_difference <= settings.max_color_difference
     and is_as_thick(fragments, join.fixed.fragment, join.moved.fragment, settings)
 }
 
-spec fn is_as_thick(fragments: Fragments, fixed: Int, moved: Int, settings: Settings) -> Bool {
+pub spec fn keeps_limits(join: Join, settings: Settings) -> Bool {
+  join.overlap <= settings.overlap_allowance
+    and join.score >= settings.min_score
+    and join.contact_length >= settings.min_contact_length
+    and join.color_difference <= settings.max_color_difference
+}
+
+pub spec fn is_as_thick(fragments: Fragments, fixed: Int, moved: Int, settings: Settings) -> Bool {
   fragments.thicknesses.get(fixed) is some(one)
     and fragments.thicknesses.get(moved) is some(other)
     and (one - other).abs() <= settings.max_thickness_difference

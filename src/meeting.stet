@@ -6,9 +6,10 @@
 import ./geometry { Placement, Point, unmoved }
 import ./join { Join }
 import ./layout { Layout }
-import ./matcher { Matcher }
+import ./matcher { Matcher, is_as_thick, could_meet }
+import ./rim { max_index }
 import ./score { Tally }
-import ./seam { Balance, Clearance, Pair, Seam }
+import ./seam { Balance, Clearance, Pair, Seam, min_contacts }
 import ./settings { Settings }
 
 // A motion that came from one short seam may miss the others by more than max_gap. So the rounds of
@@ -20,6 +21,36 @@ const open_weight = 0.1
 
 // Two groups that are being tried against each other, by their members.
 pub data Meeting { matcher: read Matcher, layout: read Layout, first: [Int], second: [Int] }
+
+// The groups have no member in common.
+pub spec fn Meeting.is_valid(self) -> Bool {
+  identical(@matcher.fragments, @layout.fragments)
+    and (every one in @first { @layout.has(one) })
+    and (every other in @second { @layout.has(other) })
+    and every one in @first {
+      every other in @second { one != other }
+    }
+}
+
+// These are a member of each group, the lower-numbered first.
+pub spec fn Meeting.has_pair(self, fixed: Int, moved: Int) -> Bool {
+  fixed < moved
+    and ((@first.has(fixed) and @second.has(moved)) or (@first.has(moved) and @second.has(fixed)))
+}
+
+pub spec fn Meeting.has_fit(self, fit: Fit) -> Bool {
+  every each in fit.seams { @has_seam(each) }
+}
+
+spec fn Meeting.has_seam(self, each: GroupSeam) -> Bool {
+  @has_pair(each.fixed, each.moved)
+    and @matcher.has_samples(each.fixed)
+    and @matcher.has_samples(each.moved)
+    and each.seam.contacts.size >= min_contacts
+    and each.seam.is_within(max_index)
+    and (not each.counts
+      or is_as_thick(@matcher.fragments, each.fixed, each.moved, @matcher.settings))
+}
 
 // A seam between a fragment of each group. As in a row, the fixed one has the lower number.
 data GroupSeam {
@@ -42,6 +73,10 @@ pub data Fit { motion: Placement, seams: List<GroupSeam> }
 
 // Returns the closest fit near a motion, or none if there's too little contact there.
 pub fn Meeting.fit(self, start: Placement) -> Fit? {
+  proved require @is_valid()
+
+  claim if result is some(fit) { @has_fit(fit) }
+
   settings = @matcher.settings
   if @collides(start) { return none }
 
@@ -64,6 +99,8 @@ pub fn Meeting.fit(self, start: Placement) -> Fit? {
 // Most motions drive one group through the other, far deeper than any fitting could mend. This
 // tells many of those at a glance.
 fn Meeting.collides(self, motion: Placement) -> Bool {
+  proved require @is_valid()
+
   settings = @matcher.settings
   limit = 2.0 * (settings.overlap_allowance.sqrt() + widenings[0] * settings.max_gap)
   @second.any(other => {
@@ -73,27 +110,50 @@ fn Meeting.collides(self, motion: Placement) -> Bool {
 }
 
 fn Meeting.fit_at(self, motion: Placement, settings: Settings) -> Fit {
+  proved require @is_valid()
+
+  claim @has_fit(result)
+
   var seams = List<GroupSeam>()
   for other in @second {
+    invariant every each in seams { @has_seam(each) }
+
     disc = @layout.discs[other].placed(motion)
     for one in @first {
-      if @layout.discs[one].is_clear_of(disc, settings.max_gap) { continue }
-      if not (@matcher.has_samples(one) and @matcher.has_samples(other)) { continue }
+      invariant every each in seams { @has_seam(each) }
 
-      link = @layout.link(one, other, motion).in_order()
-      (fixed, moved) = (link.fixed, link.moved)
-      pair = Pair { first: @matcher.rims[fixed], second: @matcher.rims[moved], settings }
-      is_fixed_first = fixed == one
-      laid = Placement { ..unmoved, shift: pair.first.origin }.then(@layout.placements[fixed])
-      frame = if is_fixed_first { laid } else { laid.then(motion) }
-      counts = @matcher.are_as_thick(fixed, moved)
-      for seam in pair.seams_at(pair.rim_placement(link.placement)) {
-        seams.push(GroupSeam { fixed, moved, pair, seam, frame, is_fixed_first, counts })
+      if not @layout.discs[one].is_clear_of(disc, settings.max_gap) {
+        seams.append(@seams_between(one, other, motion, settings))
       }
     }
   }
 
   Fit { motion, seams }
+}
+
+fn Meeting.seams_between(
+  self,
+  one: Int,
+  other: Int,
+  motion: Placement,
+  settings: Settings,
+) -> List<GroupSeam> {
+  proved require @is_valid() and @first.has(one) and @second.has(other)
+
+  claim every each in result { @has_seam(each) }
+
+  if not (@matcher.has_samples(one) and @matcher.has_samples(other)) { return [] }
+
+  link = @layout.link(one, other, motion).in_order()
+  (fixed, moved) = (link.fixed, link.moved)
+  pair = Pair { first: @matcher.rims[fixed], second: @matcher.rims[moved], settings }
+  is_fixed_first = fixed == one
+  laid = Placement { ..unmoved, shift: pair.first.origin }.then(@layout.placements[fixed])
+  frame = if is_fixed_first { laid } else { laid.then(motion) }
+  counts = @matcher.are_as_thick(fixed, moved)
+  pair.seams_at(pair.rim_placement(link.placement)).map(seam => {
+    GroupSeam { fixed, moved, pair, seam, frame, is_fixed_first, counts }
+  })
 }
 
 // Returns the cosine and sine that turn the fixed rim's normals to point at the second group.
@@ -151,6 +211,13 @@ fn Fit.retreat(self, distance: F64) -> Placement {
 
 // Returns a fit's row, with the groups drawn apart. Its overlap is still to be measured.
 pub fn Meeting.row(self, fit: Fit, clearance: Clearance) -> Join? {
+  proved require @is_valid() and @has_fit(fit)
+
+  claim if result is some(join) {
+    @has_pair(join.fixed.fragment, join.moved.fragment)
+      and could_meet(join, @matcher.fragments, @matcher.settings)
+  }
+
   settings = @matcher.settings
   counted = fit.seams.filter(each => each.counts)
   longest = try counted.max_by(each => each.seam.contacts.size)

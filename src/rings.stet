@@ -35,6 +35,10 @@ type Spring {
   strain: Vec3<F64>,
 }
 
+pub spec fn has_ends(fixed: Int, moved: Int, count: Int) -> Bool {
+  0 <= fixed < count and 0 <= moved < count
+}
+
 // Returns placements that come closest to keeping all the links. The first fragment doesn't move.
 // The discs are around the outlines as they were given.
 pub fn spread_errors(
@@ -42,6 +46,11 @@ pub fn spread_errors(
   discs: [Disc],
   take placements: List<Placement>,
 ) -> List<Placement> {
+  proved require placements.size == discs.size > 0
+  proved require every link in links { has_ends(link.fixed, link.moved, discs.size) }
+
+  claim result.size == discs.size
+
   for _ in 0..max_rounds { placements = improved(links, discs, placements) else break }
 
   back = placements[0].inverse()
@@ -50,6 +59,11 @@ pub fn spread_errors(
 
 // Returns placements that strain the links less, by a step of Gauss and Newton's method.
 fn improved(links: [Link], discs: [Disc], placements: [Placement]) -> List<Placement>? {
+  proved require placements.size == discs.size
+  proved require every link in links { has_ends(link.fixed, link.moved, discs.size) }
+
+  claim if result is some(next) { next.size == discs.size }
+
   springs = links.map(link => Spring(link, discs, placements))
   energy = springs.sum(spring => spring.strain.length_squared())
   steps = relaxing_steps(springs, placements.size)
@@ -66,6 +80,10 @@ fn improved(links: [Link], discs: [Disc], placements: [Placement]) -> List<Place
 }
 
 fn Spring.new(link: Link, discs: [Disc], placements: [Placement]) -> Spring {
+  proved require placements.size == discs.size and has_ends(link.fixed, link.moved, discs.size)
+
+  claim result.fixed == link.fixed and result.moved == link.moved
+
   (fixed, moved) = (discs[link.fixed], discs[link.moved])
   (to_fixed, to_moved) = (placements[link.fixed], placements[link.moved])
   half_way = (moved.placed(link.placement).center - fixed.center) / 2.0
@@ -87,6 +105,8 @@ fn Spring.new(link: Link, discs: [Disc], placements: [Placement]) -> Spring {
 
 // Returns the strain that these steps would add.
 fn Spring.stretch(self, steps: [Step]) -> Vec3<F64> {
+  proved require has_ends(@fixed, @moved, steps.size)
+
   (fixed, moved) = (steps[@fixed], steps[@moved])
   turning = @moved_arm.perpendicular() * moved.z - @fixed_arm.perpendicular() * fixed.z
   Vec3.of(moved.xy() - fixed.xy() + turning, @radius * (moved.z - fixed.z))
@@ -94,12 +114,18 @@ fn Spring.stretch(self, steps: [Step]) -> Vec3<F64> {
 
 // Adds the force and the torque with which a strain pulls on each of the two fragments.
 fn Spring.pull(self, strain: Vec3<F64>, edit forces: [Step]) {
+  proved require has_ends(@fixed, @moved, forces.size)
+
   forces[@fixed] += Vec3.of(strain.xy(), @fixed_arm.cross(strain.xy()) + @radius * strain.z)
   forces[@moved] -= Vec3.of(strain.xy(), @moved_arm.cross(strain.xy()) + @radius * strain.z)
 }
 
 // Returns the steps that would balance all the forces, by conjugate gradients.
 fn relaxing_steps(springs: [Spring], count: Size) -> List<Step> {
+  proved require every spring in springs { has_ends(spring.fixed, spring.moved, count) }
+
+  claim result.size == count
+
   var steps = List.filled(count, Step.zero()), forces = copy steps, stiffness = copy steps
   for spring in springs {
     spring.pull(spring.strain, edit forces)

@@ -9,7 +9,7 @@ import ./geometry { Point, perimeter, signed_area, unmoved }
 import ./layout { Layout }
 import ./matcher { Matcher }
 import ./paint { Lab }
-import ./rim { Rim, fits_in_rim }
+import ./rim { Rim, fits_in_rim, max_rim_size }
 import ./seam { Pair }
 import ./seeds { Seed, Signature, find_seeds }
 import ./settings { Settings }
@@ -27,13 +27,19 @@ const min_seeds = 16
 
 // The rim's positions are in the group's layout, measured from its origin.
 pub type Shore { pub readonly rim: Rim, sections: List<Section> }
+  claim @rim.size() > 0
 
-type Section { start: Int, signature: Signature }
+type Section { start: Int, signature: Signature } where 0 <= start <= max_rim_size
 
 // Free samples that follow each other, where they lie in the layout.
 type Arc { positions: List<Point>, paints: List<Lab> }
 
+spec fn Arc.is_valid(self) -> Bool { @positions.size == @paints.size > 0 }
+
 pub fn shores_of(members: [Int], matcher: Matcher, layout: Layout) -> List<Shore> {
+  proved require identical(matcher.fragments, layout.fragments)
+  proved require every each in members { layout.has(each) }
+
   settings = matcher.settings
   by_member = parallel.map(members, member => free_arcs(member, members, matcher, layout))
   var arcs = by_member.flat_map(each => each), shores = List<Shore>()
@@ -53,6 +59,11 @@ pub fn shores_of(members: [Int], matcher: Matcher, layout: Layout) -> List<Shore
 }
 
 fn free_arcs(member: Int, members: [Int], matcher: Matcher, layout: Layout) -> List<Arc> {
+  proved require identical(matcher.fragments, layout.fragments)
+  proved require every each in members { layout.has(each) }
+
+  claim every arc in result { arc.is_valid() }
+
   if not matcher.has_samples(member) { return [] }
 
   rim = matcher.rims[member]
@@ -87,9 +98,16 @@ fn free_arcs(member: Int, members: [Int], matcher: Matcher, layout: Layout) -> L
 // Goes on from an arc to the one that starts nearest to its end, until that's its own start. The
 // arcs that it takes are removed.
 fn closed(take ring: Arc, edit arcs: List<Arc>) -> Arc {
+  proved require ring.is_valid() and every arc in arcs { arc.is_valid() }
+
+  claim result.is_valid() and every arc in arcs { arc.is_valid() }
+  claim arcs.size <= old arcs.size
+
   for _ in 0..arcs.size {
+    invariant ring.is_valid() and every arc in arcs { arc.is_valid() }
+
     end = ring.positions[ring.positions.size - 1]
-    nearest = arcs.find_min_by(arc => (arc.positions[0] - end).length_squared()) else break
+    nearest = arcs.map(arc => (arc.positions[0] - end).length()).find_min_by(gap => gap) else break
     if not (arcs[nearest].positions[0] - end).length() < (ring.positions[0] - end).length() {
       break
     }
@@ -103,6 +121,8 @@ fn closed(take ring: Arc, edit arcs: List<Arc>) -> Arc {
 }
 
 fn Shore.new(take rim: Rim, settings: Settings) -> Shore {
+  proved require rim.size() > 0
+
   count = rim.size().ceil_div(section_size)
   length = if count == 1 { rim.size() } else { rim.size() / count + section_overlap }
   sections = List.filled_by(count, at => {
