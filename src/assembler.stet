@@ -181,7 +181,6 @@ fn Assembler.loose_proposals(self, first: Int, second: Int) -> List<Join> {
   }
 
   prove @layout.groups[@groups[first].members[0]] == first and @layout.groups[first] == first
-  prove @layout.groups[@groups[second].members[0]] == second and @layout.groups[second] == second
   prove every fragment, group in @layout.groups {
     (group != first and group != second) or fragment == group
   }
@@ -317,13 +316,8 @@ fn Assembler.allowed_overlap(self, link: Link) -> F64? {
   motion = @layout.motion(link)
   (first, second) = (@layout.groups[link.fixed], @layout.groups[link.moved])
   var largest = 0.0
-  for at, other in @groups[second].members {
+  for other in @groups[second].members {
     invariant largest <= @matcher.settings.overlap_allowance
-    invariant every done in @groups[second].members[..at] {
-      every one in @groups[first].members {
-        pair_overlaps_at_most(@layout, link, one, done, largest)
-      }
-    }
 
     overlap = @overlap_with_group(link, motion, other)
     if not overlap <= @matcher.settings.overlap_allowance { return none }

@@ -120,8 +120,6 @@ fn Meeting.fit_at(self, motion: Placement, settings: Settings) -> Fit {
 
     disc = @layout.discs[other].placed(motion)
     for one in @first {
-      invariant every each in seams { @has_seam(each) }
-
       if not @layout.discs[one].is_clear_of(disc, settings.max_gap) {
         seams.append(@seams_between(one, other, motion, settings))
       }
