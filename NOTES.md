@@ -38,3 +38,7 @@
 - The first call doesn't read `same_placement_distance`, even to check it, so a caller that leaves it at 0 still works.
 - A ring's error is spread by least squares over its joins. So one wrong row also gives its neighbors a misfit, and a row that's confirmed twice counts twice.
 - The second call is refused if the layout has fewer entries than there are fragments, or the misfits fewer than there are confirmed rows. Spare entries are left as they were.
+- Groups that overlap too much are drawn apart along all their seams at once, and no contact moves by more than half of `max_gap`. A seam between unlike thicknesses still steers the fit, though it's in no total.
+- A seam needs three samples to count toward a total. One sample at a junction may be counted in both of its seams.
+- Of two rows that fit two groups together in the same way, the one with the higher score is kept. They're the same way if either puts the other's two fragments in the same placement.
+- A confirmed shift may be any finite number. One so large that the layout's sums overflow gives placements and misfits that aren't finite, but never such a row.

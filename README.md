@@ -1,12 +1,12 @@
 # fresco
-A library, called from C++, that proposes joins between the fragments of a broken fresco. You give it each fragment's outline, edge colors and thickness. It resamples the outlines, finds stretches that turn in opposite ways, fits a rotation and a shift across any chips, and fills your table with the best joins first.
+A library, called from C++, that proposes joins between the fragments of a broken fresco. You give it each fragment's outline, edge colors and thickness. It resamples the outlines, finds stretches that turn in opposite ways, fits a rotation and a shift across any chips, and fills your table with the best joins first. Once the conservator has tried some, a second call lays out the groups that they make, and proposes joins between those.
 
 ## Build it
     stet build --lib c fresco.stet -o dist/c
     c++ -std=c++20 -O2 -fvisibility=hidden -iquote dist/c hosts/cpp/workstation.cpp dist/c/libfresco.a -pthread -o dist/workstation
     dist/workstation
 
-That caller breaks a simulated ceiling into six pieces and prints their joins, each marked true or false by where its pieces really lay.
+That caller breaks a simulated ceiling into nine pieces, and prints their best joins, each marked true or false by where its pieces really lay. It confirms or rejects them, goes on until none is left, and prints the layout.
 
 ## Call it
 `fresco_find_joins` takes packed arrays, settings and a table that you own. dist/c/fresco.h explains every field, and hosts/cpp/trays.hpp is a small wrapper that does the packing. Build this as above, adding `-iquote hosts/cpp`:
@@ -45,13 +45,50 @@ It prints `Move fragment 1 by -100 mm`.
 | `max_thickness_difference` | 3 | The most that two thicknesses may differ |
 | `min_score` | 12 | The lowest score that's proposed. A score is the contact length, marked down for gaps, color and straightness |
 | `max_samples` | 20,000 | The most samples that an outline may need, which catches units that make the pieces too large. Anything over ten million counts as ten million |
+| `same_placement_distance` | 5 | Two placements of a pair are the same if, with the lower-numbered fragment held still, no point of the other differs by more than this. Only `fresco_assemble` reads it |
+
+## Carry on from the conservator's decisions
+`fresco_assemble` also takes every row that has been confirmed or rejected so far. Here, the third piece touches each of the others too briefly to be found, until they're glued:
+```cpp
+#include <cstdio>
+#include "trays.hpp"
+
+int main() {
+  Trays trays;
+  for (const Outline &outline : {
+           Outline{{0, 0}, {40, 0}, {44, 12}, {36, 25}, {40, 40}, {33, 43}, {30, 52}, {0, 60}},
+           Outline{{140, 0}, {185, 0}, {185, 55}, {153, 51}, {145, 48}, {140, 40}, {136, 25}, {144, 12}},
+           Outline{{240, 40}, {245, 48}, {253, 51}, {244, 70}, {230, 52}, {233, 43}},
+       }) {
+    trays.add(outline, std::vector<fresco_Color>(outline.size(), {200, 150, 60}), 12.0);
+  }
+
+  Decisions decisions;
+  Round round = trays.assemble(fresco_default_settings(), decisions, 1);
+  while (!round.joins.empty()) {
+    const fresco_Join &best = round.joins[0];
+    std::printf("Glue %d to %d along %.0f mm\n", int(best.moved.fragment), int(best.fixed.fragment),
+                best.contact_length);
+    decisions.confirmed.push_back(best);  // One that doesn't fit goes in decisions.rejected.
+    round = trays.assemble(fresco_default_settings(), decisions, 1);
+  }
+  std::printf("Fragment 2 is in group %d\n", int(round.layout[2].group));
+}
+```
+It prints `Glue 1 to 0 along 43 mm`, `Glue 2 to 1 along 35 mm` and `Fragment 2 is in group 0`.
+
+- **The layout** gives each fragment its group, its placement there, and the largest area that it shares with another member. A group is named by its lowest fragment, which stays where it is.
+- **A misfit,** for each confirmed row, is the furthest that any point of its moved fragment lies from where the row puts it. It's 0, but for rounding, unless the row is in a ring, whose error is spread over its joins. No confirmed row is refused for its misfit or its overlap, so look where those are greatest.
+- **A row** moves one whole group against another. Its contact, gap, color and score cover all the seams that this makes, and its overlap is the largest between any two of their fragments. It names the two with the longest seam, and can be confirmed as it stands. Two loose fragments get the first call's rows, less the rejected ones.
+- Only a decided row's two fragments, in either order, and its placement are read. The call is refused if those are missing, the same or not finite, or if a confirmed row has a rejected one's placement. `fresco_describe` names the list and the row.
+- Copy decided rows out of the table. A call whose outputs share memory with its inputs is stopped, which aborts the process outside `fresco_TRY`.
 
 ## What's proved
-These hold for any input, as long as its pointers and sizes are true. They assume the claims of Stet's own library, and that a parallel loop gives a plain loop's result.
+These hold for any input, as long as its pointers and sizes are true. They assume the claims of Stet's own library, and that a parallel loop gives a plain loop's result. Apart from the first line, this table is about `fresco_find_joins`.
 
 | Proved | Where the proof stops |
 |-|-|
-| No call panics, and `fresco_find_joins` always ends | Time and memory have no proved limit. Running out of memory, or giving `fresco_describe` a problem that you made up and that isn't valid, still aborts the process unless the call is inside `fresco_TRY` |
+| No call panics, and `fresco_find_joins` and `fresco_assemble` always end | Time and memory have no proved limit. Running out of memory, or giving `fresco_describe` a problem that you made up and that isn't valid, still aborts the process unless the call is inside `fresco_TRY` |
 | No fragment is matched with itself | |
 | A row's fragments and edges exist, so you can index your arrays by them | That they're the edges which meet is only tested |
 | No two rows have stretches that share an edge on both fragments | |
@@ -60,10 +97,27 @@ These hold for any input, as long as its pointers and sizes are true. They assum
 | `fresco_place` uses the formula for a rotation and a shift, which can't mirror | Its rounding is only tested, and so is that a mirrored piece loses its joins |
 | The rows are in order of score, ties are in order of the fragments' numbers, and a short table is the start of a longer one | |
 | Every two fragments of like thickness are searched. A join that passes the checks is only dropped for a repeat that scores at least as much, or for lack of rows | What the search finds, and that good joins pass the checks, are only tested |
-| A call is refused just when its arrays don't belong together, a setting is out of range or a fragment is flawed, and a good setting or fragment is never blamed | Each setting's range, which flaw is named, and whether an outline is too long, crosses itself or has no area are only tested |
+| A call is refused just when its arrays don't belong together, a setting that it reads is out of range or a fragment is flawed, and a good setting or fragment is never blamed | Each setting's range, which flaw is named, and whether an outline is too long, crosses itself or has no area are only tested |
 | A refused call leaves the table as it was, and any other changes only the rows that it counts | |
 
+This one is about `fresco_assemble`.
+
+| Proved | Where the proof stops |
+|-|-|
+| A confirmed row's fragments are in one group. A group is named by its lowest fragment, which doesn't move | That nothing else is in the group is only tested, and so are the other placements, the layout's overlaps and the misfits |
+| No row joins a group to itself | |
+| No fragment of a row's one group overlaps one of the other by more than the row's overlap, which is within the allowance | That's checked on every call, from the row's placement and the layout that you get. Working out where that puts each pair, passing over those whose enclosing circles are apart, and the measuring are only tested. So is that some pair has the row's overlap |
+| No row puts two fragments, named or not, in a rejected row's placement | That's checked on every call too. Comparing two placements is only tested |
+| No two rows share an edge on both of their fragments. Nor does one put the other's fragments in the same placement, unless both are loose | Likewise. That the better of the two is kept, and that a rejected join displaces none, are only tested |
+| A row's fragments and edges exist, those two are alike in thickness, and its score, contact length and color difference keep your limits | These are checked on every call. Adding up the seams, and naming the longest, are only tested |
+| The rows are in order of score, ties are in order of the fragments' numbers, and a short table is the start of a longer one | What the search finds is only tested, and so is that with no decisions it's the first call's table |
+| A call is refused just when the first call would be, the new setting is out of range, a row is flawed, two rows contradict each other, or the layout or the misfits are too short. A good row is never blamed | The setting's range, which flaw is named, and whether two placements are the same are only tested |
+| A refused call leaves all three outputs as they were, and any other leaves their spare entries | |
+
+Every placement, in the layout or the table, is a rotation and a shift, which `fresco_place` is proved to apply without mirroring.
+
 ## What's only tested
+- **Whole rounds** on generated rubble and on simulated ceilings are checked with separate geometry, for each row's overlap and for rejected placements. On the rubble, so are the layout's overlaps, and that each way of fitting appears once.
 - **A row's overlap and edges** are compared with geometry that shares nothing with the library's, on simulated ceilings and on generated rubble, which has slivers, rings, spurs and repeated points.
 - **A row's gap** is compared with the distance between the outlines at the placement that it gives, on worn breaks with no chips. At the default spacing, they agree to within 0.08 mm.
 - **A row's contact length, color difference and score** are tested on seams with known answers, and by scaling the pieces and the settings together.
@@ -80,3 +134,30 @@ These hold for any input, as long as its pointers and sizes are true. They assum
 | Wear up to 1 mm and chips up to 4 mm, with a `max_gap` of 2 | 100 | 222 of 261 |
 
 On four cores, 500 pieces of about 90 by 60 mm take 6 seconds, and 900 take 18 seconds and under 100 MB.
+
+### Later rounds
+Here every row of every table was tried, on ceilings of 100 pieces with 261 true joins and the default settings. A join is made once its two pieces are in one group, within 3 mm of how they lay. hosts/cpp/rounds.cpp prints these figures.
+
+| Ceiling | Joins made by the first round | By later rounds | Rounds | Groups after the first, and the last |
+|-|-|-|-|-|
+| Wear up to 0.4 mm | 261, from 260 rows | 0 | 1 | 1, 1 |
+| The same, all in one color | 261, from 225 rows | 0 | 1 | 1, 1 |
+| Wear up to 1 mm | 259, from 183 rows | 0 | 1 | 1, 1 |
+| Worn pieces of 45 by 30 mm | 72, from 52 rows | 189 more, from 57 rows | 4 | 51, 1 |
+| Worn pieces of 36 by 24 mm | 13, from 13 rows | 234 more, from 86 rows | 6 | 87, 3 |
+
+So with large pieces, the layout alone supplies the joins that the first table missed. Later rounds matter where seams are near `min_contact_length` or under it.
+
+To measure holes, pieces were left out of a ceiling of 196, and the first call's true rows were confirmed for the rest. This is how often a piece's best row put it in its hole:
+
+| Ceiling | `overlap_allowance` | Found |
+|-|-|-|
+| Clean breaks | 5 | 48 of 48 |
+| Wear up to 0.4 mm | 5 | 42 of 48 |
+| The same | 10 | 46 of 48 |
+| Wear up to 1 mm, with a `max_gap` of 2 | 5 | 10 of 48 |
+| The same | 30 | 48 of 48 |
+
+Each confirmed row closes the gap that wear left, so a worn group's holes come out a little too small. Raise the allowance to fill them. A long strip with no rings also bends, and may then not fit its neighbor, so confirm the rows that close rings too.
+
+On four cores, 500 worn pieces take 9 seconds in 261 groups, 1.4 in five, and 0.2 in one, where the worst misfit is 1.2 mm. All in one color, they take 45 seconds in pairs, against 23 for the first call. The slowest case that was tried, at 65 seconds, was two groups of 250 that interlock across the whole ceiling.
