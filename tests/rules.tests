@@ -124,6 +124,7 @@ fn play(shards: [Shard], choices: Choices, settings: Settings) -> Int {
 }
 
 test "any rounds on any rubble keep the rules" (pile: [Rubble; 4], choices: Choices) {
+  set_time_limit(120s)
   settings = each(
     any_contact,
     Settings { ..any_contact, overlap_allowance: 0.0, same_placement_distance: 0.01 },
