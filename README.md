@@ -160,4 +160,4 @@ To measure holes, pieces were left out of a ceiling of 196, and the first call's
 
 Each confirmed row closes the gap that wear left, so a worn group's holes come out a little too small. Raise the allowance to fill them. A long strip with no rings also bends, and may then not fit its neighbor, so confirm the rows that close rings too.
 
-On four cores, 500 worn pieces take 9 seconds in 261 groups, 1.4 in five, and 0.2 in one, where the worst misfit is 1.2 mm. All in one color, they take 45 seconds in pairs, against 23 for the first call. The slowest case that was tried, at 65 seconds, was two groups of 250 that interlock across the whole ceiling.
+On four cores, 500 worn pieces take 10 seconds in 261 groups, 1.5 in five, and 0.3 in one, where the worst misfit is 1.2 mm. All in one color, they take 45 seconds in pairs, against 23 for the first call. The slowest case that was tried, at 65 seconds, was two groups of 250 that interlock across the whole ceiling.

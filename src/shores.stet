@@ -123,13 +123,13 @@ fn closed(take ring: Arc, edit arcs: List<Arc>) -> Arc {
 fn Shore.new(take rim: Rim, settings: Settings) -> Shore {
   proved require rim.size() > 0
 
-  count = rim.size().ceil_div(section_size)
-  length = if count == 1 { rim.size() } else { rim.size() / count + section_overlap }
-  sections = List.filled_by(count, at => {
-    start = at * rim.size() / count
+  stride = rim.size().ceil_div(rim.size().ceil_div(section_size))
+  length = min(stride + section_overlap, rim.size())
+  var sections = List<Section>()
+  for start in 0..rim.size() by stride {
     samples = List.filled_by(length, k => copy rim.at(start + k))
-    Section { start, signature: Signature.of(samples, settings) }
-  })
+    sections.push(Section { start, signature: Signature.of(samples, settings) })
+  }
 
   Shore { rim, sections }
 }
