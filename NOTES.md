@@ -1,7 +1,7 @@
 # Notes
 
 ## Open questions
-- **May two loose fragments be listed twice in one placement?** One way of fitting two groups together is to appear once, but with no decisions the table is to be the first call's, which lists two fragments once for each stretch where they meet. So two loose fragments keep the first call's rows, less the rejected ones, whatever else has been decided. Their seams are only added up once either is in a larger group.
+- **Should a wide seam rescue a join?** One that still overlaps too much at half of `max_gap` is dropped, and a `seam_width` over that might clear it. The ticket only speaks of moving rows, so it stays dropped.
 
 ## Rules that must always hold
 1. No proposed join makes any fragment of one group overlap any fragment of the other by more than the allowance, at the seam or anywhere else. A loose fragment is a group of one.
@@ -16,6 +16,8 @@
 10. A rejected join never comes back: no row puts any two fragments, named or not, in the same placement as a rejected row does.
 11. The conservator's word stands. A confirmed row's fragments are in one group, whatever its overlap or misfit, and a group's lowest fragment names it and doesn't move.
 12. With no decisions, the second call's table is exactly the first call's.
+13. With a seam width of 0, no row is stood back, and every answer is what it was before there was a width.
+14. The seam width never changes the layout or the misfits of the same confirmed rows.
 
 ## Other rules
 - The search is tuned for pieces that have faded alike.
@@ -23,10 +25,14 @@
 - Two joins are repeats if they share an edge on both fragments. So a stretch may appear with several rival partners, and a false join that scores more can displace a true one that it barely overlaps, until it's rejected.
 - Thickness only filters, and doesn't change a score.
 - In a join, the fragment with the lower number stays fixed, and the rotation is from -pi to pi.
+- Two loose fragments keep the first call's rows, less the rejected ones, whatever else has been decided. So they may be listed twice in one placement, once for each stretch where they meet. Their seams are only added up once either is in a larger group.
 - A row's stretches leave out the last sample at each end of the seam, so joins on the two sides of a corner aren't taken for repeats.
 - Of two joins for the same pair of stretches, the one with the higher score is kept.
 - Joins that tie are in order of the moved fragment's number, and then the fixed one's. The table is the same on any number of cores.
 - If the closest fit overlaps too much, the pieces are drawn apart by up to half of `max_gap`, and the join is dropped if that isn't enough. Its score, contact and stretches are the closest fit's, while its placement, gap and overlap are the final ones.
+- A row then stands back from its closest fit by up to `seam_width`, which is from 0 to `max_gap`. It's the shift that opens every contact most evenly, with no turn, so no point of a piece or a group moves further than the width. Its score, contact, color and stretches are still the closest fit's.
+- If standing back would overlap too much somewhere, a row goes three quarters, a half or a quarter of the way, or else stays as it was. So the overlap rule outranks the width, and costs no row. A row that's already drawn apart as far as it would stand back also stays as it was.
+- Rejections and repeats are judged where a row finally lies. So changing the width by more than `same_placement_distance` may bring a rejected pair back, in what counts as a new placement.
 - An overlap is rounded to a square micrometer, so pieces that only touch keep an allowance of 0.
 - A chip's length is the straight line from where contact was lost to the chip's furthest point, whichever piece it's in. So a narrow crack that's deeper than `max_chip_length` may end a seam too.
 - A straight seam earns half of its score. So two long sawn edges of one color may still outrank a short true break.
@@ -38,7 +44,7 @@
 - The first call doesn't read `same_placement_distance`, even to check it, so a caller that leaves it at 0 still works.
 - A ring's error is spread by least squares over its joins. So one wrong row also gives its neighbors a misfit, and a row that's confirmed twice counts twice.
 - The second call is refused if the layout has fewer entries than there are fragments, or the misfits fewer than there are confirmed rows. Spare entries are left as they were.
-- Groups that overlap too much are drawn apart along all their seams at once, and no contact moves by more than half of `max_gap`. A seam between unlike thicknesses still steers the fit, though it's in no total.
+- Groups that overlap too much are drawn apart along all their seams at once, and no contact moves by more than half of `max_gap`. A seam between unlike thicknesses still steers the fit and the standing back, though it's in no total.
 - A seam needs three samples to count toward a total. One sample at a junction may be counted in both of its seams.
 - Of two rows that fit two groups together in the same way, the one with the higher score is kept. They're the same way if either puts the other's two fragments in the same placement.
 - A confirmed shift may be any finite number. One so large that the layout's sums overflow gives placements and misfits that aren't finite, but never such a row.
