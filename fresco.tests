@@ -95,6 +95,7 @@ test "the defaults are the ones in README.md" {
     min_score: 12.0,
     max_samples: 20_000,
     same_placement_distance: 5.0,
+    seam_width: 0.0,
   }
 }
 

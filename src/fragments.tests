@@ -62,6 +62,7 @@ test "a setting that's out of range is named" {
     (Settings { max_thickness_difference: bad }, Setting.max_thickness_difference),
     (Settings { min_score: bad }, Setting.min_score),
     (Settings { max_samples: 0 }, Setting.max_samples),
+    (Settings { seam_width: bad }, Setting.seam_width),
   )
 
   empty = Fragments { points: [], colors: [], starts: [], thicknesses: [] }

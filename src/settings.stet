@@ -26,6 +26,9 @@ pub data Settings {
   // Two placements of a pair of fragments are the same if, with the lower-numbered one held still,
   // no point of the other differs by more than this. find_joins doesn't read it.
   same_placement_distance: F64 = 5.0,
+  // A row stands its moved piece back from the closest fit by up to this, to leave room for the
+  // plaster that wore away. It's from 0 to max_gap. Confirmed rows are laid out as they're given.
+  seam_width: F64 = 0.0,
 }
 
 pub type Setting =
@@ -39,6 +42,7 @@ pub type Setting =
   | min_score
   | max_samples
   | same_placement_distance
+  | seam_width
 
 // Every test here is false of a NaN.
 pub fn Settings.is_in_range(self, setting: Setting) -> Bool {
@@ -53,5 +57,6 @@ pub fn Settings.is_in_range(self, setting: Setting) -> Bool {
     :min_score => 0.0 <= @min_score < F64.infinity()
     :max_samples => 0 < @max_samples
     :same_placement_distance => 0.0 < @same_placement_distance < F64.infinity()
+    :seam_width => 0.0 <= @seam_width <= @max_gap
   }
 }

@@ -1,5 +1,5 @@
 import random
-import ../fresco { Counts, assemble, describe, find_joins }
+import ../fresco { Counts, assemble, describe }
 import ../src/decisions { Decisions }
 import ../src/geometry { Placement, unmoved }
 import ../src/join { Join, Stretch }
@@ -8,14 +8,7 @@ import ../src/pieces { a_b_c, decided, p_q_r, shift }
 import ../src/rubble { Rubble }
 import ../src/settings { Settings }
 import ../src/slabs { Shard, broken_slab, pack, somewhere_on_a_tray }
-import ./rounds { Round, blank_round, round_of }
-
-fn first_call(shards: [Shard], settings: Settings = Settings {}) -> List<Join> {
-  packed = pack(shards)
-  var rows = blank_round(0, 0, 1000).rows
-  rows.truncate(find_joins(packed.fragments(), settings, edit rows).written)
-  rows
-}
+import ./rounds { Round, blank_round, first_call, round_of }
 
 fn is_about(placement: Placement, wanted: Placement) -> Bool {
   (placement.shift - wanted.shift).length() <= 0.5

@@ -1,6 +1,6 @@
-// Calls assemble as the workstation would, for the other tests to use.
+// Makes both calls as the workstation would, for the other tests to use.
 
-import ../fresco { assemble }
+import ../fresco { assemble, find_joins }
 import ../src/decisions { Decisions }
 import ../src/geometry { unmoved }
 import ../src/join { Join }
@@ -17,6 +17,13 @@ pub fn blank_round(fragments: Size, confirmed: Size, rows: Size) -> Round {
     misfits: List.filled(confirmed, -1.0),
     rows: List.filled(rows, decided(-1, -1, unmoved)),
   }
+}
+
+pub fn first_call(shards: [Shard], settings: Settings = Settings {}) -> List<Join> {
+  packed = pack(shards)
+  var rows = blank_round(0, 0, 1000).rows
+  rows.truncate(find_joins(packed.fragments(), settings, edit rows).written)
+  rows
 }
 
 pub fn round_of(
