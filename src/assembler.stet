@@ -298,7 +298,7 @@ fn Assembler.propose(self, meeting: Meeting, motion: Placement) -> Join? {
     if not is_good { return none }
 
     // A confirmed row may put a fragment so far away that rounding leaves nothing to fit.
-    if not (join.placement.is_finite() and join.mean_gap.is_finite()) { return none }
+    if not join.is_finite() { return none }
     if @allowed_overlap(Link.of(join)) is some(overlap) { return Join { ..join, overlap } }
   }
 

@@ -26,6 +26,9 @@ pub data Join {
   overlap: F64,
 }
 
+// Says whether the numbers that moving a row changes have stayed finite.
+pub fn Join.is_finite(self) -> Bool { @placement.is_finite() and @mean_gap.is_finite() }
+
 // Both ends are edges of an outline that has this many, so the workstation can index by them.
 pub spec fn Stretch.is_within(self, edge_count: Int) -> Bool {
   0 <= @first_edge < edge_count and 0 <= @last_edge < edge_count

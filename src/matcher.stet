@@ -7,6 +7,7 @@ import ./geometry { Placement }
 import ./join { Join, Stretch, has_no_repeats, is_in_fragment_order, without_repeats }
 import ./overlap { shared_area }
 import ./rim { Rim, max_index }
+import ./room { shifts_back }
 import ./score { rate }
 import ./seam { Clearance, Pair, Seam }
 import ./seeds { Signature, find_seeds }
@@ -208,7 +209,7 @@ fn Matcher.pair(self, fixed: Int, moved: Int) -> Pair {
   Pair { first: @rims[fixed], second: @rims[moved], settings: @settings }
 }
 
-// Returns the tightest join along a seam that's allowed, if there is one.
+// Returns the tightest join along a seam that's allowed, if there is one, stood back by the width.
 fn Matcher.propose(self, fixed: Int, moved: Int, closest: Seam) -> Join? {
   proved require fixed < moved and @has_samples(fixed) and @has_samples(moved)
   proved require is_as_thick(@fragments, fixed, moved, @settings)
@@ -234,7 +235,7 @@ fn Matcher.propose(self, fixed: Int, moved: Int, closest: Seam) -> Join? {
     placement = pair.placement(seam)
     overlap = overlap_of(@fragments, fixed, moved, placement)
     if overlap <= @settings.overlap_allowance {
-      return Join {
+      tightest = Join {
         fixed: @stretch(fixed, seam.contacts.map(contact => contact.first)),
         moved: @stretch(moved, seam.contacts.map(contact => contact.second)),
         placement,
@@ -244,10 +245,33 @@ fn Matcher.propose(self, fixed: Int, moved: Int, closest: Seam) -> Join? {
         color_difference: rating.color_difference,
         overlap,
       }
+
+      return @stand_back(tightest, closest, clearance)
     }
   }
 
   none
+}
+
+// Stands a join back from its closest fit by as much of the seam width as is allowed.
+fn Matcher.stand_back(self, join: Join, closest: Seam, clearance: Clearance) -> Join {
+  proved require @has_samples(join.fixed.fragment) and @has_samples(join.moved.fragment)
+  proved require is_allowed(join, @fragments, @settings)
+
+  claim is_allowed(result, @fragments, @settings)
+
+  (fixed, moved) = (join.fixed.fragment, join.moved.fragment)
+  pair = @pair(fixed, moved)
+  normals = closest.contacts.map(contact => pair.first.at(contact.first).normal)
+  for shift in shifts_back(normals, @settings.seam_width, clearance * @settings.max_gap) {
+    seam = pair.shifted(closest, shift)
+    placement = pair.placement(seam)
+    overlap = overlap_of(@fragments, fixed, moved, placement)
+    wider = Join { ..join, placement, mean_gap: seam.mean_gap(), overlap }
+    if wider.is_finite() and overlap <= @settings.overlap_allowance { return wider }
+  }
+
+  join
 }
 
 pub fn Matcher.stretch(self, fragment: Int, samples: [Int]) -> Stretch {

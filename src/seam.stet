@@ -192,7 +192,11 @@ fn Pair.sample_within(self, reach: F64, spot: Point, from: Size) -> Int? {
 pub fn Pair.draw_apart(self, seam: Seam, clearance: Clearance) -> Seam {
   var outward = Point.zero()
   for contact in seam.contacts { outward += @first.at(contact.first).normal }
-  step = outward.normalize_or_zero() * (clearance * @settings.max_gap)
+  @shifted(seam, outward.normalize_or_zero() * (clearance * @settings.max_gap))
+}
+
+// Returns the same contacts, with the gaps that they have once the second rim has taken a step.
+pub fn Pair.shifted(self, seam: Seam, step: Point) -> Seam {
   contacts = seam.contacts.map(contact => {
     Contact { ..contact, gap: contact.gap + step.dot(@first.at(contact.first).normal) }
   })
