@@ -8,9 +8,9 @@ import ./geometry { Placement }
 import ./join { Join, has_no_repeats, has_ties_in_order, is_ranked, rank, without_repeats }
 import ./layout { Layout, lists_group, members_of }
 import ./matcher { Matcher, clearances, could_meet, keeps_limits }
-import ./meeting { Meeting }
+import ./meeting { Fit, Meeting }
 import ./score { rate }
-import ./seam { Pair }
+import ./seam { Clearance, Pair }
 import ./settings { Settings }
 import ./shores { Shore, shores_of }
 
@@ -276,7 +276,7 @@ fn Assembler.motions(self, first: Shore, second: Shore) -> List<Placement> {
     .filter_map(motion => motion)
 }
 
-// Returns the tightest join near a motion that's allowed, if there is one.
+// Returns the tightest join near a motion that's allowed, if there is one, stood back by the width.
 fn Assembler.propose(self, meeting: Meeting, motion: Placement) -> Join? {
   proved require meeting.is_valid() and identical(meeting.matcher, @matcher)
   proved require every one in meeting.first {
@@ -299,10 +299,36 @@ fn Assembler.propose(self, meeting: Meeting, motion: Placement) -> Join? {
 
     // A confirmed row may put a fragment so far away that rounding leaves nothing to fit.
     if not join.is_finite() { return none }
-    if @allowed_overlap(Link.of(join)) is some(overlap) { return Join { ..join, overlap } }
+    if @allowed_overlap(Link.of(join)) is some(overlap) {
+      return @stand_back(Join { ..join, overlap }, meeting, fit, clearance)
+    }
   }
 
   none
+}
+
+// Stands a join back from its closest fit by as much of the seam width as is allowed.
+fn Assembler.stand_back(
+  self,
+  join: Join,
+  meeting: Meeting,
+  fit: Fit,
+  clearance: Clearance,
+) -> Join {
+  proved require meeting.is_valid() and meeting.has_fit(fit)
+  proved require is_sound(@layout, join, @matcher.settings)
+
+  claim is_sound(@layout, result, @matcher.settings)
+
+  for step in meeting.steps_back(fit, clearance) {
+    row = meeting.row_after(fit, step) else continue
+    wider = Join { ..join, placement: row.placement, mean_gap: row.mean_gap }
+    if wider.is_finite() and @allowed_overlap(Link.of(wider)) is some(overlap) {
+      return Join { ..wider, overlap }
+    }
+  }
+
+  join
 }
 
 // Returns the largest overlap that a link makes between its groups, or none if that's too much.

@@ -8,6 +8,7 @@ import ./join { Join }
 import ./layout { Layout }
 import ./matcher { Matcher, is_as_thick, could_meet }
 import ./rim { max_index }
+import ./room { shifts_back }
 import ./score { Tally }
 import ./seam { Balance, Clearance, Pair, Seam, min_contacts }
 import ./settings { Settings }
@@ -207,8 +208,26 @@ fn Fit.retreat(self, distance: F64) -> Placement {
   balance.step(min(1.0, distance / furthest))
 }
 
+// Returns the steps that stand the second group back from all of a fit's seams, longest first. Each
+// goes further than drawing apart by this clearance has taken any contact.
+pub fn Meeting.steps_back(self, fit: Fit, clearance: Clearance) -> List<Placement> {
+  settings = @matcher.settings
+  touches = fit.touches()
+  retreat = fit.retreat(clearance * settings.max_gap)
+  drawn = retreat.distance_to(unmoved, touches.map(touch => touch.position))
+  shifts = shifts_back(touches.map(touch => touch.normal), settings.seam_width, drawn)
+  shifts.map(shift => Placement { ..unmoved, shift })
+}
+
 // Returns a fit's row, with the groups drawn apart. Its overlap is still to be measured.
 pub fn Meeting.row(self, fit: Fit, clearance: Clearance) -> Join? {
+  proved require @is_valid() and @has_fit(fit)
+
+  @row_after(fit, fit.retreat(clearance * @matcher.settings.max_gap))
+}
+
+// Returns a fit's row once the second group has taken a step, which changes its placement and gap.
+pub fn Meeting.row_after(self, fit: Fit, step: Placement) -> Join? {
   proved require @is_valid() and @has_fit(fit)
 
   claim if result is some(join) {
@@ -220,7 +239,6 @@ pub fn Meeting.row(self, fit: Fit, clearance: Clearance) -> Join? {
   counted = fit.seams.filter(each => each.counts)
   longest = try counted.max_by(each => each.seam.contacts.size)
 
-  step = fit.retreat(clearance * settings.max_gap)
   (fixed, moved, motion) = (longest.fixed, longest.moved, fit.motion.then(step))
   link = @layout.link(fixed, moved, if longest.is_fixed_first { motion } else { motion.inverse() })
 

@@ -8,7 +8,7 @@ import ../src/pieces { a_b_c, decided, p_q_r, shift }
 import ../src/rubble { Rubble }
 import ../src/settings { Settings }
 import ../src/slabs { Shard, broken_slab, pack, somewhere_on_a_tray }
-import ./rounds { Round, blank_round, first_call, round_of }
+import ./rounds { blank_round, first_call, round_of, rows_putting }
 
 fn is_about(placement: Placement, wanted: Placement) -> Bool {
   (placement.shift - wanted.shift).length() <= 0.5
@@ -121,22 +121,6 @@ test "the layout and the misfits need room, and what's spare is left alone" {
 
   expect counts == Counts { written: 0, found: 0 } and round.rows == blank.rows
   expect round.layout[2..] == blank.layout[2..] and round.misfits[1..] == blank.misfits[1..]
-}
-
-// Returns the rows that put a fragment near a placement in its partner's group.
-fn rows_putting(round: Round, fragment: Int, wanted: Placement, shards: [Shard]) -> List<Join> {
-  round.rows.filter(row => {
-    (partner, placement) = if row.moved.fragment == fragment {
-      (row.fixed.fragment, row.placement)
-    } else if row.fixed.fragment == fragment {
-      (row.moved.fragment, row.placement.inverse())
-    } else {
-      return false
-    }
-
-    laid = placement.then(round.layout[partner].placement)
-    laid.distance_to(wanted, shards[fragment].outline) <= 5.0
-  })
 }
 
 test "a filled edge isn't offered again, unless the conservator says so" {

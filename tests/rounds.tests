@@ -2,7 +2,7 @@
 
 import ../fresco { assemble, find_joins }
 import ../src/decisions { Decisions }
-import ../src/geometry { unmoved }
+import ../src/geometry { Placement, unmoved }
 import ../src/join { Join }
 import ../src/layout { LaidFragment }
 import ../src/pieces { decided }
@@ -45,4 +45,20 @@ pub fn round_of(
   )
   round.rows.truncate(counts.written)
   round
+}
+
+// Returns the rows that put a fragment near a placement in its partner's group.
+pub fn rows_putting(round: Round, fragment: Int, wanted: Placement, shards: [Shard]) -> List<Join> {
+  round.rows.filter(row => {
+    (partner, placement) = if row.moved.fragment == fragment {
+      (row.fixed.fragment, row.placement)
+    } else if row.fixed.fragment == fragment {
+      (row.moved.fragment, row.placement.inverse())
+    } else {
+      return false
+    }
+
+    laid = placement.then(round.layout[partner].placement)
+    laid.distance_to(wanted, shards[fragment].outline) <= 5.0
+  })
 }

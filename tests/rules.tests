@@ -70,7 +70,9 @@ fn checked_round(
     (fixed, moved) = (row.fixed.fragment, row.moved.fragment)
     expect fixed < moved and group_of(round, fixed) != group_of(round, moved)
     expect -pi <= row.placement.rotation <= pi and row.score <= row.contact_length
-    expect 0.0 <= row.mean_gap <= 1.5 * settings.max_gap
+    expect 0.0
+      <= row.mean_gap
+      <= settings.max_gap + max(0.5 * settings.max_gap, settings.seam_width)
 
     members = [fixed, moved].map(named => {
       List.filled_by(shards.size, k => k).filter(k => group_of(round, k) == group_of(round, named))
@@ -139,9 +141,22 @@ test "any rounds on any rubble keep the rules" (pile: [Rubble; 4], choices: Choi
   _ = play(pile.map(rubble => rubble.shard()), choices, settings)
 }
 
+test "any rounds with a seam width keep the rules" (pile: [Rubble; 4], choices: Choices) {
+  set_time_limit(120s)
+  settings = Settings { ..any_contact, seam_width: 0.8, overlap_allowance: 1.0 }
+  _ = play(pile.map(rubble => rubble.shard()), choices, settings)
+}
+
 test "rounds on every shape of rubble get some rows to check" {
   shards = Shape.all.map(shape => Rubble { shape, seed: 1, is_scattered: true }.shard())
-  settings = Settings { ..any_contact, sample_spacing: 0.25, max_thickness_difference: 9.0 }
+  seam_width = each(0.0, 1.0)
+  settings = Settings {
+    ..any_contact,
+    sample_spacing: 0.25,
+    max_thickness_difference: 9.0,
+    seam_width,
+  }
+
   expect play(shards, [(0, true), (0, false), (3, true), (1, false)], settings) > 20
 }
 

@@ -1,15 +1,16 @@
 // Tests the seam width, through both calls.
 
+import random
 import ../fresco { assemble, describe, find_joins }
 import ../src/decisions { Decisions }
-import ../src/geometry { point }
+import ../src/geometry { point, unmoved }
 import ../src/join { Join }
-import ../src/pieces { a_b_c, decided, piece, shift }
+import ../src/pieces { a_b_c, decided, p_q_r, piece, shift }
 import ../src/rubble { Rubble, polygon, ring }
 import ../src/settings { Settings }
 import ../src/shapes { clipped_area, distance_to }
 import ../src/slabs { Shard, broken_slab, ochre, pack, slab_width, somewhere_on_a_tray }
-import ./rounds { blank_round, first_call, round_of }
+import ./rounds { blank_round, first_call, round_of, rows_putting }
 
 const b_on_a = decided(0, 1, shift(-100.0, 0.0))
 const wide = Settings { seam_width: 0.8 }
@@ -170,4 +171,119 @@ test "a row is finite under the widest width" {
   widest = Settings { max_gap: F64.max_value(), seam_width: F64.max_value() }
   rows = first_call(a_b_c(), widest)
   expect not rows.is_empty() and rows.all(row => row.is_finite())
+}
+
+const q_on_p = decided(0, 1, shift(-100.0, 0.0))
+const in_notch = shift(-200.0, 0.0)
+
+test "a piece stands back from both seams of a notch" {
+  (tight, round) = (round_of(p_q_r(), [q_on_p]), round_of(p_q_r(), [q_on_p], [], wide))
+  [closest] = rows_putting(tight, 2, in_notch, p_q_r()) else panic("not one row")
+  [row] = rows_putting(round, 2, in_notch, p_q_r()) else panic("not one row")
+  laid = row.placement.then(round.layout[row.fixed.fragment].placement)
+  expect (laid.place(point(240.0, 40.0)) - point(40.0, 40.8)).length() <= 0.4
+  expect is_only_shifted(row, closest)
+
+  // R's first two edges face Q, and its last two face P.
+  (p, q) = (p_q_r()[0].outline, q_on_p.placement.apply(p_q_r()[1].outline))
+  r = laid.apply(p_q_r()[2].outline)
+  gaps = [(0, q), (1, q), (4, p), (5, p)].map(((edge, facing)) => {
+    distance_to(facing, r[edge].mix(r[(edge + 1) % 6], 0.5))
+  })
+
+  expect gaps.all(gap => gap > 0.15) and row.mean_gap.is_near(gaps.sum() / 4.0, 0.08)
+}
+
+test "the notch opens however the pieces are numbered and lie, even in a widened group" (
+  seed: u32,
+) {
+  var rng = random.new(seed), order = [0, 1, 2]
+  rng.shuffle(edit order)
+  trays = List.filled_by(3, at => somewhere_on_a_tray(3 * Int(seed) + at))
+  shards = order.map(at => p_q_r()[at].moved(trays[at]))
+  [p, q, r] = [0, 1, 2].map(at => order.find(at) else never) else never
+
+  beside = shift(each(-100.0, -99.2), 0.0)
+  confirmed = [decided(p, q, trays[1].inverse().then(beside).then(trays[0]))]
+  rounds = [Settings {}, wide].map(settings => round_of(shards, confirmed, [], settings))
+  wanted = trays[2].inverse().then(in_notch).then(trays[0]).then(rounds[0].layout[p].placement)
+  [[closest], [row]] =
+    rounds.map(round => rows_putting(round, r, wanted, shards)) else panic("not one row each")
+  expect is_only_shifted(row, closest) and 0.75 < distance_between(row, closest) < 0.8 + 1e-9
+  expect row.mean_gap > closest.mean_gap + 0.3 and row.overlap == 0.0
+}
+
+test "a widened row that's rejected doesn't come back, however near placements have to be" {
+  (shards, confirmed) = each((p_q_r(), [q_on_p][..]), (a_b_c(), [q_on_p][..0]))
+  settings = Settings { ..wide, same_placement_distance: 0.3 }
+  best = copy round_of(shards, confirmed, [], settings).rows[0]
+  expect round_of(shards, confirmed, [best], settings).rows.all(row => {
+    (row.fixed.fragment, row.moved.fragment) != (best.fixed.fragment, best.moved.fragment)
+      or row.placement.distance_to(best.placement, shards[row.moved.fragment].outline) > 0.3
+  })
+}
+
+// Each half of a slab holds a tile off to its side, and joining the halves drives the tip of the
+// upper one's this far into the other, from below. Returns that row.
+fn row_with_tiles(upper: Shard, depth: F64, settings: Settings) -> Join {
+  tile = Shard { ..piece([(200, 0), (240, 0), (240, 10), (200, 10)]), thickness: 30.0 }
+  spike = Shard { ..piece([(215, -20), (225, -20), (220, 0)]), thickness: 40.0 }
+  confirmed = [decided(0, 2, unmoved), decided(1, 3, shift(0.0, depth))]
+  shards = [broken_slab(1).0, upper, tile, spike]
+  [row] = round_of(shards, confirmed, [], Settings { ..settings, min_score: 40.0 }).rows
+    else panic("not one row")
+  row
+}
+
+test "a group stands back only as far as its other fragments can" {
+  upper = broken_slab(1).1
+
+  // The tip keeps the allowance until it's 4.47 mm in.
+  (depth, wanted) = each((-9.0, 0.8), (3.95, 0.4), (4.35, 0.0))
+  closest = row_with_tiles(upper, depth, Settings {})
+  row = row_with_tiles(upper, depth, wide)
+  expect is_only_shifted(row, closest) and distance_between(row, closest).is_near(wanted, 0.02)
+}
+
+test "a group that's drawn further apart than the width stays as it is" {
+  upper = broken_slab(1).1.worn()
+  strict = Settings { overlap_allowance: 0.0 }
+  drawn = row_with_tiles(upper, -9.0, strict)
+  expect row_with_tiles(upper, -9.0, Settings { ..strict, seam_width: 0.2 }) == drawn
+
+  closest = row_with_tiles(upper, -9.0, Settings { overlap_allowance: 50.0 })
+  row = row_with_tiles(upper, -9.0, Settings { ..strict, seam_width: 0.8 })
+  expect is_only_shifted(row, closest) and distance_between(row, closest).is_near(0.8, 0.02)
+}
+
+test "a piece in a group's hole hardly moves, even where overlap is allowed" {
+  left =
+    piece([(0, 0), (30, 0), (30, 12), (17, 16), (12, 30), (19, 43), (30, 47), (30, 60), (0, 60)])
+  right = piece([(30, 0), (60, 0), (60, 60), (30, 60), (30, 47), (45, 40), (47, 22), (30, 12)])
+  shards = [
+    left,
+    right,
+    piece([(30, 12), (47, 22), (45, 40), (30, 47), (19, 43), (12, 30), (17, 16)]),
+  ]
+  [[closest], [row]] = [0.0, 0.8].map(seam_width => {
+    settings = Settings { seam_width, overlap_allowance: 50.0, min_contact_length: 95.0 }
+    rows_putting(round_of(shards, [decided(0, 1, unmoved)], [], settings), 2, unmoved, shards)
+  }) else panic("not one row each")
+
+  expect is_only_shifted(row, closest) and distance_between(row, closest) < 0.1
+}
+
+test "a width never changes the layout or the misfits" (errors: [(i8, i8); 3]) {
+  [first, second, third] =
+    errors.map(((x, y)) => shift(F64(x) / 64.0 - 100.0, F64(y) / 64.0)) else never
+  ring = [decided(0, 1, first), decided(1, 2, second), decided(0, 2, third.then(q_on_p.placement))]
+  confirmed = ring[..each(1, 3)]
+  (tight, round) = (round_of(p_q_r(), confirmed), round_of(p_q_r(), confirmed, [], wide))
+  expect round.layout == tight.layout and round.misfits == tight.misfits
+}
+
+test "a group's row is finite under a huge width" {
+  width = each(1e6, 1e17, 1e300, F64.max_value())
+  rows = round_of(p_q_r(), [q_on_p], [], Settings { max_gap: width, seam_width: width }).rows
+  expect not rows.is_empty() and rows.all(row => row.is_finite() and row.overlap <= 5.0)
 }
