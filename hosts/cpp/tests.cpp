@@ -118,31 +118,41 @@ static double distance_to(const Outline &outline, Complex spot) {
   return std::sqrt(least);
 }
 
-static void a_rows_gap_is_the_one_at_its_placement() {
+// Compares the true rows' gaps with the distance between their outlines. Returns the mean error.
+static double gap_error(const fresco_Settings &settings) {
   // With no chips, a stretch is in contact from end to end.
   const Ceiling ceiling(6, 6, 19, {.chip_depth = 0});
+  Joins joins = checked_joins(ceiling, settings);
+  std::erase_if(joins, [&](auto &join) { return !ceiling.is_true(join); });
+  expect(joins.size() > 75, "there are gaps to measure");
+  double total_error = 0;
+  for (const fresco_Join &join : joins) {
+    const Outline &fixed = ceiling.pieces[join.fixed.fragment].outline;
+    const Outline moved = placed(ceiling.pieces[join.moved.fragment].outline, join.placement);
+
+    // This measures at the points between the stretch's edges. The library also counts a few
+    // wide gaps beyond them, where a broken corner leads away from the seam.
+    const std::vector<int64_t> edges = edges_of(ceiling, join.moved);
+    double total = 0;
+    for (size_t at = 1; at < edges.size(); at++) total += distance_to(fixed, along_edge(moved, edges[at], 0));
+    const double error = std::abs(total / double(edges.size() - 1) - join.mean_gap);
+    expect(error < 0.08, "each row's gap is real");
+    total_error += error;
+  }
+  return total_error / double(joins.size());
+}
+
+static void a_rows_gap_is_the_one_at_its_placement() {
   fresco_Settings settings = fresco_default_settings();
   for (double allowance : {5, 0}) {
     settings.overlap_allowance = allowance;
-    Joins joins = checked_joins(ceiling, settings);
-    std::erase_if(joins, [&](auto &join) { return !ceiling.is_true(join); });
-    expect(joins.size() > 75, "there are gaps to measure");
-    double total_error = 0;
-    for (const fresco_Join &join : joins) {
-      const Outline &fixed = ceiling.pieces[join.fixed.fragment].outline;
-      const Outline moved = placed(ceiling.pieces[join.moved.fragment].outline, join.placement);
-
-      // This measures at the points between the stretch's edges. The library also counts a few
-      // wide gaps beyond them, where a broken corner leads away from the seam.
-      const std::vector<int64_t> edges = edges_of(ceiling, join.moved);
-      double total = 0;
-      for (size_t at = 1; at < edges.size(); at++) total += distance_to(fixed, along_edge(moved, edges[at], 0));
-      const double error = std::abs(total / double(edges.size() - 1) - join.mean_gap);
-      expect(error < 0.08, "each row's gap is real");
-      total_error += error;
-    }
-    expect(total_error / double(joins.size()) < 0.025, "the rows' gaps are close on average");
+    expect(gap_error(settings) < 0.025, "the rows' gaps are close on average");
   }
+
+  // From further off, the nearest point of a rough edge is more often a bump to one side.
+  settings = fresco_default_settings();
+  settings.seam_width = 0.8;
+  expect(gap_error(settings) < 0.04, "so are the gaps of rows that stand back");
 }
 
 static void a_mirrored_piece_loses_its_joins() {
