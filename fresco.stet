@@ -10,7 +10,7 @@ import ./src/decisions { Decisions, Link }
 import ./src/fragments { Fragments, Problem }
 import ./src/geometry { Placement, Point, unmoved }
 import ./src/join { Join, has_no_repeats, has_ties_in_order, is_ranked, rank }
-import ./src/layout { LaidFragment }
+import ./src/layout { LaidFragment, Layout }
 import ./src/matcher { Matcher, is_allowed }
 import ./src/settings { Settings }
 
@@ -106,6 +106,16 @@ export fn assemble(
     every row in rows[..result.written] {
       layout[row.fixed.fragment].group != layout[row.moved.fragment].group
     }
+  }
+
+  // The layout and the misfits come from the fragments and the confirmed rows alone, so no setting,
+  // such as the seam width, changes them.
+  claim if succeeds {
+    alone = Layout(fragments, decisions.confirmed.map(Link.decided))
+    (every fragment, laid in layout[..count] { identical(laid, alone.laid_fragment(fragment)) })
+      and every at, row in decisions.confirmed {
+        identical(misfits[at], alone.misfit(Link.decided(row)))
+      }
   }
 
   // The rows are checked against the layout that's given out, and a short table loses only the

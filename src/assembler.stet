@@ -100,6 +100,7 @@ pub fn Assembler.new(fragments: Fragments, settings: Settings, decisions: Decisi
   claim fails == (fragments.problem(settings) is not none)
   claim if succeeds {
     identical(result.layout.fragments, fragments)
+      and identical(result.layout, Layout(fragments, decisions.confirmed.map(Link.decided)))
       and identical(result.matcher.settings, settings)
       and identical(result.rejected, decisions.rejected.map(Link.decided))
   }
@@ -316,9 +317,11 @@ fn Assembler.stand_back(
   clearance: Clearance,
 ) -> Join {
   proved require meeting.is_valid() and meeting.has_fit(fit)
+  proved require identical(meeting.matcher, @matcher)
   proved require is_sound(@layout, join, @matcher.settings)
 
-  claim is_sound(@layout, result, @matcher.settings)
+  claim is_sound(@layout, result, @matcher.settings) and result.is_moved_from(join)
+  claim if @matcher.settings.seam_width == 0.0 { identical(result, join) }
 
   for step in meeting.steps_back(fit, clearance) {
     row = meeting.row_after(fit, step) else continue

@@ -29,6 +29,11 @@ pub data Join {
 // Says whether the numbers that moving a row changes have stayed finite.
 pub fn Join.is_finite(self) -> Bool { @placement.is_finite() and @mean_gap.is_finite() }
 
+// The two rows differ at most in their placement, their gap and their overlap.
+pub spec fn Join.is_moved_from(self, other: Join) -> Bool {
+  identical(self, Join { ..other, placement: @placement, mean_gap: @mean_gap, overlap: @overlap })
+}
+
 // Both ends are edges of an outline that has this many, so the workstation can index by them.
 pub spec fn Stretch.is_within(self, edge_count: Int) -> Bool {
   0 <= @first_edge < edge_count and 0 <= @last_edge < edge_count

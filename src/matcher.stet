@@ -258,7 +258,8 @@ fn Matcher.stand_back(self, join: Join, closest: Seam, clearance: Clearance) -> 
   proved require @has_samples(join.fixed.fragment) and @has_samples(join.moved.fragment)
   proved require is_allowed(join, @fragments, @settings)
 
-  claim is_allowed(result, @fragments, @settings)
+  claim is_allowed(result, @fragments, @settings) and result.is_moved_from(join)
+  claim if @settings.seam_width == 0.0 { identical(result, join) }
 
   (fixed, moved) = (join.fixed.fragment, join.moved.fragment)
   pair = @pair(fixed, moved)

@@ -14,7 +14,7 @@ const shares = [1.0, 0.75, 0.5, 0.25]
 // Returns the shifts to try from a closest fit, longest first, given its contacts' normals. None is
 // longer than the width, or as short as the distance that the row is already drawn apart.
 pub fn shifts_back(normals: [Point], width: F64, drawn: F64) -> List<Point> {
-  if width <= drawn { return [] }
+  if width == 0.0 { return [] }
 
   // Opening a notch by the whole width would take a longer shift than that.
   even = even_shift(normals)
