@@ -46,6 +46,17 @@ It prints `Move fragment 1 by -100 mm`.
 | `min_score` | 12 | The lowest score that's proposed. A score is the contact length, marked down for gaps, color and straightness |
 | `max_samples` | 20,000 | The most samples that an outline may need, which catches units that make the pieces too large. Anything over ten million counts as ten million |
 | `same_placement_distance` | 5 | Two placements of a pair are the same if, with the lower-numbered fragment held still, no point of the other differs by more than this. Only `fresco_assemble` reads it |
+| `seam_width` | 0 | How far a row stands its moved piece back from the closest fit, to leave room for the plaster that wore away. It's from 0 to `max_gap` |
+
+### Choosing a seam width
+The closest fit pushes two worn edges together, so a group that's glued that way has holes that are too small. Set `seam_width` to what a seam's two edges have lost between them, on average and leaving out chips. Edges that have each lost from 0 to 0.4 mm need 0.4, and clean breaks need 0. If you can't measure that, start at 0.3, and raise it while pieces aren't offered for their holes. Raise `max_gap` with it if need be.
+
+A rough width will do for holes: on the worn ceiling below, each that was tried from 0.2 to 1 filled all 48. But too much is as untrue as too little. On such a ceiling, rows missed where their pieces really lay by 0.6 mm on average with a width of 0, by 0.3 with 0.4, and by 0.6 with 0.8.
+
+- Choose it before you confirm rows. A confirmed row is laid out as it's given, and isn't widened again.
+- A row is shifted, without turning, in the direction that opens its seams most evenly. An ordinary break opens by about the whole width, the sides of a notch by less, and a piece with seams all round it hardly moves. A group moves as one.
+- A row goes only part of the way, or stays, if it would otherwise overlap too much somewhere. One that had to be drawn further apart than the width, to keep the allowance, stays as it is.
+- A row's score, contact, color and stretches are the closest fit's. Its gap and overlap are for where it now lies.
 
 ## Carry on from the conservator's decisions
 `fresco_assemble` also takes every row that has been confirmed or rejected so far. Here, the third piece touches each of the others too briefly to be found, until they're glued:
@@ -84,11 +95,12 @@ It prints `Glue 1 to 0 along 43 mm`, `Glue 2 to 1 along 35 mm` and `Fragment 2 i
 - Copy decided rows out of the table. A call whose outputs share memory with its inputs is stopped, which aborts the process outside `fresco_TRY`.
 
 ## What's proved
-These hold for any input, as long as its pointers and sizes are true. They assume the claims of Stet's own library, and that a parallel loop gives a plain loop's result. Apart from the first line, this table is about `fresco_find_joins`.
+These hold for any input, as long as its pointers and sizes are true. They assume the claims of Stet's own library, and that a parallel loop gives a plain loop's result. Apart from the first two lines, this table is about `fresco_find_joins`.
 
 | Proved | Where the proof stops |
 |-|-|
 | No call panics, and `fresco_find_joins` and `fresco_assemble` always end | Time and memory have no proved limit. Running out of memory, or giving `fresco_describe` a problem that you made up and that isn't valid, still aborts the process unless the call is inside `fresco_TRY` |
+| In both calls, standing a row back changes only its placement, gap and overlap, and with a `seam_width` of 0 it changes nothing | How far it moves, which way, and its new gap are only tested |
 | No fragment is matched with itself | |
 | A row's fragments and edges exist, so you can index your arrays by them | That they're the edges which meet is only tested |
 | No two rows have stretches that share an edge on both fragments | |
@@ -105,13 +117,14 @@ This one is about `fresco_assemble`.
 | Proved | Where the proof stops |
 |-|-|
 | A confirmed row's fragments are in one group. A group is named by its lowest fragment, which doesn't move | That nothing else is in the group is only tested, and so are the other placements, the layout's overlaps and the misfits |
+| The layout and the misfits depend only on the fragments and the confirmed rows, so `seam_width` never changes them | |
 | No row joins a group to itself | |
 | No fragment of a row's one group overlaps one of the other by more than the row's overlap, which is within the allowance | That's checked on every call, from the row's placement and the layout that you get. Working out where that puts each pair, passing over those whose enclosing circles are apart, and the measuring are only tested. So is that some pair has the row's overlap |
 | No row puts two fragments, named or not, in a rejected row's placement | That's checked on every call too. Comparing two placements is only tested |
 | No two rows share an edge on both of their fragments. Nor does one put the other's fragments in the same placement, unless both are loose | Likewise. That the better of the two is kept, and that a rejected join displaces none, are only tested |
 | A row's fragments and edges exist, those two are alike in thickness, and its score, contact length and color difference keep your limits | These are checked on every call. Adding up the seams, and naming the longest, are only tested |
 | The rows are in order of score, ties are in order of the fragments' numbers, and a short table is the start of a longer one | What the search finds is only tested, and so is that with no decisions it's the first call's table |
-| A call is refused just when the first call would be, the new setting is out of range, a row is flawed, two rows contradict each other, or the layout or the misfits are too short. A good row is never blamed | The setting's range, which flaw is named, and whether two placements are the same are only tested |
+| A call is refused just when the first call would be, `same_placement_distance` is out of range, a row is flawed, two rows contradict each other, or the layout or the misfits are too short. A good row is never blamed | The setting's range, which flaw is named, and whether two placements are the same are only tested |
 | A refused call leaves all three outputs as they were, and any other leaves their spare entries | |
 
 Every placement, in the layout or the table, is a rotation and a shift, which `fresco_place` is proved to apply without mirroring.
@@ -119,10 +132,11 @@ Every placement, in the layout or the table, is a rotation and a shift, which `f
 ## What's only tested
 - **Whole rounds** on generated rubble and on simulated ceilings are checked with separate geometry, for each row's overlap and for rejected placements. On the rubble, so are the layout's overlaps, and that each way of fitting appears once.
 - **A row's overlap and edges** are compared with geometry that shares nothing with the library's, on simulated ceilings and on generated rubble, which has slivers, rings, spurs and repeated points.
-- **A row's gap** is compared with the distance between the outlines at the placement that it gives, on worn breaks with no chips. At the default spacing, they agree to within 0.08 mm.
+- **A row's gap** is compared with the distance between the outlines at the placement that it gives, on worn breaks with no chips. At the default spacing, they agree to within 0.08 mm, with no seam width and with one of 0.8.
 - **A row's contact length, color difference and score** are tested on seams with known answers, and by scaling the pieces and the settings together.
 - **Passing over chips** is tested with generated chips in either piece, whose walls slope, stand upright or are undercut.
 - **Drawing apart by at most half of `max_gap`.** A type rules out any larger share, and tests check how far the piece really moves.
+- **Standing back by up to `seam_width`** is tested on worn breaks, notches, holes, and pieces and groups that would run into each other. On generated rubble, the first call gives the same rows in the same order with a width as without, and none moves further than it.
 - **Finding the true joins.** The search tries only each pair's most promising stretches, so it can miss some. It has been tried on simulated ceilings and on slabs with long straight sides, and not on real fragments. This is how many of a ceiling's n true joins were in the first n rows:
 
 | Ceiling | Pieces | Found |
@@ -150,14 +164,16 @@ So with large pieces, the layout alone supplies the joins that the first table m
 
 To measure holes, pieces were left out of a ceiling of 196, and the first call's true rows were confirmed for the rest. This is how often a piece's best row put it in its hole:
 
-| Ceiling | `overlap_allowance` | Found |
-|-|-|-|
-| Clean breaks | 5 | 48 of 48 |
-| Wear up to 0.4 mm | 5 | 42 of 48 |
-| The same | 10 | 46 of 48 |
-| Wear up to 1 mm, with a `max_gap` of 2 | 5 | 10 of 48 |
-| The same | 30 | 48 of 48 |
+| Ceiling | `overlap_allowance` | `seam_width` | Found |
+|-|-|-|-|
+| Clean breaks | 5 | 0 | 48 of 48 |
+| Wear up to 0.4 mm | 5 | 0 | 42 of 48 |
+| The same | 10 | 0 | 46 of 48 |
+| The same | 5 | 0.4 | 48 of 48 |
+| Wear up to 1 mm, with a `max_gap` of 2 | 5 | 0 | 10 of 48 |
+| The same | 30 | 0 | 48 of 48 |
+| The same | 5 | 1 | 46 of 48 |
 
-Each confirmed row closes the gap that wear left, so a worn group's holes come out a little too small. Raise the allowance to fill them. A long strip with no rings also bends, and may then not fit its neighbor, so confirm the rows that close rings too.
+With no seam width, each confirmed row closes the gap that wear left, so a worn group's holes come out a little too small. If such rows are already confirmed, raise the allowance to fill them. A long strip with no rings also bends, and may then not fit its neighbor, so confirm the rows that close rings too.
 
 On four cores, 500 worn pieces take 10 seconds in 261 groups, 1.5 in five, and 0.3 in one, where the worst misfit is 1.2 mm. All in one color, they take 45 seconds in pairs, against 23 for the first call. The slowest case that was tried, at 65 seconds, was two groups of 250 that interlock across the whole ceiling.

@@ -18,7 +18,7 @@ pub data Join {
   score: F64,
   // The length of the seam, without its chips.
   contact_length: F64,
-  // The mean distance between the edges, along the contact.
+  // The mean distance between the edges along the contact, at this placement.
   mean_gap: F64,
   // The mean CIE 1976 delta E across the contact.
   color_difference: F64,
