@@ -223,6 +223,11 @@ pub fn Meeting.steps_back(self, fit: Fit, clearance: Clearance) -> List<Placemen
 pub fn Meeting.row(self, fit: Fit, clearance: Clearance) -> Join? {
   proved require @is_valid() and @has_fit(fit)
 
+  claim if result is some(join) {
+    @has_pair(join.fixed.fragment, join.moved.fragment)
+      and could_meet(join, @matcher.fragments, @matcher.settings)
+  }
+
   @row_after(fit, fit.retreat(clearance * @matcher.settings.max_gap))
 }
 
