@@ -95,39 +95,42 @@ It prints `Glue 1 to 0 along 43 mm`, `Glue 2 to 1 along 35 mm` and `Fragment 2 i
 - Copy decided rows out of the table. A call whose outputs share memory with its inputs is stopped, which aborts the process outside `fresco_TRY`.
 
 ## What's proved
-These hold for any input, as long as its pointers and sizes are true. They assume the claims of Stet's own library, and that a parallel loop gives a plain loop's result. Apart from the first two lines, this table is about `fresco_find_joins`.
+These hold for any input, as long as its pointers and sizes are true, and no output shares memory with another argument. They assume the claims of Stet's own library, and that a parallel loop gives a plain loop's result.
 
+No proof says that a row is a true join, or that a true join gets a row. The search is [only tested](#whats-only-tested), and it misses some. Where a rule is "checked on every call", the library tests each row, and the proof is that no row escapes the test.
+
+### Both calls
 | Proved | Where the proof stops |
 |-|-|
 | No call panics, and `fresco_find_joins` and `fresco_assemble` always end | Time and memory have no proved limit. Running out of memory, or giving `fresco_describe` a problem that you made up and that isn't valid, still aborts the process unless the call is inside `fresco_TRY` |
-| In both calls, standing a row back changes only its placement, gap and overlap, and with a `seam_width` of 0 it changes nothing | How far it moves, which way, and its new gap are only tested |
 | No fragment is matched with itself | |
 | A row's fragments and edges exist, so you can index your arrays by them | That they're the edges which meet is only tested |
 | No two rows have stretches that share an edge on both fragments | |
-| A row's overlap, measured on the whole outlines that you gave and with the placement that you get, is within the allowance | That's checked on every call, and the proof is that no row escapes the check. The measuring is only tested |
-| A row's score, contact length and color difference, and its fragments' thicknesses, keep the limits that you set | These are checked on every call too. Working out the first three is only tested |
-| `fresco_place` uses the formula for a rotation and a shift, which can't mirror | Its rounding is only tested, and so is that a mirrored piece loses its joins |
+| A row's score, contact length and color difference, and the thicknesses of the two fragments that it names, keep the limits that you set | These are checked on every call. Working out the first three is only tested, and so is adding up a group's seams and naming the longest |
+| Nothing is mirrored. Every placement is a rotation and a shift, and `fresco_place` uses the formula for those | Its rounding is only tested, and so is that a mirrored piece loses its joins |
 | The rows are in order of score, ties are in order of the fragments' numbers, and a short table is the start of a longer one | |
-| Every two fragments of like thickness are searched. A join that passes the checks is only dropped for a repeat that scores at least as much, or for lack of rows | What the search finds, and that good joins pass the checks, are only tested |
+| Standing a row back by `seam_width` changes only its placement, gap and overlap. A width of 0 stands no row back | How far it moves, which way, and its new gap are only tested. The proof is of that one step, so it doesn't say that two widths give the same list of joins |
+| A refused call leaves every output as it was. Any other leaves the spare rows and entries as they were | |
+
+### `fresco_find_joins`
+| Proved | Where the proof stops |
+|-|-|
+| A row's overlap, measured on the whole outlines that you gave and with the placement that you get, is within the allowance | That's checked on every call. The measuring is only tested |
+| Every two fragments of like thickness are searched. A join that's found and passes the checks is only dropped for a repeat that scores at least as much, or for lack of rows | That good joins pass the checks is only tested |
 | A call is refused just when its arrays don't belong together, a setting that it reads is out of range or a fragment is flawed, and a good setting or fragment is never blamed | Each setting's range, which flaw is named, and whether an outline is too long, crosses itself or has no area are only tested |
-| A refused call leaves the table as it was, and any other changes only the rows that it counts | |
 
-This one is about `fresco_assemble`.
-
+### `fresco_assemble`
 | Proved | Where the proof stops |
 |-|-|
 | A confirmed row's fragments are in one group. A group is named by its lowest fragment, which doesn't move | That nothing else is in the group is only tested, and so are the other placements, the layout's overlaps and the misfits |
-| The layout and the misfits depend only on the fragments and the confirmed rows, so `seam_width` never changes them | |
+| The layout and the misfits depend only on the fragments and the list of confirmed rows, so `seam_width` never changes them | The same rows in another order may give another layout |
 | No row joins a group to itself | |
-| No fragment of a row's one group overlaps one of the other by more than the row's overlap, which is within the allowance | That's checked on every call, from the row's placement and the layout that you get. Working out where that puts each pair, passing over those whose enclosing circles are apart, and the measuring are only tested. So is that some pair has the row's overlap |
-| No row puts two fragments, named or not, in a rejected row's placement | That's checked on every call too. Comparing two placements is only tested |
-| No two rows share an edge on both of their fragments. Nor does one put the other's fragments in the same placement, unless both are loose | Likewise. That the better of the two is kept, and that a rejected join displaces none, are only tested |
-| A row's fragments and edges exist, those two are alike in thickness, and its score, contact length and color difference keep your limits | These are checked on every call. Adding up the seams, and naming the longest, are only tested |
-| The rows are in order of score, ties are in order of the fragments' numbers, and a short table is the start of a longer one | What the search finds is only tested, and so is that with no decisions it's the first call's table |
-| A call is refused just when the first call would be, `same_placement_distance` is out of range, a row is flawed, two rows contradict each other, or the layout or the misfits are too short. A good row is never blamed | The setting's range, which flaw is named, and whether two placements are the same are only tested |
-| A refused call leaves all three outputs as they were, and any other leaves their spare entries | |
+| A row's overlap is within the allowance, and no fragment of one group overlaps a fragment of the other by more than that figure | That's checked on every call. Working out where the row puts each pair, skipping pairs that are far apart, and the measuring are only tested. So is that some pair overlaps by as much as the row says |
+| No row puts two fragments in a rejected row's placement, even if it names other fragments of their groups | That's checked on every call. Working out where the row puts those two, and whether that's the same placement, are only tested |
+| Each way of fitting two groups together appears once, unless both groups are loose fragments | That's checked on every call. Whether two ways are the same is only tested, and so is that the better row is kept, and that a rejected join displaces no other |
+| A call is refused just when the first call would be, `same_placement_distance` is out of range, a row is flawed, a confirmed row has a rejected row's fragments and placement, or the layout or the misfits are too short. A good row is never blamed | The setting's range, which flaw is named, and whether two placements are the same are only tested |
 
-Every placement, in the layout or the table, is a rotation and a shift, which `fresco_place` is proved to apply without mirroring.
+It's only tested that this call searches every two groups, and that with no decisions it gives the first call's table.
 
 ## What's only tested
 - **Whole rounds** on generated rubble and on simulated ceilings are checked with separate geometry, for each row's overlap and for rejected placements. On the rubble, so are the layout's overlaps, and that each way of fitting appears once.
