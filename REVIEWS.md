@@ -33,3 +33,48 @@ With the break (0,0) (20,0) (20,3) (40,3), which has a square step, the first ca
 - Widths of 0.3 and 1 against 0, on four ceilings at four stages of gluing. The same rows came out with the same scores and stretches, no gap shrank, and separate geometry agreed with the overlaps.
 - A width of 0 against the build from before the ticket, and one core against four. Both calls gave the same bytes on three ceilings.
 - Size and ties: 200 identical tiles took 4 and 6 seconds in the two calls, and a break of 6.5 m took 0.4 and 9. 500 pieces of one color with 26,000 rejected rows took 53.
+
+## 2027-01-08, at e456f6a
+I looked where the review above didn't: chips, faded paint, thickness, holes, large groups and threads. Its conventions apply here too. The code hasn't changed since, so its three bugs are still open.
+
+### Bugs, worst first
+**4. One or two small nicks hide a long break that otherwise fits exactly.**
+- A is (0,0) (20,4) (22,1) (24,4) (40,4) (42,1) (44,4) (64,0) (53,-40) (13,-54).
+- B is (0,0) (20,4) (44,4) (64,0) (43,65) (4,55).
+
+They fit as they lie, but for two nicks in A that are 4 mm wide and 3 deep. That row should come first: SPEC.md allows for crumbled edges, the nicks are far under `max_chip_length`, and over 55 mm of contact is left. Without the nicks it does come first, with a score of 45.3, and so it does with them at a spacing of 0.5, with 44.5. At the default spacing, `find_joins` gives five false rows and not the true one. Unlike bug 1, it's missed in all 480 ways of numbering the two and tracing them from a corner. Rejecting every row doesn't bring it out, nor does a `min_score` of 0 with an allowance of 100.
+
+One nick can be enough. (0,0) (28,7) (30,5) (32,7) (60,0) (53,-40) (13,-54) never meets (0,0) (28,7) (32,7) (60,0) (43,65) (4,55), in 336 ways.
+
+NOTES.md allows for some misses, but README.md's counts are for at most one chip in each edge of a seam. I drew 200 irregular breaks of 60 mm for each count of nicks below, all 4 mm wide and 1.5 to 3 deep. These were missed:
+
+| Pieces | No nick | One | Two | Three |
+|-|-|-|-|-|
+| One color, with straight other sides | 0 | 11 | 198 | 200 |
+| One color, with irregular other sides | 0 | 0 | 16 | 189 |
+| Paint that varies quickly | 0 | 0 | 0 | 0 |
+
+A spacing of 0.5 missed none. With up to three nicks to a seam, a clean ceiling of 100 got rows for 247 of its 261 joins, and for 200 in one color.
+
+**5. Paint that differs by well under half of `max_color_difference` hides a clean break.** README.md warns only of paint that differs "by over half" of it, which is 10.
+- A is (0,0) (100,0) (93,-40) (13,-54), in the usual color.
+- B is (0,0) (100,0) (83,65) (4,55), in (195, 138, 60), which is a ΔE of 6.9 away.
+
+They fit as they lie, so there should be a row with 99 mm of contact and a score of about 33. The table is empty. With B in (176, 128, 38), which is further away at 8.4, that row comes first, and scores 28.9. Misses began at a ΔE of 5.4.
+
+It isn't only straight breaks. `Ceiling(10, 10, 3, {0, 0, 0})` gets rows for all 261 joins. Take 5 from the red and 12 from the green of each odd-numbered piece, and it loses 20. With a limit of 100 they're found, and 14 of them differ by under 10. One is fragments 77 and 78, with 66 mm of contact and a ΔE of 7.7.
+
+**6. Thicknesses that differ by just the limit are compared or not, by luck of rounding.** Give the ticket's A and B thicknesses of 13.1 and 16.1. They differ by 3, which is "the most that two thicknesses may differ", so they should get their four rows, as 12.1 and 15.1 do, and 13 and 16. Both calls give an empty table. It happens to 14 of the 251 such pairs from 5.0 to 30.0, in tenths of a millimeter. It's slight, but calipers give just such numbers.
+
+### For the owner to decide
+- **Two well-glued halves may get no row at all.** On `Ceiling(10, 6, 11)`, confirm the first call's 127 true rows within fragments 0 to 29 and within 30 to 59. The halves meet along 820 mm, and the first call had 19 true rows across, but the table is empty. A seam width of 0.4 doesn't help, and an allowance of 10 does. Of 24 such ceilings, it happened on one with no width and on two with 0.4. README.md warns only of holes, and of strips with no rings.
+- **An allowance of 0 fills no hole, even a perfect one.** With 16 pieces left out of `Ceiling(9, 9, 2, {0, 0, 0})` and the rest confirmed just as they lay, none was offered for its hole, though each fits with no overlap. An allowance of 0.5 offered all 16. README.md shows only that 0 costs the first call little.
+- **A thin spike may go 19 mm into its neighbor,** since the allowance is an area, as NOTES.md says. Add (145,24.8) (145.25,6) (145.5,24.64) after the point (135,28) of the ticket's B, and its join with A still comes first, with an overlap of 4.9 mm².
+- **One tiny loop in one outline refuses the whole call,** as README.md says, and the message names the fragment but not the place. (0,0) (30,0) (30.1,0.1) (30.1,-0.1) (30,0.05) (60,0) (30,40) does it, with a loop 0.2 mm across. That would be hard to find in a camera's tracing.
+
+### What else I tried
+- 2,172 clean breaks of 30 to 120 mm, in both orders, with a partner of like size or eight times as wide. The 28 misses were all at 40 mm or under, and every contact that was found was at least 85% of its break.
+- 339 clean plugs from 12 to 400 mm across, in a group's hole and in one piece's bay. One of the smallest didn't head the table for its hole.
+- Partly glued ceilings, clean and worn, under nine choices of settings. The second call lost at most one in about 200 of the first call's true joins, but for 11 or 12 at an allowance of 0. Rejecting every false row on six ceilings cost none of 893 true joins.
+- Sixteen threads making both calls at once, and a call after a `fork`, gave the same bytes as one caller. Memory didn't grow over 3,000 calls. No fragments, and a table of no rows, are accepted.
+- Tracing 32 times as finely took 7 times as long. Two slabs 2 m across took 1 and 5 seconds in the two calls, and two near `max_samples` took 3 and 31.
