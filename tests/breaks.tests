@@ -1,0 +1,52 @@
+// Hand-drawn breaks that are hard to find, however they're traced and numbered.
+
+import ../src/geometry { unmoved }
+import ../src/join { Join }
+import ../src/pieces { piece }
+import ../src/slabs { Shard }
+import ./rounds { first_call }
+
+// Chooses each corner to start at, and each way round.
+fn each_tracing(shard: Shard) -> Shard {
+  var traced = shard.starting_at(each(0..shard.outline.size))
+  if each(false, true) {
+    traced.outline.reverse()
+    traced.colors.reverse()
+  }
+
+  traced
+}
+
+fn each_way(one: Shard, other: Shard) -> List<Shard> {
+  var shards: List<Shard> = [each_tracing(one), each_tracing(other)]
+  if each(false, true) { shards.reverse() }
+  shards
+}
+
+// The first two shards are given as they fit, so their true row hardly moves them.
+fn is_true(row: Join, shards: [Shard], min_contact: F64) -> Bool {
+  row.moved.fragment == 1
+    and row.placement.distance_to(unmoved, shards[1].outline) <= 3.0
+    and row.contact_length >= min_contact
+}
+
+test "two small nicks don't hide a long break" {
+  set_time_limit(120s)
+  edge = [(0, 0), (20, 4), (22, 1), (24, 4), (40, 4), (42, 1), (44, 4), (64, 0)]
+  shards = each_way(
+    piece(edge[..] + [(53, -40), (13, -54)]),
+    piece([(0, 0), (20, 4), (44, 4), (64, 0), (43, 65), (4, 55)]),
+  )
+
+  expect first_call(shards).any(row => is_true(row, shards, 50.0))
+}
+
+test "a nick at a break's only bend doesn't hide it" {
+  set_time_limit(120s)
+  shards = each_way(
+    piece([(0, 0), (28, 7), (30, 5), (32, 7), (60, 0), (53, -40), (13, -54)]),
+    piece([(0, 0), (28, 7), (32, 7), (60, 0), (43, 65), (4, 55)]),
+  )
+
+  expect first_call(shards).any(row => is_true(row, shards, 50.0))
+}
