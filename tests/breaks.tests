@@ -2,9 +2,9 @@
 
 import ../src/geometry { unmoved }
 import ../src/join { Join }
-import ../src/pieces { piece }
+import ../src/pieces { decided, piece }
 import ../src/slabs { Shard }
-import ./rounds { first_call }
+import ./rounds { first_call, round_of }
 
 // Chooses each corner to start at, and each way round.
 fn each_tracing(shard: Shard) -> Shard {
@@ -49,4 +49,23 @@ test "a nick at a break's only bend doesn't hide it" {
   )
 
   expect first_call(shards).any(row => is_true(row, shards, 50.0))
+}
+
+fn stepped_halves() -> (Shard, Shard) {
+  edge = [(0, 0), (25, 0), (23, 3), (50, 3)]
+  (piece(edge[..] + [(43, -28), (13, -44)]), piece(edge[..] + [(33, 55), (4, 35)]))
+}
+
+test "a break with a small step comes first" {
+  set_time_limit(120s)
+  (lower, upper) = stepped_halves()
+  shards = each_way(lower, upper)
+  expect is_true(first_call(shards)[0], shards, 50.0)
+}
+
+test "it still comes first when a piece is glued to the far side" {
+  set_time_limit(120s)
+  (lower, upper) = stepped_halves()
+  shards = [lower, upper, piece([(43, -28), (13, -44), (16, -69), (48, -48)])].map(each_tracing)
+  expect is_true(round_of(shards, [decided(0, 2, unmoved)]).rows[0], shards, 50.0)
 }
