@@ -128,6 +128,29 @@ static void nicks_dont_hide_a_break() {
   share_despite_nicks("60 mm, straight", [] { return Outline{{0, 0}, {60, 0}}; }, 4, false);
 }
 
+// Draws straight breaks with one step, which is undercut if its run is negative. Returns how many
+// get no row.
+static int steps_missed(double low, double high, bool is_in_group) {
+  rng.seed(4);
+  int missed = 0;
+  for (int at = 0; at < 5 * drawings; at++) {
+    const double x = between(18, 32), run = between(-3, 3), rise = between(low, high) * (at % 2 ? 1 : -1);
+    const Outline crack = {{0, 0}, {x, 0}, {x + run, rise}, {50, rise}};
+    missed += !is_found(halves_of(crack, crack), is_in_group);
+  }
+  std::printf("steps of %.0f to %.0f mm, %s: %d of %d\n", low, high,
+              is_in_group ? "in a group" : "loose", 5 * drawings - missed, 5 * drawings);
+  return missed;
+}
+
+static void a_step_doesnt_hide_a_break() {
+  for (bool is_in_group : {false, true}) {
+    expect(steps_missed(2, 6, is_in_group) == 0, "a step doesn't hide a break, however it's traced");
+    steps_missed(1, 2, is_in_group);  // This shows where the search starts to miss.
+  }
+}
+
 int main() {
   nicks_dont_hide_a_break();
+  a_step_doesnt_hide_a_break();
 }
