@@ -5,17 +5,17 @@ import parallel
 import ./fragments { Fragments }
 import ./geometry { Placement }
 import ./join { Join, Stretch, has_no_repeats, is_in_fragment_order, without_repeats }
-import ./overlap { shared_area }
+import ./overlap { shared_area, swept_area }
 import ./rim { Rim, max_index }
 import ./room { shifts_back }
 import ./score { rate }
-import ./seam { Clearance, Pair, Seam }
+import ./seam { Clearance, Pair, Seam, max_clearance }
 import ./seeds { Signature, find_seeds }
 import ./settings { Settings }
 
 // The closest fit of two worn edges has as much overlap as gap. So the pieces are drawn apart by
 // each of these shares of max_gap in turn, until the overlap is allowed.
-pub const clearances: List<Clearance> = [0.0, 0.03, 0.06, 0.12, 0.2, 0.3, 0.5]
+pub const clearances: List<Clearance> = [0.0, 0.03, 0.06, 0.12, 0.2, 0.3, max_clearance]
 
 pub type Matcher {
   pub readonly fragments: Fragments,
@@ -230,6 +230,8 @@ fn Matcher.propose(self, fixed: Int, moved: Int, closest: Seam) -> Join? {
   // A score is negative beyond this limit, but the rule mustn't depend on how scores are tuned.
   if not rating.color_difference <= @settings.max_color_difference { return none }
 
+  furthest = pair.draw_apart(closest, max_clearance).placement.shift - closest.placement.shift
+  most_relief = swept_area(@fragments.outline(fixed), furthest)
   for clearance in clearances {
     seam = pair.draw_apart(closest, clearance)
     placement = pair.placement(seam)
@@ -248,6 +250,9 @@ fn Matcher.propose(self, fixed: Int, moved: Int, closest: Seam) -> Join? {
 
       return @stand_back(tightest, closest, clearance)
     }
+
+    // Many false joins overlap by far more than drawing apart could mend.
+    if overlap > @settings.overlap_allowance + most_relief { break }
   }
 
   none

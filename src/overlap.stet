@@ -21,8 +21,9 @@ type Edge { left: Point, right: Point, direction: F64 }
 pub fn shared_area(first: [Point], second: [Point]) -> F64 {
   // Turning about a nearby point keeps the precision of a piece that's far from the origin.
   pivot = first.first() else return 0.0
-  first_edges = edges_from_left(first, pivot)
-  second_edges = edges_from_left(second, pivot)
+  one = first.map(each => (each - pivot).rotate(askew))
+  other = second.map(each => (each - pivot).rotate(askew))
+  (first_edges, second_edges) = (edges_from_left(one, other), edges_from_left(other, one))
 
   // Each pair of edges is counted when the sweep reaches the one that starts first.
   var doubled = 0.0, i = 0, j = 0
@@ -39,6 +40,17 @@ pub fn shared_area(first: [Point], second: [Point]) -> F64 {
   (doubled.abs() / 2.0).round_to(6)
 }
 
+// Returns the most by which shifting either of two outlines this far can change what they share.
+// It's the area that this one's leading edges sweep.
+pub fn swept_area(outline: [Point], shift: Point) -> F64 {
+  var doubled = 0.0
+  for edge, start in outline {
+    doubled += (edge_end(outline, edge) - start).cross(shift).abs()
+  }
+
+  doubled / 2.0
+}
+
 // Says whether an outline goes round some area backward or more than once. Such a loop would cancel
 // or double an overlap. An outline that only touches itself has none.
 pub fn crosses_itself(outline: [Point]) -> Bool {
@@ -49,11 +61,14 @@ pub fn crosses_itself(outline: [Point]) -> Bool {
   shared_area(outline, outline) > area + rounding_error
 }
 
-fn edges_from_left(outline: [Point], pivot: Point) -> List<Edge> {
-  var edges = List<Edge>()
-  turned = outline.map(each => (each - pivot).rotate(askew))
-  for index, start in turned {
-    end = edge_end(turned, index)
+// Leaves out the edges that are to the left or right of the whole other outline, since no vertical
+// line crosses both.
+fn edges_from_left(outline: [Point], other: [Point]) -> List<Edge> {
+  var edges = List<Edge>(), left = F64.infinity(), right = -F64.infinity()
+  for each in other { (left, right) = (min(left, each.x), max(right, each.x)) }
+  for index, start in outline {
+    end = edge_end(outline, index)
+    if (start.x < left and end.x < left) or (start.x > right and end.x > right) { continue }
     if start.x < end.x { edges.push(Edge { left: start, right: end, direction: 1.0 }) }
     if end.x < start.x {
       edges.push(Edge { left: end, right: start, direction: -1.0 })

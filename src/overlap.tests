@@ -89,3 +89,17 @@ test "a finely traced side is measured quickly, at each angle that it's likely t
   outline = turn.apply(finely_traced(50_000))
   expect shared_area(outline, outline).is_near(10_004.0, 0.1)
 }
+
+test "a shift changes an overlap by no more than the area that it sweeps" (
+  seed: u32,
+  x: i8,
+  y: i8,
+) {
+  var rng = random.new(seed)
+  (first, second) = (star(edit rng, 9), star(edit rng, 7))
+  shift = point(F64(x), F64(y)) / 20.0
+  change = shared_area(first, second.map(each => each + shift)) - shared_area(first, second)
+  expect change.abs() <= swept_area(first, shift) + 1e-5
+}
+
+expect swept_area(rectangle(0.0, 0.0, 40.0, 10.0), point(0.0, 0.5)) == 20.0

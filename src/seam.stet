@@ -26,7 +26,8 @@ const max_drift = (max_rim_size + 1) * max_rim_size
 const block_size = 18
 
 // How far two pieces are drawn apart from their closest fit, as a share of max_gap.
-pub type Clearance = F64 where 0.0 <= it <= 0.5
+pub type Clearance = F64 where 0.0 <= it <= max_clearance
+pub const max_clearance = 0.5
 
 // Two samples that face each other. The gap is negative where one piece is inside the other.
 pub data Contact { first: Int, second: Int, gap: F64 }
