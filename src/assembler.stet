@@ -263,16 +263,17 @@ fn Assembler.proposals(self, first: Int, second: Int) -> List<Join> {
 // Returns the motions that bring the second shore into promising contact with the first.
 fn Assembler.motions(self, first: Shore, second: Shore) -> List<Placement> {
   // The limits are for the totals, and there may be more seams than this one.
-  settings = Settings { ..@matcher.settings, min_contact_length: 0.0 }
+  settings = Settings {
+    ..@matcher.settings,
+    min_contact_length: 0.0,
+    min_score: @matcher.settings.min_score * promising_share,
+  }
+
   pair = Pair { first: first.rim, second: second.rim, settings }
   parallel
     .map(first.seeds(second), seed => {
       seam = try pair.fit(seed)
-      if rate(pair, seam).score >= promising_share * settings.min_score {
-        pair.placement(seam)
-      } else {
-        none
-      }
+      if rate(pair, seam).score >= settings.min_score { pair.placement(seam) } else { none }
     })
     .filter_map(motion => motion)
 }

@@ -4,10 +4,14 @@
 import vectors { Vec3, vec3 }
 import ./geometry { Placement, Point }
 import ./rim { Rim, max_index, max_rim_size }
+import ./score { rate }
 import ./seeds { Seed }
 import ./settings { Settings }
 
-const fitting_rounds = 5
+// There's a round of fitting for each of these. Most seeds are false, so after each round, a seam
+// is given up unless it scores this share of min_score, or has just grown by a good deal.
+const hopeful_shares = [0.55, 0.7, 0.8, 0.8, 0.8]
+const good_growth = 1.2
 
 // A placement has three unknowns.
 pub const min_contacts = 3
@@ -62,7 +66,7 @@ data Probe { second: Int, position: Point, normal: Point }
 pub data Pair { first: read Rim, second: read Rim, settings: Settings }
   where first.size() > 0 and second.size() > 0
 
-// Returns none if the rims have too little contact there.
+// Returns none if the rims have too little contact there, or fit far too poorly.
 pub fn Pair.fit(self, seed: Seed) -> Seam? {
   claim if result is some(seam) { @is_long_enough(seam) and seam.is_within(max_index) }
 
@@ -73,11 +77,14 @@ pub fn Pair.fit(self, seed: Seed) -> Seam? {
   }
 
   var seam = @follow(@align(seed), middle)
-  for round in 0..fitting_rounds {
+  for round, share in hopeful_shares {
     invariant seam.is_within(middle.reach() + (round + 1) * max_drift)
 
     if seam.contacts.size < min_contacts { return none }
-    seam = @follow(@tighten(seam), seam.middle())
+    next = @follow(@tighten(seam), seam.middle())
+    has_grown = F64(next.contacts.size) > good_growth * F64(seam.contacts.size)
+    if not has_grown and rate(self, next).score < share * @settings.min_score { return none }
+    seam = next
   }
 
   if @is_long_enough(seam) { seam } else { none }

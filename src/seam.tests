@@ -31,6 +31,14 @@ test "a seam ends at a chip that's too long, and is dropped if it's then too sho
   expect best_seam(lower, upper, Settings { ..short_chips, min_contact_length: 50.0 }) is none
 }
 
+test "a seam is given up if it's far short of min_score" {
+  (lower, upper) = broken_slab(1)
+  best = best_seam(lower, upper) else panic("no seam")
+  score = rate(Pair { first: lower.rim(), second: upper.rim(), settings: Settings {} }, best).score
+  expect best_seam(lower, upper, Settings { min_score: score }) == best
+  expect best_seam(lower, upper, Settings { min_score: 2.0 * score }) is none
+}
+
 test "drawing a seam apart widens each gap by as far as its edge moved outward" {
   (lower, upper) = broken_slab(each(0..5))
   on_tray = upper.worn().moved(somewhere_on_a_tray(1))
@@ -175,7 +183,7 @@ test "a chip that's longer than max_chip_length ends the seam, in either rim" (
 
 fn expect_no_second_visits(one: Rubble, other: Rubble) {
   (first, second) = (one.shard().rim(), other.shard().rim())
-  settings = Settings { min_contact_length: 1.0, max_chip_length: each(15.0, 1e6) }
+  settings = Settings { min_score: 0.0, min_contact_length: 1.0, max_chip_length: each(15.0, 1e6) }
   for seed in find_seeds(Signature(first, settings), Signature(second, settings)) {
     seam = Pair { first, second, settings }.fit(seed) else continue
 
