@@ -10,7 +10,7 @@
 4. No fragment is matched with itself, and no group is joined to itself.
 5. The best joins come first, and a short table loses only the worst.
 6. Bad measurements and bad decisions are refused with a reason, and every output is left as it was.
-7. Pieces that broke apart are found again, however they lie on the tray, and even if their edges have crumbled a little. The search misses some, and README.md says how many.
+7. Pieces that broke apart are found again, however they lie on the tray, and even if their edges have crumbled a little or have small nicks or steps. The search misses some, and README.md says how many.
 8. A row names edges that its outlines have, and keeps the limits on thickness, contact length, color and score. Between groups, the last three apply to the totals of the seams whose fragments are alike in thickness.
 9. No input makes a call panic or go on forever.
 10. A rejected join never comes back: no row puts any two fragments, named or not, in the same placement as a rejected row does.

@@ -70,7 +70,7 @@ pub fn Matcher.new(fragments: Fragments, settings: Settings) -> Matcher {
     Rim(fragments.outline(fragment), fragments.edge_colors(fragment), settings.sample_spacing)
   })
 
-  signatures = rims.map(rim => Signature(rim, settings))
+  signatures = parallel.map(rims, rim => Signature(rim, settings))
   Matcher { fragments, settings, rims, signatures }
 }
 

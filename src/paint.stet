@@ -8,6 +8,10 @@ pub data Color { red: u8, green: u8, blue: u8 }
 // A color in CIELAB, with L*, a* and b* as x, y and z.
 pub type Lab = vectors.Vec3<F64>
 
+// Paint may differ by this share of max_color_difference just from fading. It's a little over half,
+// so that grain doesn't take paint that has faded by half over the line.
+pub const max_fading = 0.55
+
 pub fn Color.lab(self) -> Lab {
   (r, g, b) = (linear_light(@red), linear_light(@green), linear_light(@blue))
 

@@ -154,7 +154,7 @@ fn painted(steps: [Step], paints: [Lab]) -> List<Sample> {
 
 // Returns how far from start to end, as a share of the way, a line leaves a circle about the
 // origin.
-fn share_to_leave_circle(start: Point, end: Point, radius: F64) -> F64 {
+pub fn share_to_leave_circle(start: Point, end: Point, radius: F64) -> F64 {
   length = (end - start).length()
   direction = (end - start) / length
   aside = direction.cross(start)

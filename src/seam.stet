@@ -76,7 +76,7 @@ pub fn Pair.fit(self, seed: Seed) -> Seam? {
     gap: 0.0,
   }
 
-  var seam = @follow(@align(seed), middle)
+  var seam = @follow(seed.placement else @align(seed), middle)
   for round, share in hopeful_shares {
     invariant seam.is_within(middle.reach() + (round + 1) * max_drift)
 

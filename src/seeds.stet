@@ -4,9 +4,13 @@
 // possible sum is an alignment. Each alignment is searched for its best run of samples, which is
 // the one with the greatest total gain. When a long run has become a seed, the alignments that it
 // led are searched again without it.
+//
+// A run ends at a nick or a sharp step, so spans.stet looks for the breaks that have those.
 
+import ./geometry { Placement }
 import ./rim { Rim, Sample, max_rim_size }
 import ./settings { Settings }
+import ./spans { Spans }
 
 // Gains are in radians of turn. Two samples gain this much if they agree exactly.
 const agreement_gain: F32 = 0.11
@@ -42,11 +46,17 @@ const max_seed_index = 1 << 33
 pub type SeedIndex = Int where -max_seed_index <= it <= max_seed_index
 
 // The first rim's sample `first + k` faces the second's `second - k`, for each k in `0..length`.
-pub data Seed { first: SeedIndex, second: SeedIndex, length: Size }
+pub data Seed {
+  first: SeedIndex,
+  second: SeedIndex,
+  length: Size,
+  // A seed that comes from two spans has no run of samples to be placed by, and gives this instead.
+  placement: Placement? = none,
+}
 
 // A rim's turns and paint in columns, so that many alignments can be compared at once. Each column
 // goes round twice, so that a whole lap from any sample is one slice.
-pub type Signature { turn: List<F32>, l: List<F32>, a: List<F32>, b: List<F32> }
+pub type Signature { turn: List<F32>, l: List<F32>, a: List<F32>, b: List<F32>, spans: Spans }
   claim @turn.size == @l.size == @a.size == @b.size and @turn.size <= 2 * max_rim_size
 
 type Mark { turn: F32, l: F32, a: F32, b: F32 }
@@ -74,6 +84,7 @@ pub fn Signature.of(samples: [Sample], settings: Settings) -> Signature {
     l: twice.map(sample => F32(sample.paint.x * paint_weight)),
     a: twice.map(sample => F32(sample.paint.y * paint_weight)),
     b: twice.map(sample => F32(sample.paint.z * paint_weight)),
+    spans: Spans(samples, settings),
   }
 }
 
@@ -95,7 +106,7 @@ inline fn gain(first: Mark, second: Mark) -> F32 {
   if disagreement > max_disagreement { -F32.infinity() } else { total }
 }
 
-// Returns the most promising runs, best first.
+// Returns the most promising runs, best first, and then the most promising spans.
 pub fn find_seeds(first: Signature, second: Signature, min_quota: u8 = 0) -> List<Seed> {
   claim result.is_empty() or (first.size() > 0 and second.size() > 0)
 
@@ -135,7 +146,7 @@ pub fn find_seeds(first: Signature, second: Signature, min_quota: u8 = 0) -> Lis
     }
   }
 
-  seeds
+  seeds + first.spans.seeds(second.spans)
 }
 
 // Searches `count` alignments, from `lowest` up, for runs that have none of the first rim's samples

@@ -141,9 +141,9 @@ pub fn Shore.seeds(self, other: Shore) -> List<Seed> {
     for second in other.sections {
       for seed in find_seeds(first.signature, second.signature, min_seeds) {
         seeds.push(Seed {
+          ..seed,
           first: first.start + seed.first.floor_mod(first.signature.size()),
           second: second.start + seed.second.floor_mod(second.signature.size()),
-          length: seed.length,
         })
       }
     }
