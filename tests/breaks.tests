@@ -2,6 +2,7 @@
 
 import ../src/geometry { unmoved }
 import ../src/join { Join }
+import ../src/paint { Color }
 import ../src/pieces { decided, piece }
 import ../src/slabs { Shard }
 import ./rounds { first_call, round_of }
@@ -68,4 +69,26 @@ test "it still comes first when a piece is glued to the far side" {
   (lower, upper) = stepped_halves()
   shards = [lower, upper, piece([(43, -28), (13, -44), (16, -69), (48, -48)])].map(each_tracing)
   expect is_true(round_of(shards, [decided(0, 2, unmoved)]).rows[0], shards, 50.0)
+}
+
+test "slightly faded paint doesn't hide a clean break, and is marked down" {
+  set_time_limit(120s)
+  (color, difference) = each(
+    (Color { red: 195, green: 138, blue: 60 }, 6.9),
+    (Color { red: 176, green: 128, blue: 38 }, 8.4),
+  )
+
+  upper = piece([(0, 0), (100, 0), (83, 65), (4, 55)])
+  shards = each_way(piece([(0, 0), (100, 0), (93, -40), (13, -54)]), Shard {
+    ..upper,
+    colors: upper.colors.map(_ => color),
+  })
+
+  for rows in [first_call(shards), round_of(shards).rows] {
+    row = rows.first_where(row => is_true(row, shards, 95.0)) else panic("no true row")
+    expect row.color_difference.is_near(difference, 0.05)
+
+    // A straight seam in matching paint earns at least half of its length.
+    expect 0.25 < row.score / row.contact_length < 0.45
+  }
 }

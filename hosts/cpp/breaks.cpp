@@ -150,7 +150,25 @@ static void a_step_doesnt_hide_a_break() {
   }
 }
 
+static void a_ceiling_with_faded_pieces_keeps_its_joins() {
+  Ceiling ceiling(10, 10, 3, {.noise = 0, .wear = 0, .chip_depth = 0});
+  for (size_t at = 1; at < ceiling.pieces.size(); at += 2) {
+    for (fresco_Color &color : ceiling.pieces[at].colors) color.red -= 5, color.green -= 12;
+  }
+
+  std::map<std::pair<int64_t, int64_t>, fresco_Join> found;
+  for (const fresco_Join &join : ceiling.trays().find_joins(fresco_default_settings(), plenty_of_rows)) {
+    if (ceiling.is_true(join)) found.insert({{join.fixed.fragment, join.moved.fragment}, join});
+  }
+  std::printf("half faded: %zu of %zu true joins\n", found.size(), ceiling.neighbors.size());
+  expect(found.size() == ceiling.neighbors.size() && found.size() == 261, "every faded join is found");
+  const fresco_Join &join = found.at({77, 78});
+  expect(std::abs(join.contact_length - 66) <= 2 && std::abs(join.color_difference - 7.7) < 0.1,
+         "a faded join has its contact and its color difference");
+}
+
 int main() {
   nicks_dont_hide_a_break();
   a_step_doesnt_hide_a_break();
+  a_ceiling_with_faded_pieces_keeps_its_joins();
 }
