@@ -1,4 +1,5 @@
-import ./slabs { Shard, broken_slab, somewhere_on_a_tray }
+import ./paint { Color, color_difference }
+import ./slabs { Shard, broken_slab, ochre, somewhere_on_a_tray }
 
 fn signature_of(shard: Shard) -> Signature { Signature(shard.rim(), Settings {}) }
 
@@ -46,4 +47,20 @@ test "each alignment's best run is the one that trying every run finds" {
 test "turns gain only if they're opposite" {
   left = Mark { turn: 0.5, l: 0.0, a: 0.0, b: 0.0 }
   expect gain(left, Mark { ..left, turn: -0.5 }) > 0.0 and gain(left, left) < 0.0
+}
+
+type Fading = Int where -16 <= it <= 16
+
+test "fading by up to half of the limit changes no seed" (seed: u32, fading: [Fading; 3]) {
+  faded = Color { red: u8(200 + fading[0]), green: u8(150 + fading[1]), blue: u8(60 + fading[2]) }
+  difference = color_difference(faded.lab(), ochre.lab())
+  settings = Settings { max_color_difference: max(2.0 * difference, 1.0) * each(1.0, 1.5) }
+  (lower, upper) = broken_slab(seed)
+  first = Signature(lower.sawn(40.0).rim(), settings)
+  seeds = [ochre, faded].map(color => {
+    second = Shard { ..upper, colors: upper.colors.map(_ => color) }.rim()
+    find_seeds(first, Signature(second, settings))
+  })
+
+  expect seeds[1] == seeds[0]
 }

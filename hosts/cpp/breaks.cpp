@@ -167,8 +167,52 @@ static void a_ceiling_with_faded_pieces_keeps_its_joins() {
          "a faded join has its contact and its color difference");
 }
 
+// Returns the CIE 1976 difference between two colors.
+static double color_difference(fresco_Color one, fresco_Color other) {
+  const auto lab = [](fresco_Color color) {
+    const auto light = [](int level) { return std::pow((level / 255.0 + 0.055) / 1.055, 2.4); };
+    const double r = light(color.red), g = light(color.green), b = light(color.blue);
+    const double x = std::cbrt((0.4124 * r + 0.3576 * g + 0.1805 * b) / 0.9505);
+    const double y = std::cbrt(0.2126 * r + 0.7152 * g + 0.0722 * b);
+    const double z = std::cbrt((0.0193 * r + 0.1192 * g + 0.9505 * b) / 1.089);
+    return std::vector{116 * y, 500 * (x - y), 200 * (y - z)};
+  };
+  const auto a = lab(one), b = lab(other);
+  return std::hypot(a[0] - b[0], a[1] - b[1], a[2] - b[2]);
+}
+
+static fresco_Color faded_by_up_to(double limit) {
+  for (;;) {
+    const auto near = [](int level) { return uint8_t(level + between(-30, 30)); };
+    const fresco_Color color = {near(ochre.red), near(ochre.green), near(ochre.blue)};
+    if (color_difference(color, ochre) <= limit) return color;
+  }
+}
+
+// These breaks are long enough to keep min_score when they're marked down for color.
+static void fading_hides_no_break() {
+  int found = 0;
+  for (int at = 0; at < 2 * drawings; at++) {
+    rng.seed(at);
+    const double length = between(70, 120);
+    const Outline crack = at % 4 ? irregular_break(length) : Outline{{0, 0}, {length, 0}};
+    Halves halves = with_nicks(crack, at % 3, 4);
+    const fresco_Color faded = faded_by_up_to(fresco_default_settings().max_color_difference / 2);
+    const bool is_in_group = rng() % 2;
+    const std::mt19937 same_tracing = rng;
+    if (!is_found(halves, is_in_group)) continue;
+
+    rng = same_tracing;
+    halves.upper_color = faded;
+    expect(is_found(halves, is_in_group), "a break that's found in matching paint is found when faded");
+    found++;
+  }
+  expect(found > 1.5 * drawings, "there are breaks to fade");
+}
+
 int main() {
   nicks_dont_hide_a_break();
   a_step_doesnt_hide_a_break();
   a_ceiling_with_faded_pieces_keeps_its_joins();
+  fading_hides_no_break();
 }
