@@ -20,7 +20,7 @@
 14. The seam width never changes the layout or the misfits of the same confirmed rows.
 
 ## Other rules
-- The search is tuned for pieces that have faded alike.
+- The search finds a break as readily in paint that differs by up to half of `max_color_difference` as in matching paint. Only its score is marked down, which may take it under `min_score`.
 - The overlap allowance is an area, so a thin spike may reach further into its neighbor than a broad edge may.
 - Two joins are repeats if they share an edge on both fragments. So a stretch may appear with several rival partners, and a false join that scores more can displace a true one that it barely overlaps, until it's rejected.
 - Thickness only filters, and doesn't change a score.

@@ -8,6 +8,7 @@
 // A run ends at a nick or a sharp step, so spans.stet looks for the breaks that have those.
 
 import ./geometry { Placement }
+import ./paint { max_fading }
 import ./rim { Rim, Sample, max_rim_size }
 import ./settings { Settings }
 import ./spans { Spans }
@@ -59,6 +60,7 @@ pub data Seed {
 pub type Signature { turn: List<F32>, l: List<F32>, a: List<F32>, b: List<F32>, spans: Spans }
   claim @turn.size == @l.size == @a.size == @b.size and @turn.size <= 2 * max_rim_size
 
+// The paint is in units of max_color_difference.
 type Mark { turn: F32, l: F32, a: F32, b: F32 }
 
 // For each alignment, the gain of its best run, and the first rim's index at that run's last
@@ -76,8 +78,7 @@ pub fn Signature.of(samples: [Sample], settings: Settings) -> Signature {
 
   claim result.size() == samples.size
 
-  // The greatest color difference that's allowed cancels an agreement.
-  paint_weight = F64(agreement_gain) / settings.max_color_difference
+  paint_weight = 1.0 / settings.max_color_difference
   twice = samples + samples
   Signature {
     turn: twice.map(sample => F32(sample.turn)),
@@ -99,11 +100,17 @@ fn Signature.mark(self, index: Int) -> Mark {
 
 inline fn gain(first: Mark, second: Mark) -> F32 {
   sharpness = (first.turn - second.turn).abs()
-  paint_loss = (first.l - second.l).abs() + (first.a - second.a).abs() + (first.b - second.b).abs()
   disagreement = (first.turn + second.turn).abs()
   agreement = min(agreement_gain, straight_gain + sharpness / 2.0)
-  total = agreement + sharpness_gain * sharpness - disagreement - paint_loss
+  total = agreement + sharpness_gain * sharpness - disagreement - paint_loss(first, second)
   if disagreement > max_disagreement { -F32.infinity() } else { total }
+}
+
+// Fading loses nothing, and the greatest color difference that's allowed cancels an agreement.
+inline fn paint_loss(first: Mark, second: Mark) -> F32 {
+  (l, a, b) = (first.l - second.l, first.a - second.a, first.b - second.b)
+  loss = agreement_gain * (l.abs() + a.abs() + b.abs())
+  if l * l + a * a + b * b <= F32(max_fading * max_fading) { 0.0 } else { loss }
 }
 
 // Returns the most promising runs, best first, and then the most promising spans.
