@@ -186,3 +186,23 @@ test "links that disagree wildly still give a rigid layout" (
     expect signed_area(each.placement.apply(squares(1)[0].outline)).is_near(1600.0, 1e-6)
   }
 }
+
+// Two rows of eight squares, and one more that only the last link names.
+fn ladder() -> List<Link> {
+  rails = List.filled_by(15, at => beside(at, at + 1, 40.0, 0.0)).filter(link => link.fixed != 7)
+  rails + List.filled_by(8, at => beside(at, at + 8, 0.0, 40.0)) + [beside(10, 16, 0.0, 40.0)]
+}
+
+const wrong_for_ladder = [
+  Link { fixed: 8, moved: 13, placement: Placement { rotation: -2.0, shift: point(10.0, 92.0) } },
+  Link { fixed: 3, moved: 7, placement: Placement { rotation: 2.5, shift: point(48.0, -21.0) } },
+]
+
+test "a ladder is laid out the same, whether its wrong row comes first or last" {
+  wrong = [wrong_for_ladder[each(0, 1)]]
+  (first, _) = lay_out(squares(17), wrong[..] + ladder())
+  (last, _) = lay_out(squares(17), ladder() + wrong)
+  for at in 0..17 {
+    expect first[at].placement.distance_to(last[at].placement, squares(1)[0].outline) < 0.01
+  }
+}

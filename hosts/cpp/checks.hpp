@@ -23,6 +23,15 @@ inline Outline placed(Outline outline, const fresco_Placement &placement) {
   return outline;
 }
 
+inline double distance(const Outline &outline, const fresco_Placement &a, const fresco_Placement &b) {
+  const Outline one = placed(outline, a), other = placed(outline, b);
+  double furthest = 0;
+  for (size_t at = 0; at < outline.size(); at++) {
+    furthest = std::max(furthest, std::hypot(one[at].x - other[at].x, one[at].y - other[at].y));
+  }
+  return furthest;
+}
+
 // Returns where each of many horizontal lines, `step` apart, crosses an outline.
 inline std::map<long, std::vector<double>> scan(const Outline &outline, double step) {
   std::map<long, std::vector<double>> lines;

@@ -16,15 +16,6 @@ static fresco_Placement inverse(const fresco_Placement &placement) {
   return {-placement.rotation, placed({back}, {-placement.rotation, {0, 0}})[0]};
 }
 
-static double distance(const Outline &outline, const fresco_Placement &a, const fresco_Placement &b) {
-  const Outline one = placed(outline, a), other = placed(outline, b);
-  double furthest = 0;
-  for (size_t at = 0; at < outline.size(); at++) {
-    furthest = std::max(furthest, std::hypot(one[at].x - other[at].x, one[at].y - other[at].y));
-  }
-  return furthest;
-}
-
 static bool may_overlap(const Outline &first, const Outline &second) {
   for (double Point::*axis : {&Point::x, &Point::y}) {
     const auto [low, high] = std::ranges::minmax(first, {}, axis);
