@@ -206,3 +206,22 @@ test "a ladder is laid out the same, whether its wrong row comes first or last" 
     expect first[at].placement.distance_to(last[at].placement, squares(1)[0].outline) < 0.01
   }
 }
+
+// Joins any two of six fragments in any placement.
+data WildLink { fixed: Number, moved: Number, x: i8, y: i8, turn: i8 }
+
+fn links_of(rows: [WildLink]) -> List<Link> {
+  rows.filter(row => row.fixed != row.moved).map(row => {
+    placement = Placement { ..shift(F64(row.x), F64(row.y)), rotation: F64(row.turn) / 41.0 }
+    Link { fixed: row.fixed, moved: row.moved, placement }
+  })
+}
+
+// The same to the last digit, since links that disagree can make much of a little rounding.
+test "any links give the same layout and misfits in any order" (rows: [WildLink], seed: u32) {
+  links = links_of(rows)
+  var order = List.filled_by(links.size, at => at), rng = random.new(seed)
+  rng.shuffle(edit order)
+  (laid, misfits) = lay_out(squares(6), links)
+  expect lay_out(squares(6), order.map(at => links[at])) == (laid, order.map(at => misfits[at]))
+}

@@ -54,7 +54,28 @@ static void the_order_of_the_rows_doesnt_matter(const Row &wrong, double limit) 
   }
 }
 
+// Laying the ceiling out by its true rows leaves just the wrong one with a misfit. Spreading that
+// gives about as much in all, or less, and a tangle gives more.
+static void no_false_row_tangles_the_rest() {
+  const Ceiling ceiling(8, 8, 14, {.is_plain = true});
+  Joins table = ceiling.trays().find_joins(fresco_default_settings(), 700);
+  std::erase_if(table, [&](auto &join) { return ceiling.is_true(join); });
+  size_t greatest = 0;
+  for (const fresco_Join &wrong : table) {
+    Joins confirmed = joins_of(rows_of_64);
+    confirmed.insert(confirmed.begin(), wrong);
+    const Round round = laid_out(ceiling, confirmed);
+    const fresco_Join truth = ceiling.true_join(wrong.fixed.fragment, wrong.moved.fragment);
+    const double error = distance(ceiling.pieces[wrong.moved.fragment].outline, wrong.placement, truth.placement);
+    expect(std::sqrt(squared_misfits(round)) < 1.4 * error, "a wrong row's error is spread, and hardly grows");
+    greatest += round.misfits[0] == std::ranges::max(round.misfits);
+  }
+  std::printf("the wrong row has the greatest misfit for %zu of %zu false rows\n", greatest, table.size());
+  expect(table.size() > 500, "there are false rows to try");
+}
+
 int main() {
   the_order_of_the_rows_doesnt_matter({25, 50, -2.709232, 1184.0240, 1040.2110}, 60000);
   the_order_of_the_rows_doesnt_matter({4, 23, -2.120424, -292.1056, 1262.8969}, 125000);
+  no_false_row_tangles_the_rest();
 }
