@@ -18,6 +18,7 @@
 12. With no decisions, the second call's table is exactly the first call's.
 13. With a seam width of 0, no row is stood back, and every answer is what it was before there was a width.
 14. The seam width never changes the layout or the misfits of the same confirmed rows.
+15. The order of the confirmed rows never changes the layout or any row's misfit.
 
 ## Other rules
 - The search finds a break as readily in paint that differs by up to half of `max_color_difference` as in matching paint. Only its score is marked down, which may take it under `min_score`.

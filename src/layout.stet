@@ -56,13 +56,29 @@ pub fn Layout.new(fragments: Fragments, confirmed: [Link]) -> Layout {
 
   count = fragments.count()
   discs = List.filled_by(count, fragment => Disc.around(fragments.outline(fragment)))
-  var (groups, placements) = chained(count, confirmed)
-  for group in 0..count {
-    close_rings(group, groups, confirmed, discs, edit placements)
-  }
+  links = in_fixed_order(confirmed)
+  var (groups, placements) = chained(count, links)
+  for group in 0..count { close_rings(group, groups, links, discs, edit placements) }
 
   laid_discs = List.filled_by(count, fragment => discs[fragment].placed(placements[fragment]))
   Layout { fragments, groups, placements, discs: laid_discs }
+}
+
+// Where a group settles depends on where it starts, and so on the order of its links.
+fn in_fixed_order(links: [Link]) -> List<Link> {
+  claim is_permutation(result, links) and result.sorted(comes_before)
+
+  var sorted = copy links
+  sorted.sort_with(comes_before)
+  sorted
+}
+
+// Only links that are identical tie.
+fn comes_before(one: Link, other: Link) -> Bool { sort_key(one) < sort_key(other) }
+
+fn sort_key(link: Link) -> (Int, Int, u64, u64, u64) {
+  Placement { rotation, shift } = link.placement
+  (link.fixed, link.moved, rotation.bits(), shift.x.bits(), shift.y.bits())
 }
 
 pub spec fn lists_group(members: [Int], group: Int, groups: [Int]) -> Bool {
@@ -82,7 +98,7 @@ pub fn members_of(group: Int, groups: [Int]) -> List<Int> {
 }
 
 // Returns each fragment's group and placement, by the links that don't close a ring.
-fn chained(count: Size, links: [Link]) -> (List<Int>, List<Placement>) {
+pub fn chained(count: Size, links: [Link]) -> (List<Int>, List<Placement>) {
   proved require every link in links { link.is_within(count) }
 
   claim result.0.size == count and are_named_by_lowest(result.0)
@@ -125,10 +141,9 @@ fn close_rings(
 
   // It takes one link for each fragment but the first to hold a group together.
   if members.is_empty() or links.size < members.size { return }
-  chain = members.map(member => placements[member])
-  spread = spread_errors(links, members.map(member => discs[member]), chain)
+  spread = spread_errors(links, members.map(member => discs[member]))
   for at, member in members {
-    if member != group { placements[member] = spread[at] }
+    if member != group { placements[member] = spread[at].then(spread[0].inverse()) }
   }
 }
 

@@ -7,10 +7,14 @@
 
 import vectors { Vec3, vec3 }
 import ./decisions { Link }
-import ./geometry { Disc, Placement, Point, unmoved }
+import ./geometry { Disc, Placement, Point }
+import ./layout { chained }
 
 // Links that nearly agree settle in three or four rounds. A wrong one takes more.
 const max_rounds = 30
+
+// One fresh start undoes a tangle. Another may be needed if several links are wrong.
+const max_restarts = 3
 
 // A step that overshoots, as one may for a wrong link, is tried again at these shares.
 const step_shares = [1.0, 0.5, 0.25, 0.1, 0.01]
@@ -39,22 +43,42 @@ pub spec fn has_ends(fixed: Int, moved: Int, count: Int) -> Bool {
   0 <= fixed < count and 0 <= moved < count
 }
 
-// Returns placements that come closest to keeping all the links. The first fragment doesn't move.
-// The discs are around the outlines as they were given.
-pub fn spread_errors(
-  links: [Link],
-  discs: [Disc],
-  take placements: List<Placement>,
-) -> List<Placement> {
-  proved require placements.size == discs.size > 0
-  proved require every link in links { has_ends(link.fixed, link.moved, discs.size) }
+// Returns placements that come closest to keeping all the links, which must connect all the
+// fragments. The discs are around the outlines as they were given.
+pub fn spread_errors(take links: List<Link>, discs: [Disc]) -> List<Placement> {
+  proved require every link in links { link.is_within(discs.size) }
 
   claim result.size == discs.size
 
-  for _ in 0..max_rounds { placements = improved(links, discs, placements) else break }
+  // If a wrong link is in the chain, the group may settle in a tangle. That link is then among the
+  // most strained, so a chain of the least strained leaves it out.
+  var best = settled(links, discs)
+  for _ in 0..max_restarts {
+    links.sort_by(link => Spring(link, discs, best).energy())
+    next = settled(links, discs)
+    if not energy_of(links, discs, next) < energy_of(links, discs, best) { break }
+    best = next
+  }
 
-  back = placements[0].inverse()
-  List.filled_by(placements.size, at => if at == 0 { unmoved } else { placements[at].then(back) })
+  best
+}
+
+// Chains the fragments by the earliest links, and lets them settle from there.
+fn settled(links: [Link], discs: [Disc]) -> List<Placement> {
+  proved require every link in links { link.is_within(discs.size) }
+
+  claim result.size == discs.size
+
+  var placements = chained(discs.size, links).1
+  for _ in 0..max_rounds { placements = improved(links, discs, placements) else break }
+  placements
+}
+
+fn energy_of(links: [Link], discs: [Disc], placements: [Placement]) -> F64 {
+  proved require placements.size == discs.size
+  proved require every link in links { has_ends(link.fixed, link.moved, discs.size) }
+
+  links.sum(link => Spring(link, discs, placements).energy())
 }
 
 // Returns placements that strain the links less, by a step of Gauss and Newton's method.
@@ -65,7 +89,7 @@ fn improved(links: [Link], discs: [Disc], placements: [Placement]) -> List<Place
   claim if result is some(next) { next.size == discs.size }
 
   springs = links.map(link => Spring(link, discs, placements))
-  energy = springs.sum(spring => spring.strain.length_squared())
+  energy = springs.sum(spring => spring.energy())
   steps = relaxing_steps(springs, placements.size)
   for share in step_shares {
     next = List.filled_by(placements.size, at => {
@@ -73,7 +97,7 @@ fn improved(links: [Link], discs: [Disc], placements: [Placement]) -> List<Place
       placements[at].then(Placement.taking(center, center + step.xy(), step.z))
     })
 
-    if links.sum(link => Spring(link, discs, next).strain.length_squared()) < energy { return next }
+    if energy_of(links, discs, next) < energy { return next }
   }
 
   none
@@ -102,6 +126,8 @@ fn Spring.new(link: Link, discs: [Disc], placements: [Placement]) -> Spring {
     strain: Vec3.of(moved_end - fixed_end, radius * from_moved.then(to_fixed.inverse()).rotation),
   }
 }
+
+fn Spring.energy(self) -> F64 { @strain.length_squared() }
 
 // Returns the strain that these steps would add.
 fn Spring.stretch(self, steps: [Step]) -> Vec3<F64> {

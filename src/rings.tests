@@ -1,0 +1,30 @@
+import random
+import ./geometry { point }
+import ./pieces { shift }
+import ./shapes { rectangle }
+
+test "a group settles as well with a wrong link in its chain as without" {
+  var links = List<Link>(), rng = random.new(each(0..60))
+  for at in 0..36 {
+    if at % 6 < 5 {
+      links.push(Link { fixed: at, moved: at + 1, placement: shift(40.0, 0.0) })
+    }
+
+    if at < 30 {
+      links.push(Link { fixed: at, moved: at + 6, placement: shift(0.0, 40.0) })
+    }
+  }
+
+  rng.shuffle(edit links)
+  fixed = rng.below(36)
+  wrong = Link {
+    fixed,
+    moved: (fixed + 1 + rng.below(35)) % 36,
+    placement: Placement.taking(point(20.0, 20.0), point(60.0, 20.0), 6.0 * rng.float() - 3.0),
+  }
+
+  discs = List.filled(36, Disc.around(rectangle(0.0, 0.0, 40.0, 40.0)))
+  (first, last) = ([wrong][..] + links, links + [wrong])
+  untangled = energy_of(last, discs, settled(last, discs))
+  expect energy_of(last, discs, spread_errors(first, discs)) < 1.01 * untangled
+}
