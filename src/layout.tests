@@ -207,6 +207,11 @@ test "a ladder is laid out the same, whether its wrong row comes first or last" 
   }
 }
 
+test "a wrong row in a ladder doesn't move the square that hangs from it" {
+  misfits = lay_out(squares(17), ladder() + [wrong_for_ladder[each(0, 1)]]).1
+  expect misfits[ladder().size - 1] < 1e-6
+}
+
 // Joins any two of six fragments in any placement.
 data WildLink { fixed: Number, moved: Number, x: i8, y: i8, turn: i8 }
 

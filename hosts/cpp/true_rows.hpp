@@ -85,3 +85,30 @@ const std::vector<Row> rows_of_64 = {
     {45, 53, -0.674157, -507.3695, 245.0094}, {41, 50, -2.990034, 1089.7368, 1575.7365},
     {53, 61, -0.555152, -178.1962, 207.3486}, {12, 20, -0.641947, 19.8678, 540.6724},
 };
+
+// For Ceiling(6, 6, 14, {.is_plain = true}).
+const std::vector<Row> rows_of_36 = {
+    {15, 16, -2.933188, 1003.9080, 777.8148}, {19, 20, -1.706948, -323.0137, 1042.3088},
+    {25, 26, -3.124940, 961.2470, 1352.3906}, {3, 4, 1.411955, 948.0259, 149.0568},
+    {22, 23, 0.477993, -17.3140, -577.7116}, {21, 22, 0.213908, 346.3330, 46.8408},
+    {9, 10, -0.116691, -837.1383, -192.0519}, {27, 28, -1.309088, 216.1936, 970.7117},
+    {2, 3, -3.076012, 1250.4718, 328.9378}, {1, 2, 2.747646, 1414.7210, 710.2603},
+    {15, 20, -0.352104, -135.7123, -522.9998}, {30, 31, 1.468568, 737.3220, -355.6510},
+    {33, 34, 0.185612, 245.4923, 476.8132}, {25, 31, -2.335782, -32.0328, 1398.7734},
+    {14, 15, 1.723732, 548.8139, 81.3366}, {9, 16, 1.840375, 1007.6987, 41.5670},
+    {29, 35, -2.274646, 858.3322, 958.3361}, {8, 9, -1.745602, 653.5894, 839.8928},
+    {13, 14, 2.264083, 1407.4257, 660.5336}, {0, 6, 0.870185, 1316.9057, 107.7879},
+    {6, 7, 1.948025, 162.0639, 1081.9146}, {20, 26, 2.887703, 1904.7822, 1703.3699},
+    {12, 18, -0.422451, -198.4114, 908.7054}, {26, 31, 0.794341, 997.7068, -62.8968},
+    {18, 19, -1.563411, 600.3615, 1131.1097}, {26, 27, -1.077499, 30.7426, 1245.3175},
+    {5, 11, 1.331032, 1627.5037, 380.3396}, {18, 25, 2.738194, 944.8246, 889.1696},
+    {24, 25, -0.511273, 448.3743, 482.9344}, {21, 27, -1.300911, -104.8331, 773.9523},
+    {7, 14, 0.086538, -204.1341, -699.6074}, {19, 26, 1.181746, 1106.9032, -1075.8371},
+    {13, 18, 0.624059, 213.7484, -666.0827}, {29, 34, -0.725418, -243.6362, 322.5119},
+    {4, 10, -2.750772, 691.3031, 1171.1065}, {28, 29, -0.866227, 39.1949, 357.3058},
+    {3, 9, -1.218870, 367.2513, 294.9288}, {17, 22, 1.957872, 979.7765, 493.1428},
+    {8, 14, 1.306140, 1540.1886, -50.3764}, {10, 11, -2.289002, 215.8788, 1103.1150},
+    {10, 16, 1.953158, 1805.8354, 443.3052}, {32, 33, -3.071753, 847.4683, 1566.9133},
+    {20, 21, 3.110940, 1480.8778, 1282.1028}, {5, 10, -2.669288, 1315.5638, 1456.0129},
+    {16, 17, -2.335981, 85.2752, 1632.6147},
+};

@@ -74,8 +74,16 @@ static void no_false_row_tangles_the_rest() {
   expect(table.size() > 500, "there are false rows to try");
 }
 
+static void a_row_in_no_ring_is_kept() {
+  Joins confirmed = joins_of(rows_of_36);
+  confirmed.push_back(join_of({13, 34, -2.006428, 421.1021, 1011.2867}));
+  const Round round = laid_out(Ceiling(6, 6, 14, {.is_plain = true}), confirmed);
+  expect(confirmed[41].fixed.fragment == 32 && round.misfits[41] < 1e-6, "a row that's in no ring has no misfit");
+}
+
 int main() {
   the_order_of_the_rows_doesnt_matter({25, 50, -2.709232, 1184.0240, 1040.2110}, 60000);
   the_order_of_the_rows_doesnt_matter({4, 23, -2.120424, -292.1056, 1262.8969}, 125000);
   no_false_row_tangles_the_rest();
+  a_row_in_no_ring_is_kept();
 }
