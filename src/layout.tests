@@ -230,3 +230,19 @@ test "any links give the same layout and misfits in any order" (rows: [WildLink]
   (laid, misfits) = lay_out(squares(6), links)
   expect lay_out(squares(6), order.map(at => links[at])) == (laid, order.map(at => misfits[at]))
 }
+
+test "a link that's in no ring has no misfit, whatever the others are" (rows: [WildLink]) {
+  links = links_of(rows) + [beside(each(0, 5), 6, 40.0, 0.0)]
+  for at, misfit in lay_out(squares(7), links).1 {
+    others = links[..at] + links[at + 1..]
+    if lowest_reached(links[at].fixed, others) != lowest_reached(links[at].moved, others) {
+      expect misfit < 1e-9
+    }
+  }
+}
+
+test "nor has a good ring, or a row that's confirmed twice, beside any others" (rows: [WildLink]) {
+  ring = [beside(5, 6, 40.0, 0.0), beside(6, 7, 0.0, 40.0), beside(5, 7, 40.0, 40.0)]
+  good = ring[..] + [beside(0, 8, 0.0, 40.0); 2]
+  expect lay_out(squares(9), good + links_of(rows)).1[..good.size].all(misfit => misfit < 1e-9)
+}
