@@ -19,6 +19,7 @@
 13. With a seam width of 0, no row is stood back, and every answer is what it was before there was a width.
 14. The seam width never changes the layout or the misfits of the same confirmed rows.
 15. The order of the confirmed rows never changes the layout or any row's misfit.
+16. A confirmed row that's in no ring has a misfit of 0, but for rounding, whatever else is confirmed.
 
 ## Other rules
 - The search finds a break as readily in paint that differs by up to half of `max_color_difference` as in matching paint. Only its score is marked down, which may take it under `min_score`.
@@ -43,7 +44,7 @@
 - A crumb with six samples or fewer is accepted, and joins nothing.
 - Gaps are measured between samples, so even a clean break shows one of up to about a twentieth of `sample_spacing`.
 - The first call doesn't read `same_placement_distance`, even to check it, so a caller that leaves it at 0 still works.
-- A ring's error is spread by least squares over its joins. So one wrong row also gives its neighbors a misfit, and a row that's confirmed twice counts twice.
+- A ring's error is spread by least squares over its joins. So one wrong row also gives a misfit to the rows that share a ring with it, but to no others, and a row that's confirmed twice counts twice.
 - The second call is refused if the layout has fewer entries than there are fragments, or the misfits fewer than there are confirmed rows. Spare entries are left as they were.
 - Groups that overlap too much are drawn apart along all their seams at once, and no contact moves by more than half of `max_gap`. A seam between unlike thicknesses still steers the fit and the standing back, though it's in no total.
 - A seam needs three samples to count toward a total. One sample at a junction may be counted in both of its seams.

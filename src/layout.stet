@@ -3,7 +3,7 @@
 import ./decisions { Link }
 import ./fragments { Fragments }
 import ./geometry { Disc, Placement, unmoved }
-import ./rings { spread_errors }
+import ./knots { reconciled }
 import ./settings { Settings }
 
 // Where a fragment lies.
@@ -56,10 +56,7 @@ pub fn Layout.new(fragments: Fragments, confirmed: [Link]) -> Layout {
 
   count = fragments.count()
   discs = List.filled_by(count, fragment => Disc.around(fragments.outline(fragment)))
-  links = in_fixed_order(confirmed)
-  var (groups, placements) = chained(count, links)
-  for group in 0..count { close_rings(group, groups, links, discs, edit placements) }
-
+  (groups, placements) = chained(count, reconciled(in_fixed_order(confirmed), discs))
   laid_discs = List.filled_by(count, fragment => discs[fragment].placed(placements[fragment]))
   Layout { fragments, groups, placements, discs: laid_discs }
 }
@@ -121,30 +118,6 @@ pub fn chained(count: Size, links: [Link]) -> (List<Int>, List<Placement>) {
   }
 
   (groups, placements)
-}
-
-fn close_rings(
-  group: Int,
-  groups: [Int],
-  confirmed: [Link],
-  discs: [Disc],
-  edit placements: [Placement],
-) {
-  proved require discs.size == groups.size and keep_names_still(groups, placements)
-
-  claim keep_names_still(groups, placements)
-
-  members = members_of(group, groups)
-  links = confirmed.filter_map(link => {
-    Link { ..link, fixed: try members.find(link.fixed), moved: try members.find(link.moved) }
-  })
-
-  // It takes one link for each fragment but the first to hold a group together.
-  if members.is_empty() or links.size < members.size { return }
-  spread = spread_errors(links, members.map(member => discs[member]))
-  for at, member in members {
-    if member != group { placements[member] = spread[at].then(spread[0].inverse()) }
-  }
 }
 
 // Returns how the moved fragment's whole group has to move to make a link.

@@ -1,4 +1,4 @@
-// Spreads the error of a group's rings over its joins, by least squares.
+// Spreads the error of a knot's rings over its joins, by least squares.
 //
 // Each link is a spring, whose energy is about the mean square of how far its two fragments lie
 // from where it wants them. A step is a shift in x, a shift in y and a small rotation about a
