@@ -232,7 +232,9 @@ fn Matcher.propose(self, fixed: Int, moved: Int, closest: Seam) -> Join? {
 
   furthest = pair.draw_apart(closest, max_clearance).placement.shift - closest.placement.shift
   most_relief = swept_area(@fragments.outline(fixed), furthest)
+  var least_clearance = 0.0
   for clearance in clearances {
+    if clearance < least_clearance { continue }
     seam = pair.draw_apart(closest, clearance)
     placement = pair.placement(seam)
     overlap = overlap_of(@fragments, fixed, moved, placement)
@@ -251,8 +253,9 @@ fn Matcher.propose(self, fixed: Int, moved: Int, closest: Seam) -> Join? {
       return @stand_back(tightest, closest, clearance)
     }
 
-    // Many false joins overlap by far more than drawing apart could mend.
-    if overlap > @settings.overlap_allowance + most_relief { break }
+    // Drawing apart by less than this couldn't mend the overlap, so it needn't be measured.
+    least_clearance =
+      clearance + max_clearance * (overlap - @settings.overlap_allowance) / most_relief
   }
 
   none
