@@ -38,7 +38,10 @@ fn spread_in_knot(links: [Link], discs: [Disc]) -> List<Placement> {
   claim result.size == links.size
 
   var fragments = List<Int>()
-  for link in links {
+  for at, link in links {
+    invariant every done in links[..at] { fragments.has(done.fixed) and fragments.has(done.moved) }
+    invariant every fragment in fragments { 0 <= fragment < discs.size }
+
     fragments.push_unique(link.fixed)
     fragments.push_unique(link.moved)
   }
@@ -61,24 +64,40 @@ fn knots_of(links: [Link], count: Size) -> List<Int> {
   // Two of a fragment's links are in a ring if their far ends are still connected without it.
   var together = List<(Int, Int)>()
   for fragment in 0..count {
+    invariant are_under(together, links.size)
+
     others = links.filter(link => link.fixed != fragment and link.moved != fragment)
     parts = lowest_connected(count, others.map(link => (link.fixed, link.moved)))
-    var first_into = Map<Int, Int>()
+    var first_into = List<Int?>.filled(count, none)
     for at, link in links {
+      invariant are_under(together, links.size) and first_into.size == count
+      invariant every first in first_into {
+        if first is some(earlier) { 0 <= earlier < links.size }
+      }
+
       if link.fixed != fragment and link.moved != fragment { continue }
       far_end = if link.fixed == fragment { link.moved } else { link.fixed }
-      together.push((at, first_into.get_or_insert(parts[far_end], at)))
+      part = parts[far_end]
+      if first_into[part] is some(first) {
+        together.push((first, at))
+      } else {
+        first_into[part] = at
+      }
     }
   }
 
   lowest_connected(links.size, together)
 }
 
+spec fn are_under(pairs: [(Int, Int)], count: Int) -> Bool {
+  every pair in pairs { 0 <= pair.0 < count and 0 <= pair.1 < count }
+}
+
 // Returns, for each number under `count`, the lowest one that the pairs connect it to.
 fn lowest_connected(count: Size, pairs: [(Int, Int)]) -> List<Int> {
-  proved require every pair in pairs { 0 <= pair.0 < count and 0 <= pair.1 < count }
+  proved require are_under(pairs, count)
 
-  claim result.size == count
+  claim result.size == count and every lowest in result { 0 <= lowest < count }
 
   var lower = List.filled_by(count, at => at)
   for (one, other) in pairs {

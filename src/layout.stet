@@ -53,12 +53,33 @@ pub fn Layout.new(fragments: Fragments, confirmed: [Link]) -> Layout {
   claim identical(result.fragments, fragments)
   claim every link in confirmed { result.groups[link.fixed] == result.groups[link.moved] }
   claim keep_names_still(result.groups, result.placements)
+  claim identical(result, laid_out(fragments, in_fixed_order(confirmed)))
+
+  laid_out(fragments, in_fixed_order(confirmed))
+}
+
+fn laid_out(fragments: Fragments, links: [Link]) -> Layout {
+  from fragments
+  proved require fragments.is_packed()
+  proved require every link in links { link.is_within(fragments.count()) }
 
   count = fragments.count()
   discs = List.filled_by(count, fragment => Disc.around(fragments.outline(fragment)))
-  (groups, placements) = chained(count, reconciled(in_fixed_order(confirmed), discs))
+  (groups, placements) = chained(count, reconciled(links, discs))
   laid_discs = List.filled_by(count, fragment => discs[fragment].placed(placements[fragment]))
   Layout { fragments, groups, placements, discs: laid_discs }
+}
+
+// The order in which the rows were confirmed changes nothing.
+pub proof fn order_is_ignored(fragments: Fragments, one: [Link], other: [Link]) {
+  require fragments.is_packed(), is_permutation(one, other)
+  require every link in one { link.is_within(fragments.count()) }
+
+  claim if Layout(fragments, one) returns first and Layout(fragments, other) returns second {
+    identical(first, second)
+  }
+
+  permutation_sorted(in_fixed_order(one), in_fixed_order(other), comes_before)
 }
 
 // Where a group settles depends on where it starts, and so on the order of its links.

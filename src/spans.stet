@@ -93,11 +93,15 @@ pub fn Spans.new(samples: [Sample], settings: Settings) -> Spans {
   size = samples.size
   twice = samples + samples
   spans = List.filled_by(size, at => span_along(twice[at..at + size / 2], settings) else no_span)
-  Spans {
-    chords: spans.map(span => span.chord),
-    probes: List.filled_by(size.ceil_div(stride), at => spans[at * stride]),
-    blocks: List.filled_by(size.ceil_div(lanes), at => block_of(spans[at * lanes..])),
+  var probes = List<Span>(), blocks = List<Block>()
+  for at, span in spans {
+    invariant probes.size == at.ceil_div(stride) and blocks.size == at.ceil_div(lanes)
+
+    if at % stride == 0 { probes.push(span) }
+    if at % lanes == 0 { blocks.push(block_of(spans[at..])) }
   }
+
+  Spans { chords: spans.map(span => span.chord), probes, blocks }
 }
 
 // Returns the span from the first sample, or none if the others never get far enough from it.
@@ -175,6 +179,8 @@ fn block_of(spans: [Span]) -> Block {
 
 // Returns the most promising pairs of spans, best first.
 pub fn Spans.seeds(self, other: Spans) -> List<Seed> {
+  if @chords.is_empty() { return [] }
+
   var best = @partners(other), seeds = List<Seed>()
   for _ in 0..quota {
     second = best.totals.find_max_by(total => total) else break
@@ -197,6 +203,9 @@ pub fn Spans.seeds(self, other: Spans) -> List<Seed> {
 }
 
 fn Spans.partners(self, other: Spans) -> Partners {
+  claim result.totals.size == result.probes.size == other.chords.size
+  claim every probe in result.probes { probe == 0 or probe < @probes.size }
+
   size = other.chords.size
   var best = Partners { totals: List.filled(size, F32(0)), probes: List.filled(size, u32(0)) }
   if size == 0 { return best }
@@ -254,6 +263,8 @@ inline fn greater(one: F32, other: F32) -> F32 {
 
 simd fn keep_best(probe: u32, totals: [F32], edit best: [F32], edit probes: [u32]) {
   require best.size == totals.size, probes.size == totals.size
+
+  claim every k, each in probes { each == probe or each == (old probes)[k] }
 
   for k in 0..totals.size {
     probes[k] = if totals[k] > best[k] { probe } else { probes[k] }
