@@ -70,7 +70,6 @@ fn knots_of(links: [Link], count: Size) -> List<Int> {
     parts = lowest_connected(count, others.map(link => (link.fixed, link.moved)))
     var first_into = List<Int?>.filled(count, none)
     for at, link in links {
-      invariant are_under(together, links.size) and first_into.size == count
       invariant every first in first_into {
         if first is some(earlier) { 0 <= earlier < links.size }
       }

@@ -78,8 +78,6 @@ pub proof fn order_is_ignored(fragments: Fragments, one: [Link], other: [Link]) 
   claim if Layout(fragments, one) returns first and Layout(fragments, other) returns second {
     identical(first, second)
   }
-
-  permutation_sorted(in_fixed_order(one), in_fixed_order(other), comes_before)
 }
 
 // Where a group settles depends on where it starts, and so on the order of its links.

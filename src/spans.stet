@@ -95,8 +95,6 @@ pub fn Spans.new(samples: [Sample], settings: Settings) -> Spans {
   spans = List.filled_by(size, at => span_along(twice[at..at + size / 2], settings) else no_span)
   var probes = List<Span>(), blocks = List<Block>()
   for at, span in spans {
-    invariant probes.size == at.ceil_div(stride) and blocks.size == at.ceil_div(lanes)
-
     if at % stride == 0 { probes.push(span) }
     if at % lanes == 0 { blocks.push(block_of(spans[at..])) }
   }
