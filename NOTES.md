@@ -1,7 +1,7 @@
 # Notes
 
 ## Open questions
-- **Should a wide seam rescue a join?** One that still overlaps too much at half of `max_gap` is dropped, and a `seam_width` over that might clear it. The ticket only speaks of moving rows, so it stays dropped.
+None.
 
 ## Rules that must always hold
 1. No proposed join makes any fragment of one group overlap any fragment of the other by more than the allowance, at the seam or anywhere else. A loose fragment is a group of one.
@@ -16,7 +16,7 @@
 10. A rejected join never comes back: no row puts any two fragments, named or not, in the same placement as a rejected row does.
 11. The conservator's word stands. A confirmed row's fragments are in one group, whatever its overlap or misfit, and a group's lowest fragment names it and doesn't move.
 12. With no decisions, the second call's table is exactly the first call's.
-13. With a seam width of 0, no row is stood back, and every answer is what it was before there was a width.
+13. With a seam width of 0, no row is stood back.
 14. The seam width never changes the layout or the misfits of the same confirmed rows.
 15. The order of the confirmed rows never changes the layout or any row's misfit.
 16. A confirmed row that's in no ring has a misfit of 0, but for rounding, whatever else is confirmed.
@@ -31,7 +31,7 @@
 - A row's stretches leave out the last sample at each end of the seam, so joins on the two sides of a corner aren't taken for repeats.
 - Of two joins for the same pair of stretches, the one with the higher score is kept.
 - Joins that tie are in order of the moved fragment's number, and then the fixed one's. The table is the same on any number of cores.
-- If the closest fit overlaps too much, the pieces are drawn apart by up to half of `max_gap`, and the join is dropped if that isn't enough. Its score, contact and stretches are the closest fit's, while its placement, gap and overlap are the final ones.
+- If the closest fit overlaps too much, the pieces are drawn apart by up to half of `max_gap`, and the join is dropped if that isn't enough, even if a wider `seam_width` would have cleared it. Its score, contact and stretches are the closest fit's, while its placement, gap and overlap are the final ones.
 - A row then stands back from its closest fit by up to `seam_width`, which is from 0 to `max_gap`. It's the shift that opens every contact most evenly, with no turn, so no point of a piece or a group moves further than the width. Its score, contact, color and stretches are still the closest fit's.
 - If standing back would overlap too much somewhere, a row goes three quarters, a half or a quarter of the way, or else stays as it was. So the overlap rule outranks the width, and costs no row. A row that's already drawn apart as far as it would stand back also stays as it was.
 - Rejections and repeats are judged where a row finally lies. So changing the width by more than `same_placement_distance` may bring a rejected pair back, in what counts as a new placement.

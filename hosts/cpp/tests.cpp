@@ -69,6 +69,8 @@ static Joins checked_joins(const Ceiling &ceiling, const fresco_Settings &settin
   return joins;
 }
 
+static ptrdiff_t found_in_all = 0;
+
 // Returns the share of a ceiling's n true joins that are in the table's first n rows.
 static double share_found(const char *name, const Ceiling &ceiling, const fresco_Settings &settings) {
   Joins joins = checked_joins(ceiling, settings);
@@ -76,6 +78,7 @@ static double share_found(const char *name, const Ceiling &ceiling, const fresco
   joins.resize(std::min(joins.size(), wanted));
   const auto found = std::ranges::count_if(joins, [&](auto &join) { return ceiling.is_true(join); });
   std::printf("%s: %zu pieces, %td of %zu true joins\n", name, ceiling.pieces.size(), found, wanted);
+  found_in_all += found;
   return double(found) / double(wanted);
 }
 
@@ -97,6 +100,7 @@ static void true_joins_head_the_table() {
   strict.overlap_allowance = 0;
   expect(share_found("no overlap", Ceiling(10, 10, 15), strict) > 0.9,
          "worn breaks are found with no overlap at all");
+  expect(found_in_all >= 2334, "a change to the search may trade joins between ceilings, but not lose them");
 }
 
 static void poor_joins_keep_the_rules_too() {
