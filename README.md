@@ -41,7 +41,7 @@ It prints `Move fragment 1 by -100 mm`.
 | `max_gap` | 1 | The widest gap that counts as contact. Raise it for badly worn edges |
 | `max_chip_length` | 15 | The longest chip that a seam may pass over, in either piece, measured in a straight line |
 | `min_contact_length` | 25 | The least contact that a join needs |
-| `max_color_difference` | 20 | The most that the paint may differ on average, as a CIE 1976 ΔE. The search can miss a gentle break whose paint differs by over half of this, so raise it for faded or sooty pieces |
+| `max_color_difference` | 20 | The most that the paint may differ on average, as a CIE 1976 ΔE. Up to half of this, the search finds a break as readily as in matching paint, though its score is marked down. It can miss a gentle break whose paint differs by more, so raise it for faded or sooty pieces |
 | `max_thickness_difference` | 3 | The most that two thicknesses may differ |
 | `min_score` | 12 | The lowest score that's proposed. A score is the contact length, marked down for gaps, color and straightness |
 | `max_samples` | 20,000 | The most samples that an outline may need, which catches units that make the pieces too large. Anything over ten million counts as ten million |
@@ -89,7 +89,8 @@ int main() {
 It prints `Glue 1 to 0 along 43 mm`, `Glue 2 to 1 along 35 mm` and `Fragment 2 is in group 0`.
 
 - **The layout** gives each fragment its group, its placement there, and the largest area that it shares with another member. A group is named by its lowest fragment, which stays where it is.
-- **A misfit,** for each confirmed row, is the furthest that any point of its moved fragment lies from where the row puts it. It's 0, but for rounding, unless the row is in a ring, whose error is spread over its joins. No confirmed row is refused for its misfit or its overlap, so look where those are greatest.
+- **A misfit,** for each confirmed row, is the furthest that any point of its moved fragment lies from where the row puts it. It's 0, but for rounding, unless the row is in a ring, whose error is spread over its joins. No confirmed row is refused for its misfit or its overlap, so look where those are greatest. The greatest misfit isn't always the wrong row's, so check the rows around it too. On a ceiling of 64 with one false row confirmed, it was a true row's for 26 of 542 false rows.
+- The confirmed rows may be in any order.
 - **A row** moves one whole group against another. Its contact, gap, color and score cover all the seams that this makes, and its overlap is the largest between any two of their fragments. It names the two with the longest seam, and can be confirmed as it stands. Two loose fragments get the first call's rows, less the rejected ones.
 - Only a decided row's two fragments, in either order, and its placement are read. The call is refused if those are missing, the same or not finite, or if a confirmed row has a rejected one's placement. `fresco_describe` names the list and the row.
 - Copy decided rows out of the table. A call whose outputs share memory with its inputs is stopped, which aborts the process outside `fresco_TRY`.
@@ -123,7 +124,7 @@ No proof says that a row is a true join, or that a true join gets a row. The sea
 | Proved | Where the proof stops |
 |-|-|
 | A confirmed row's fragments are in one group. A group is named by its lowest fragment, which doesn't move | That nothing else is in the group is only tested, and so are the other placements, the layout's overlaps and the misfits |
-| The layout and the misfits depend only on the fragments and the list of confirmed rows, so `seam_width` never changes them | The same rows in another order may give another layout |
+| The layout and the misfits depend only on the fragments and the confirmed rows, so `seam_width` never changes them, and nor does the order of the rows | That a row in no ring has no misfit is only tested, and so is that one wrong row doesn't tangle the rest |
 | No row joins a group to itself | |
 | A row's overlap is within the allowance, and no fragment of one group overlaps a fragment of the other by more than that figure | That's checked on every call. Working out where the row puts each pair, skipping pairs that are far apart, and the measuring are only tested. So is that some pair overlaps by as much as the row says |
 | No row puts two fragments in a rejected row's placement, even if it names other fragments of their groups | That's checked on every call. Working out where the row puts those two, and whether that's the same placement, are only tested |
@@ -140,28 +141,45 @@ It's only tested that this call searches every two groups, and that with no deci
 - **Passing over chips** is tested with generated chips in either piece, whose walls slope, stand upright or are undercut.
 - **Drawing apart by at most half of `max_gap`.** A type rules out any larger share, and tests check how far the piece really moves.
 - **Standing back by up to `seam_width`** is tested on worn breaks, notches, holes, and pieces and groups that would run into each other. On generated rubble, the first call gives the same rows in the same order with a width as without, and none moves further than it.
+- **The layout with wrong rows** is tested with generated rows that disagree wildly, and with each of a ceiling's false rows among its true ones.
 - **Finding the true joins.** The search tries only each pair's most promising stretches, so it can miss some. It has been tried on simulated ceilings and on slabs with long straight sides, and not on real fragments. This is how many of a ceiling's n true joins were in the first n rows:
 
 | Ceiling | Pieces | Found |
 |-|-|-|
 | Clean breaks | 100 | 261 of 261 |
-| Wear up to 0.4 mm, and chips up to 3 mm deep | 500 | 1,379 of 1,411 |
+| Wear up to 0.4 mm, and chips up to 3 mm deep | 500 | 1,384 of 1,411 |
 | The same, with no overlap allowed | 100 | 257 of 261 |
-| The same wear, all in one color | 100 | 215 of 261 |
-| Wear up to 1 mm and chips up to 4 mm, with a `max_gap` of 2 | 100 | 222 of 261 |
+| The same wear, all in one color | 100 | 222 of 261 |
+| Wear up to 1 mm and chips up to 4 mm, with a `max_gap` of 2 | 100 | 216 of 261 |
 
-On four cores, 500 pieces of about 90 by 60 mm take 6 seconds, and 900 take 18 seconds and under 100 MB.
+On four cores, 500 pieces of about 90 by 60 mm take 6 seconds, and 900 take 18 seconds and under 150 MB. Pieces of one color give many false rows, most of them weak: the table for that ceiling of 100 has 3,900 rows.
+
+### Nicks, steps and faded paint
+hosts/cpp/breaks.cpp draws breaks between two pieces of one color, whose other sides are long and straight, and traces them from any corner and either way round. Its nicks are pointed or square, 1.5 to 3 mm deep, and in either piece. This is how many of 200 breaks got their true row at the default settings:
+
+| Break | Width of the nicks | One nick | Two | Three |
+|-|-|-|-|-|
+| Irregular, 60 mm | 4 mm | 200 | 200 | 200 |
+| The same, with one piece in a group | 4 mm | 200 | 200 | 200 |
+| Irregular, 60 mm | 8 mm | 200 | 198 | 172 |
+| Irregular, 40 mm | 4 mm | 200 | 198 | 191 |
+| Dead straight, 60 mm | 4 mm | 43 | 0 | 0 |
+
+So the search starts to miss once nicks take about a third of a break. It also misses a nicked break that's dead straight, which has no shape to show where along it the pieces meet.
+
+- Straight breaks of 50 mm with one step of 2 to 6 mm all got their rows, 1,000 loose and 1,000 in a group. With a step of 1 to 2 mm, one was missed. Such a break scores little more than a straight one, so a false row between longer straight sides may outrank it.
+- Fading one piece by up to half of `max_color_difference` lost none of the drawn breaks of 70 to 120 mm. A clean ceiling of 100 keeps all 261 joins with every other piece faded by a ΔE of about 7. A short break can still be marked down below `min_score`.
 
 ### Later rounds
 Here every row of every table was tried, on ceilings of 100 pieces with 261 true joins and the default settings. A join is made once its two pieces are in one group, within 3 mm of how they lay. hosts/cpp/rounds.cpp prints these figures.
 
 | Ceiling | Joins made by the first round | By later rounds | Rounds | Groups after the first, and the last |
 |-|-|-|-|-|
-| Wear up to 0.4 mm | 261, from 260 rows | 0 | 1 | 1, 1 |
-| The same, all in one color | 261, from 225 rows | 0 | 1 | 1, 1 |
-| Wear up to 1 mm | 259, from 183 rows | 0 | 1 | 1, 1 |
-| Worn pieces of 45 by 30 mm | 72, from 52 rows | 189 more, from 57 rows | 4 | 51, 1 |
-| Worn pieces of 36 by 24 mm | 13, from 13 rows | 234 more, from 86 rows | 6 | 87, 3 |
+| Wear up to 0.4 mm | 261, from 256 rows | 0 | 1 | 1, 1 |
+| The same, all in one color | 261, from 246 rows | 0 | 1 | 1, 1 |
+| Wear up to 1 mm | 259, from 191 rows | 0 | 1 | 1, 1 |
+| Worn pieces of 45 by 30 mm | 78, from 56 rows | 183 more, from 57 rows | 4 | 47, 1 |
+| Worn pieces of 36 by 24 mm | 13, from 13 rows | 237 more, from 87 rows | 6 | 87, 3 |
 
 So with large pieces, the layout alone supplies the joins that the first table missed. Later rounds matter where seams are near `min_contact_length` or under it.
 
@@ -170,13 +188,13 @@ To measure holes, pieces were left out of a ceiling of 196, and the first call's
 | Ceiling | `overlap_allowance` | `seam_width` | Found |
 |-|-|-|-|
 | Clean breaks | 5 | 0 | 48 of 48 |
-| Wear up to 0.4 mm | 5 | 0 | 42 of 48 |
+| Wear up to 0.4 mm | 5 | 0 | 38 of 48 |
 | The same | 10 | 0 | 46 of 48 |
 | The same | 5 | 0.4 | 48 of 48 |
-| Wear up to 1 mm, with a `max_gap` of 2 | 5 | 0 | 10 of 48 |
+| Wear up to 1 mm, with a `max_gap` of 2 | 5 | 0 | 15 of 48 |
 | The same | 30 | 0 | 48 of 48 |
-| The same | 5 | 1 | 46 of 48 |
+| The same | 5 | 1 | 48 of 48 |
 
 With no seam width, each confirmed row closes the gap that wear left, so a worn group's holes come out a little too small. If such rows are already confirmed, raise the allowance to fill them. A long strip with no rings also bends, and may then not fit its neighbor, so confirm the rows that close rings too.
 
-On four cores, 500 worn pieces take 10 seconds in 261 groups, 1.5 in five, and 0.3 in one, where the worst misfit is 1.2 mm. All in one color, they take 45 seconds in pairs, against 23 for the first call. The slowest case that was tried, at 65 seconds, was two groups of 250 that interlock across the whole ceiling.
+On four cores, 500 worn pieces take 9 seconds in 260 groups, 1.5 in five, and 0.3 in one, where the worst misfit is 1.2 mm. All in one color, they take 45 seconds in pairs, against 23 for the first call. The slowest case that was tried, at 65 seconds, was two groups of 250 that interlock across the whole ceiling.
