@@ -19,7 +19,7 @@ const max_restarts = 3
 // A step that overshoots, as one may for a wrong link, is tried again at these shares.
 const step_shares = [1.0, 0.5, 0.25, 0.1, 0.01]
 
-// Nothing else keeps the whole group from drifting.
+// Nothing else keeps all the fragments from drifting.
 const damping = 1e-12
 
 // Solving stops when the squared forces have fallen to this share of what they were.
@@ -168,6 +168,10 @@ fn relaxing_steps(springs: [Spring], count: Size) -> List<Step> {
   for _ in 0..10 * count {
     if not imbalance > enough { break }
     var change = List.filled_by(count, at => direction[at].times(stiffness[at]) * -damping)
+
+    // Turning all the fragments together seems to ease the strains, but only turns them too. So the
+    // first one is held against that.
+    change[0].z -= direction[0].z * stiffness[0].z
     for spring in springs { spring.pull(spring.stretch(direction), edit change) }
 
     distance = -imbalance / dot(direction, change)
