@@ -152,7 +152,7 @@ It's only tested that this call searches every two groups, and that with no deci
 | The same wear, all in one color | 100 | 222 of 261 |
 | Wear up to 1 mm and chips up to 4 mm, with a `max_gap` of 2 | 100 | 216 of 261 |
 
-On four cores, 500 pieces of about 90 by 60 mm take 6 seconds, and 900 take 18 seconds and under 150 MB. Pieces of one color give many false rows, most of them weak: the table for that ceiling of 100 has 3,900 rows.
+On four cores, 500 pieces of about 90 by 60 mm take 6 seconds, and 900 take 19 seconds and under 150 MB. Pieces of one color give many false rows, most of them weak: the table for that ceiling of 100 has 3,900 rows.
 
 ### Nicks, steps and faded paint
 hosts/cpp/breaks.cpp draws breaks between two pieces of one color, whose other sides are long and straight, and traces them from any corner and either way round. Its nicks are pointed or square, 1.5 to 3 mm deep, and in either piece. This is how many of 200 breaks got their true row at the default settings:
@@ -197,4 +197,4 @@ To measure holes, pieces were left out of a ceiling of 196, and the first call's
 
 With no seam width, each confirmed row closes the gap that wear left, so a worn group's holes come out a little too small. If such rows are already confirmed, raise the allowance to fill them. A long strip with no rings also bends, and may then not fit its neighbor, so confirm the rows that close rings too.
 
-On four cores, 500 worn pieces take 9 seconds in 260 groups, 1.5 in five, and 0.3 in one, where the worst misfit is 1.2 mm. All in one color, they take 45 seconds in pairs, against 23 for the first call. The slowest case that was tried, at 65 seconds, was two groups of 250 that interlock across the whole ceiling.
+On four cores, 500 worn pieces take 9 seconds in 260 groups, 1.5 in five, and 0.3 in one, where the worst misfit is 1.2 mm. All in one color, they take 35 seconds in pairs, against 19 for the first call. The slowest case that was tried, at about 40 seconds, was two groups of 250 that interlock across the whole ceiling.
