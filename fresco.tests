@@ -3,7 +3,7 @@ import ./src/decisions { FlawedRow }
 import ./src/fragments { FlawedFragment }
 import ./src/geometry { point }
 import ./src/join { Stretch }
-import ./src/rubble { Rubble, Shape }
+import ./src/rubble { Pile, Rubble, Shape, any_contact }
 import ./src/shapes { clipped_area, distance_to, rectangle }
 import ./src/slabs { Shard, broken_slab, ochre, pack, somewhere_on_a_tray }
 
@@ -199,10 +199,6 @@ fn ends_near(stretch: Stretch, outline: [Point], other: [Point], reach: F64) -> 
     }
   })
 }
-
-type Pile = List<Rubble> where it.size <= 5
-
-const any_contact = Settings { min_score: 0.0, min_contact_length: 1.0 }
 
 test "any rubble is accepted, and its rows are true to its outlines" (pile: Pile) {
   settings = each(

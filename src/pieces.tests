@@ -21,6 +21,8 @@ pub fn a_b_c() -> List<Shard> {
   [a, b, b.moved(shift(100.0, 0.0))]
 }
 
+pub const b_on_a = decided(0, 1, shift(-100.0, 0.0))
+
 // Q fits P when it's shifted by (-100, 0), and R then fits the notch between them by (-200, 0). R
 // meets P for 17 mm and Q for 18.
 pub fn p_q_r() -> List<Shard> {
@@ -30,6 +32,9 @@ pub fn p_q_r() -> List<Shard> {
     piece([(240, 40), (245, 48), (253, 51), (244, 70), (230, 52), (233, 43)]),
   ]
 }
+
+pub const q_on_p = decided(0, 1, shift(-100.0, 0.0))
+pub const in_notch = shift(-200.0, 0.0)
 
 // Only its fragments and its placement make sense, since nothing else may be read.
 pub fn decided(fixed: Int, moved: Int, placement: Placement) -> Join {

@@ -4,6 +4,7 @@ import math { tau }
 import random
 import ./geometry { Point, point }
 import ./paint { Color }
+import ./settings { Settings }
 import ./shapes { rectangle, star }
 import ./slabs { Shard, ochre, somewhere_on_a_tray }
 
@@ -21,6 +22,11 @@ pub data Rubble {
   // A piece that isn't scattered keeps its whole coordinates, so many comparisons tie.
   is_scattered: Bool = false,
 }
+
+pub type Pile = List<Rubble> where it.size <= 5
+
+// Rubble seldom fits well, so it needs these settings to get rows.
+pub const any_contact = Settings { min_score: 0.0, min_contact_length: 1.0 }
 
 pub fn Rubble.shard(self) -> Shard {
   var rng = random.new(@seed)

@@ -1,14 +1,13 @@
 import random
-import ../fresco { Counts, assemble, describe }
-import ../src/decisions { Decisions }
+import ../fresco { Counts, describe }
 import ../src/geometry { Placement, unmoved }
 import ../src/join { Join, Stretch }
 import ../src/layout { LaidFragment }
-import ../src/pieces { a_b_c, decided, p_q_r, shift }
-import ../src/rubble { Rubble }
+import ../src/pieces { a_b_c, b_on_a, decided, in_notch, p_q_r, q_on_p, shift }
+import ../src/rubble { Pile, any_contact }
 import ../src/settings { Settings }
-import ../src/slabs { Shard, broken_slab, pack, somewhere_on_a_tray }
-import ./rounds { blank_round, first_call, round_of, rows_putting }
+import ../src/slabs { Shard, broken_slab, somewhere_on_a_tray }
+import ./call_helpers { assemble_into, blank_round, first_call, round_of, rows_putting }
 
 fn is_about(placement: Placement, wanted: Placement) -> Bool {
   (placement.shift - wanted.shift).length() <= 0.5
@@ -22,10 +21,6 @@ test "with no decisions, nothing moves, and the table is the first call's" {
   expect round.layout
     == [0, 1].map(group => LaidFragment { group, placement: unmoved, overlap: 0.0 })
 }
-
-type Pile = List<Rubble> where it.size <= 5
-
-const any_contact = Settings { min_score: 0.0, min_contact_length: 1.0 }
 
 test "with no decisions, any rubble gets the first call's table" (pile: Pile) {
   shards = pile.map(rubble => rubble.shard())
@@ -68,52 +63,32 @@ test "a rejected row no longer displaces its repeats" {
 }
 
 test "a refusal says why, and leaves every output alone" {
-  packed = pack(a_b_c()[..2])
-  good = decided(0, 1, shift(-100.0, 0.0))
-  wild = decided(0, 1, Placement { ..good.placement, rotation: F64.nan() })
+  wild = decided(0, 1, Placement { ..b_on_a.placement, rotation: F64.nan() })
   cases: List<(List<Join>, List<Join>, Text)> = [
-    ([good, decided(0, 2, unmoved)], [], "confirmed row 1 names a fragment that isn't there"),
+    ([b_on_a, decided(0, 2, unmoved)], [], "confirmed row 1 names a fragment that isn't there"),
     ([], [decided(1, 1, unmoved)], "rejected row 0 names one fragment twice"),
     ([wild], [], "confirmed row 0 has a placement that isn't finite"),
     (
-      [good],
+      [b_on_a],
       [decided(0, 1, shift(-97.0, 0.0))],
       "confirmed row 0 has the same placement as rejected row 0",
     ),
   ]
 
   (confirmed, rejected, reason) = cases[each(0..4)]
-  decisions = Decisions { confirmed, rejected }
   var round = blank_round(2, 2, 4), said = ""
-  _ = assemble(
-    packed.fragments(),
-    Settings {},
-    decisions,
-    edit round.layout,
-    edit round.misfits,
-    edit round.rows,
-  ) catch problem {
+  _ = assemble_into(edit round, a_b_c()[..2], confirmed, rejected) catch problem {
     said = describe(problem)
   }
 
   expect said == reason and round == blank_round(2, 2, 4)
-  expect round_of(a_b_c()[..2], [good], [decided(0, 1, shift(-94.0, 0.0))]).misfits == [0.0]
+  expect round_of(a_b_c()[..2], [b_on_a], [decided(0, 1, shift(-94.0, 0.0))]).misfits == [0.0]
 }
 
 test "the layout and the misfits need room, and what's spare is left alone" {
-  packed = pack(a_b_c()[..2])
-  confirmed = [decided(0, 1, shift(-100.0, 0.0))]
-  decisions = Decisions { confirmed, rejected: [] }
   blank = blank_round(each(1, 2, 3), each(0, 1, 2), 2)
   var round = copy blank
-  counts = assemble(
-    packed.fragments(),
-    Settings {},
-    decisions,
-    edit round.layout,
-    edit round.misfits,
-    edit round.rows,
-  ) catch problem {
+  counts = assemble_into(edit round, a_b_c()[..2], [b_on_a]) catch problem {
     expect problem == :no_room and round == blank
     expect blank.layout.size < 2 or blank.misfits.is_empty()
     return
@@ -124,16 +99,13 @@ test "the layout and the misfits need room, and what's spare is left alone" {
 }
 
 test "a filled edge isn't offered again, unless the conservator says so" {
-  (b_on_a, c_on_a) = (decided(0, 1, shift(-100.0, 0.0)), decided(0, 2, shift(-200.0, 0.0)))
+  c_on_a = decided(0, 2, shift(-200.0, 0.0))
   expect first_call(a_b_c()).any(row => is_about(row.placement, c_on_a.placement))
   expect rows_putting(round_of(a_b_c(), [b_on_a]), 2, c_on_a.placement, a_b_c()).is_empty()
 
   both = round_of(a_b_c(), [b_on_a, c_on_a])
   expect both.layout.map(each => (each.group, each.overlap)) == [(0, 0.0), (0, 927.5), (0, 927.5)]
 }
-
-const q_on_p = decided(0, 1, shift(-100.0, 0.0))
-const in_notch = shift(-200.0, 0.0)
 
 test "two seams that are too short alone make one join" {
   expect rows_putting(round_of(p_q_r()), 2, in_notch, p_q_r()).is_empty()

@@ -5,7 +5,7 @@ import ../src/join { Join }
 import ../src/paint { Color }
 import ../src/pieces { decided, piece }
 import ../src/slabs { Shard }
-import ./rounds { first_call, round_of }
+import ./call_helpers { first_call, round_of }
 
 // Chooses each corner to start at, and each way round.
 fn each_tracing(shard: Shard) -> Shard {

@@ -5,11 +5,11 @@ import ../fresco { place }
 import ../src/geometry { Placement, Point, point, signed_area }
 import ../src/join { Join }
 import ../src/pieces { decided, p_q_r, piece, shift }
-import ../src/rubble { Rubble, Shape }
+import ../src/rubble { Rubble, Shape, any_contact }
 import ../src/settings { Settings }
 import ../src/shapes { clipped_area }
 import ../src/slabs { Shard, broken_slab }
-import ./rounds { Round, round_of }
+import ./call_helpers { Round, round_of }
 
 fn placed(placement: Placement, outline: [Point]) -> List<Point> {
   outline.map(spot => place(placement, spot))
@@ -100,8 +100,6 @@ fn checked_round(
 
   round
 }
-
-const any_contact = Settings { min_score: 0.0, min_contact_length: 1.0 }
 
 // Picks a row of the table by its number, and says whether it's confirmed.
 type Choices = List<(u8, Bool)> where it.size <= 4

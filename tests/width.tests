@@ -1,18 +1,16 @@
 // Tests the seam width, through both calls.
 
 import random
-import ../fresco { assemble, describe, find_joins }
-import ../src/decisions { Decisions }
+import ../fresco { describe, find_joins }
 import ../src/geometry { point, unmoved }
 import ../src/join { Join }
-import ../src/pieces { a_b_c, decided, p_q_r, piece, shift }
-import ../src/rubble { Rubble, polygon, ring }
+import ../src/pieces { a_b_c, b_on_a, decided, in_notch, p_q_r, piece, q_on_p, shift }
+import ../src/rubble { Pile, any_contact, polygon, ring }
 import ../src/settings { Settings }
 import ../src/shapes { clipped_area, distance_to }
 import ../src/slabs { Shard, broken_slab, ochre, pack, slab_width, somewhere_on_a_tray }
-import ./rounds { blank_round, first_call, round_of, rows_putting }
+import ./call_helpers { assemble_into, blank_round, first_call, round_of, rows_putting }
 
-const b_on_a = decided(0, 1, shift(-100.0, 0.0))
 const wide = Settings { seam_width: 0.8 }
 
 // Says whether two rows differ only in their shift, their gap and their overlap.
@@ -27,20 +25,12 @@ fn distance_between(row: Join, other: Join) -> F64 {
 }
 
 test "both calls refuse a width that's out of range, and leave every output alone" {
-  packed = pack(a_b_c()[..2])
+  a_b = a_b_c()[..2]
+  packed = pack(a_b)
   settings = Settings { seam_width: each(-0.1, 1.01, F64.infinity(), F64.nan()) }
   var round = blank_round(2, 1, 4)
   expect find_joins(packed.fragments(), settings, edit round.rows) fails :bad_setting(:seam_width)
-
-  confirmed = [b_on_a]
-  expect assemble(
-    packed.fragments(),
-    settings,
-    Decisions { confirmed, rejected: [] },
-    edit round.layout,
-    edit round.misfits,
-    edit round.rows,
-  ) fails :bad_setting(:seam_width)
+  expect assemble_into(edit round, a_b, [b_on_a], [], settings) fails :bad_setting(:seam_width)
 
   expect round == blank_round(2, 1, 4)
   expect describe(:bad_setting(:seam_width)) == "the setting seam_width is out of range"
@@ -144,10 +134,6 @@ test "a loose piece that fills another's hole hardly moves, even where overlap i
   expect closest.contact_length > 65.0 and distance_between(row, closest) < 0.1
 }
 
-type Pile = List<Rubble> where it.size <= 4
-
-const any_contact = Settings { min_score: 0.0, min_contact_length: 1.0 }
-
 test "on any rubble, a width only shifts the first call's rows, and by no more" (pile: Pile) {
   shards = pile.map(rubble => rubble.shard())
   usual = Settings { ..any_contact, overlap_allowance: each(0.0, 5.0) }
@@ -172,9 +158,6 @@ test "a row is finite under the widest width" {
   rows = first_call(a_b_c(), widest)
   expect not rows.is_empty() and rows.all(row => row.is_finite())
 }
-
-const q_on_p = decided(0, 1, shift(-100.0, 0.0))
-const in_notch = shift(-200.0, 0.0)
 
 test "a piece stands back from both seams of a notch" {
   (tight, round) = (round_of(p_q_r(), [q_on_p]), round_of(p_q_r(), [q_on_p], [], wide))

@@ -1,6 +1,6 @@
 // Makes both calls as the workstation would, for the other tests to use.
 
-import ../fresco { assemble, find_joins }
+import ../fresco { Counts, assemble, find_joins }
 import ../src/decisions { Decisions }
 import ../src/geometry { Placement, unmoved }
 import ../src/join { Join }
@@ -26,23 +26,33 @@ pub fn first_call(shards: [Shard], settings: Settings = Settings {}) -> List<Joi
   rows
 }
 
+// Makes the second call, with a round's lists as its outputs.
+pub fn assemble_into(
+  edit round: Round,
+  shards: [Shard],
+  confirmed: [Join],
+  rejected: [Join] = [],
+  settings: Settings = Settings {},
+) -> Counts {
+  packed = pack(shards)
+  assemble(
+    packed.fragments(),
+    settings,
+    Decisions { confirmed, rejected },
+    edit round.layout,
+    edit round.misfits,
+    edit round.rows,
+  )
+}
+
 pub fn round_of(
   shards: [Shard],
   confirmed: [Join] = [],
   rejected: [Join] = [],
   settings: Settings = Settings {},
 ) -> Round {
-  packed = pack(shards)
   var round = blank_round(shards.size, confirmed.size, 1000)
-  decisions = Decisions { confirmed, rejected }
-  counts = assemble(
-    packed.fragments(),
-    settings,
-    decisions,
-    edit round.layout,
-    edit round.misfits,
-    edit round.rows,
-  )
+  counts = assemble_into(edit round, shards, confirmed, rejected, settings)
   round.rows.truncate(counts.written)
   round
 }
