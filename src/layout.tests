@@ -1,6 +1,6 @@
 import random
 import ./geometry { point, signed_area }
-import ./pieces { a_b_c, piece, shift }
+import ./pieces { a_b_c, beside, grid_links, shift, squares }
 import ./rubble { Rubble }
 import ./shapes { clipped_area }
 import ./slabs { Shard, pack, somewhere_on_a_tray }
@@ -77,14 +77,6 @@ test "links that agree are laid out as they say, in any order" (pile: [Rubble; 6
   }
 }
 
-fn squares(count: Size) -> List<Shard> {
-  List.filled(count, piece([(0, 0), (40, 0), (40, 40), (0, 40)]))
-}
-
-fn beside(fixed: Int, moved: Int, x: F64, y: F64) -> Link {
-  Link { fixed, moved, placement: shift(x, y) }
-}
-
 const open_ring = [
   beside(0, 1, 40.0, 0.0),
   beside(1, 2, 0.0, 40.0),
@@ -132,13 +124,8 @@ test "a long ring's error reaches all of its joins" {
 }
 
 // Links a 10 by 10 grid of squares. Each link is off by up to this much in x, in y and in degrees.
-fn grid_links(seed: Int, error: F64) -> List<Link> {
-  var rng = random.new(seed), links = List<Link>()
-  for at in 0..100 {
-    if at % 10 < 9 { links.push(beside(at, at + 1, 40.0, 0.0)) }
-    if at < 90 { links.push(beside(at, at + 10, 0.0, 40.0)) }
-  }
-
+fn rough_grid(seed: Int, error: F64) -> List<Link> {
+  var rng = random.new(seed), links = grid_links(10)
   for edit link in links {
     off = List.filled_by(3, _ => error * (2.0 * rng.float() - 1.0))
     link.placement = Placement {
@@ -152,7 +139,7 @@ fn grid_links(seed: Int, error: F64) -> List<Link> {
 }
 
 test "small errors don't add up across a large group" {
-  links = grid_links(each(0..5), 0.3)
+  links = rough_grid(each(0..5), 0.3)
   expect lay_out(squares(100), links).1.all(misfit => misfit < 0.7)
 }
 
@@ -160,7 +147,7 @@ test "the greatest misfit shows where a wrong row is, even if the group was chai
   (x, do_touch) = each((60.0, true), (320.0, false))
   placement = Placement.taking(point(20.0, 20.0), point(x, 30.0), each(0.0, 1.5, 3.0))
   wrong = Link { fixed: each(0, 44, 77), moved: 45, placement }
-  links = [wrong][..] + grid_links(each(0..2), 0.1)
+  links = [wrong][..] + rough_grid(each(0..2), 0.1)
   worst = lay_out(squares(100), links).1.find_max_by(misfit => misfit) else never
 
   // A row that holds its pieces far apart is a lever, and may strain the next row more than itself.
@@ -168,17 +155,18 @@ test "the greatest misfit shows where a wrong row is, even if the group was chai
   expect if do_touch { worst == 0 } else { ends.has(wrong.fixed) or ends.has(wrong.moved) }
 }
 
-test "links that disagree wildly still give a rigid layout" (
-  rows: [(Number, Number, i16, i16, i8)],
-) {
-  links = rows.filter(row => row.0 != row.1).map(((fixed, moved, x, y, turn)) => {
-    Link {
-      fixed,
-      moved,
-      placement: Placement { ..shift(F64(x), F64(y)), rotation: F64(turn) / 41.0 },
-    }
-  })
+// Joins any two of six fragments in any placement.
+data WildLink { fixed: Number, moved: Number, x: i16, y: i16, turn: i8 }
 
+fn links_of(rows: [WildLink]) -> List<Link> {
+  rows.filter(row => row.fixed != row.moved).map(row => {
+    placement = Placement { ..shift(F64(row.x), F64(row.y)), rotation: F64(row.turn) / 41.0 }
+    Link { fixed: row.fixed, moved: row.moved, placement }
+  })
+}
+
+test "links that disagree wildly still give a rigid layout" (rows: [WildLink]) {
+  links = links_of(rows)
   (laid, misfits) = lay_out(squares(6), links)
   expect misfits.all(misfit => misfit.is_finite())
   for at, each in laid {
@@ -210,16 +198,6 @@ test "a ladder is laid out the same, whether its wrong row comes first or last" 
 test "a wrong row in a ladder doesn't move the square that hangs from it" {
   misfits = lay_out(squares(17), ladder() + [wrong_for_ladder[each(0, 1)]]).1
   expect misfits[ladder().size - 1] < 1e-6
-}
-
-// Joins any two of six fragments in any placement.
-data WildLink { fixed: Number, moved: Number, x: i8, y: i8, turn: i8 }
-
-fn links_of(rows: [WildLink]) -> List<Link> {
-  rows.filter(row => row.fixed != row.moved).map(row => {
-    placement = Placement { ..shift(F64(row.x), F64(row.y)), rotation: F64(row.turn) / 41.0 }
-    Link { fixed: row.fixed, moved: row.moved, placement }
-  })
 }
 
 // The same to the last digit, since links that disagree can make much of a little rounding.

@@ -1,5 +1,6 @@
 // Small pieces with known joins, and rows that decide them, for the other tests to use.
 
+import ./decisions { Link }
 import ./geometry { Placement, point }
 import ./join { Join, Stretch }
 import ./slabs { Shard, ochre }
@@ -35,6 +36,25 @@ pub fn p_q_r() -> List<Shard> {
 
 pub const q_on_p = decided(0, 1, shift(-100.0, 0.0))
 pub const in_notch = shift(-200.0, 0.0)
+
+pub fn squares(count: Size) -> List<Shard> {
+  List.filled(count, piece([(0, 0), (40, 0), (40, 40), (0, 40)]))
+}
+
+pub fn beside(fixed: Int, moved: Int, x: F64, y: F64) -> Link {
+  Link { fixed, moved, placement: shift(x, y) }
+}
+
+// Links squares into a grid with this many to a side. They're numbered row by row.
+pub fn grid_links(side: Size) -> List<Link> {
+  var links = List<Link>()
+  for at in 0..side * side {
+    if at % side < side - 1 { links.push(beside(at, at + 1, 40.0, 0.0)) }
+    if at / side < side - 1 { links.push(beside(at, at + side, 0.0, 40.0)) }
+  }
+
+  links
+}
 
 // Only its fragments and its placement make sense, since nothing else may be read.
 pub fn decided(fixed: Int, moved: Int, placement: Placement) -> Join {

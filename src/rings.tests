@@ -1,20 +1,10 @@
 import random
 import ./geometry { point }
-import ./pieces { shift }
+import ./pieces { grid_links }
 import ./shapes { rectangle }
 
 test "a group settles as well with a wrong link in its chain as without" {
-  var links = List<Link>(), rng = random.new(each(0..60))
-  for at in 0..36 {
-    if at % 6 < 5 {
-      links.push(Link { fixed: at, moved: at + 1, placement: shift(40.0, 0.0) })
-    }
-
-    if at < 30 {
-      links.push(Link { fixed: at, moved: at + 6, placement: shift(0.0, 40.0) })
-    }
-  }
-
+  var links = grid_links(6), rng = random.new(each(0..60))
   rng.shuffle(edit links)
   fixed = rng.below(36)
   wrong = Link {

@@ -1,6 +1,6 @@
 import ./decisions { Link }
 import ./geometry { point }
-import ./pieces { p_q_r, piece, shift }
+import ./pieces { p_q_r, piece, shift, squares }
 import ./shapes { distance_to, rectangle }
 import ./slabs { Shard, broken_slab, pack, somewhere_on_a_tray }
 
@@ -35,8 +35,7 @@ test "a hole has a shore of its own, which runs clockwise" {
     Link { fixed: 0, moved: at + 1, placement: shift(40.0 * F64(x), 40.0 * F64(y)) }
   })
 
-  squares = List.filled(8, piece([(0, 0), (40, 0), (40, 40), (0, 40)]))
-  [outside, hole] = outlines_of(squares, links) else panic("not two shores")
+  [outside, hole] = outlines_of(squares(8), links) else panic("not two shores")
   expect signed_area(outside).is_near(120.0 * 120.0, 20.0)
   expect signed_area(hole).is_near(-40.0 * 40.0, 20.0)
   expect hole.all(spot => distance_to(rectangle(40.0, 40.0, 40.0, 40.0), spot) < 1.5)
