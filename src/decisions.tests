@@ -36,7 +36,7 @@ test "a confirmed row can't be within the setting of a rejected one, written eit
   expect problem_of([confirmed], [rejected], Settings { same_placement_distance: 6.0 }) is not none
 }
 
-test "it's the lower-numbered fragment that's held still" {
+test "two placements are compared with the lower-numbered fragment held still" {
   // Turning about B's middle moves no point of B by 4 mm, but moves A's by up to 13.
   middle = point(130.0, 25.0)
   turned = Placement.taking(middle, middle, 0.1)

@@ -219,7 +219,9 @@ test "a link that's in no ring has no misfit, whatever the others are" (rows: [W
   }
 }
 
-test "nor has a good ring, or a row that's confirmed twice, beside any others" (rows: [WildLink]) {
+test "a good ring and a row that's confirmed twice have no misfit, beside any others" (
+  rows: [WildLink],
+) {
   ring = [beside(5, 6, 40.0, 0.0), beside(6, 7, 0.0, 40.0), beside(5, 7, 40.0, 40.0)]
   good = ring[..] + [beside(0, 8, 0.0, 40.0); 2]
   expect lay_out(squares(9), good + links_of(rows)).1[..good.size].all(misfit => misfit < 1e-9)

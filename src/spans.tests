@@ -38,7 +38,7 @@ test "the best seed puts a chipped half back, wherever it lies and its outline b
   expect (there - here - first.origin).length() < 2.5
 }
 
-test "fading changes no seed, and another color leaves none" {
+test "fading changes no seed from spans, and another color leaves none" {
   (lower, upper) = broken_slab(each(0..5))
   first = spans_of(lower.sawn(40.0))
   seeds = [ochre, Color { ..ochre, red: 195, green: 138 }, blue].map(color => {

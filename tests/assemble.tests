@@ -133,7 +133,7 @@ test "a rejected placement that's further off rules nothing out" {
   expect rows_putting(round_of(p_q_r(), [q_on_p], [rejected]), 2, in_notch, p_q_r()).size == 1
 }
 
-test "the notch is found however the pieces are numbered and traced, and wherever they lie" (
+test "a group's notch is filled however the pieces are numbered and traced, and wherever they lie" (
   seed: u32,
 ) {
   var rng = random.new(seed), order = [0, 1, 2]

@@ -64,7 +64,7 @@ test "a break with a small step comes first" {
   expect is_true(first_call(shards)[0], shards, 50.0)
 }
 
-test "it still comes first when a piece is glued to the far side" {
+test "a break with a small step comes first when a piece is glued to the far side" {
   set_time_limit(120s)
   (lower, upper) = stepped_halves()
   shards = [lower, upper, piece([(43, -28), (13, -44), (16, -69), (48, -48)])].map(each_tracing)

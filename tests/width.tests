@@ -57,7 +57,7 @@ test "a row stands back by the width in both calls, and keeps the closest fit's 
   expect round_of(a_b, settings: wide).rows == rows
 }
 
-test "it's the moved piece that stands back, whichever way the outlines run" {
+test "the moved piece stands back from the fixed one, whichever way the outlines run" {
   var b_a = a_b_c()[..2].reversed()
   for edit shard in b_a {
     if each(false, true) { shard.outline.reverse() }
@@ -92,7 +92,7 @@ test "a worn break opens by about the width, and its gap is measured there" (see
   expect row.mean_gap.is_near(gaps.sum() / F64(slab_width), 0.08)
 }
 
-test "a row that's drawn further apart than the width stays as it is, and others go on to it" {
+test "a row that's drawn further apart than the width stays as it is, and any other stands back by the width" {
   (lower, whole) = broken_slab(each(0..5))
   shards = [lower, whole.worn()]
   generous = Settings { overlap_allowance: 50.0, min_contact_length: 60.0 }
@@ -177,7 +177,7 @@ test "a piece stands back from both seams of a notch" {
   expect gaps.all(gap => gap > 0.15) and row.mean_gap.is_near(gaps.sum() / 4.0, 0.08)
 }
 
-test "the notch opens however the pieces are numbered and lie, even in a widened group" (
+test "a width opens a notch however the pieces are numbered and lie, even in a widened group" (
   seed: u32,
 ) {
   var rng = random.new(seed), order = [0, 1, 2]

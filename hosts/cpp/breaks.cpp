@@ -120,7 +120,8 @@ static double share_despite_nicks(const char *name, auto draw, double width, boo
 static void nicks_dont_hide_a_break() {
   const auto usual = [] { return irregular_break(60); };
   expect(share_despite_nicks("60 mm", usual, 4, false) >= 0.9, "nine in ten nicked breaks are found");
-  expect(share_despite_nicks("60 mm, in a group", usual, 4, true) >= 0.9, "so they are in a group");
+  expect(share_despite_nicks("60 mm, in a group", usual, 4, true) >= 0.9,
+         "nine in ten nicked breaks are found in a group");
 
   // These show where the search starts to miss.
   share_despite_nicks("60 mm, nicks of 8 mm", usual, 8, false);

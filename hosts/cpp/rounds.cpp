@@ -170,7 +170,8 @@ static void pieces_are_found_for_their_holes() {
   loose.max_gap = 2;
   expect(share_of_holes("badly worn, gap 2", badly_worn, loose) > 0.1, "some badly worn holes are filled");
   loose.overlap_allowance = 30;
-  expect(share_of_holes("badly worn, gap 2, allowance 30", badly_worn, loose) > 0.8, "most are, with room");
+  expect(share_of_holes("badly worn, gap 2, allowance 30", badly_worn, loose) > 0.8,
+         "a large allowance fills most badly worn holes");
 }
 
 static void a_seam_width_leaves_room_in_the_holes() {
@@ -202,7 +203,7 @@ static void the_width_that_wore_away_is_truest() {
   // Each edge has lost 0.2 mm on average.
   const Ceiling ceiling(6, 6, 19);
   const double miss = mean_miss(ceiling, 0.4);
-  expect(miss < mean_miss(ceiling, 0) && miss < mean_miss(ceiling, 0.8), "less or more misses by more");
+  expect(miss < mean_miss(ceiling, 0) && miss < mean_miss(ceiling, 0.8), "the width that wore away misses by least");
 }
 
 static void five_hundred_pieces_take_seconds() {
@@ -218,7 +219,7 @@ static void five_hundred_pieces_take_seconds() {
     const std::chrono::duration<double> time = std::chrono::steady_clock::now() - start;
     const double misfit = std::ranges::max(round.misfits);
     std::printf("500 pieces in %zu groups: %.1f s, misfits up to %.2f mm\n", group_count(round), time.count(), misfit);
-    expect(time.count() < 90, "it takes seconds, even on a busy machine");
+    expect(time.count() < 90, "500 pieces take seconds, even on a busy machine");
     expect(misfit < 1.5, "the rings' errors don't add up");
   }
 }

@@ -156,7 +156,7 @@ static void a_rows_gap_is_the_one_at_its_placement() {
   // From further off, the nearest point of a rough edge is more often a bump to one side.
   settings = fresco_default_settings();
   settings.seam_width = 0.8;
-  expect(gap_error(settings) < 0.04, "so are the gaps of rows that stand back");
+  expect(gap_error(settings) < 0.04, "the gaps of rows that stand back are close on average");
 }
 
 static void a_mirrored_piece_loses_its_joins() {
@@ -171,7 +171,7 @@ static void a_mirrored_piece_loses_its_joins() {
 
   for (Point &point : ceiling.pieces[middle].outline) point.x = -point.x;
   expect(std::ranges::none_of(checked_joins(ceiling, settings), has_middle),
-         "its mirror image joins none");
+         "the middle piece's mirror image joins nothing");
 }
 
 static void callers_on_several_threads_get_the_same_best_rows() {
