@@ -37,6 +37,15 @@ pub fn p_q_r() -> List<Shard> {
 pub const q_on_p = decided(0, 1, shift(-100.0, 0.0))
 pub const in_notch = shift(-200.0, 0.0)
 
+// All three fit as they lie. The last fills the hole that the first two leave between them.
+pub fn halves_and_plug() -> List<Shard> {
+  [
+    piece([(0, 0), (30, 0), (30, 12), (17, 16), (12, 30), (19, 43), (30, 47), (30, 60), (0, 60)]),
+    piece([(30, 0), (60, 0), (60, 60), (30, 60), (30, 47), (45, 40), (47, 22), (30, 12)]),
+    piece([(30, 12), (47, 22), (45, 40), (30, 47), (19, 43), (12, 30), (17, 16)]),
+  ]
+}
+
 pub fn squares(count: Size) -> List<Shard> {
   List.filled(count, piece([(0, 0), (40, 0), (40, 40), (0, 40)]))
 }

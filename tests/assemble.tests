@@ -1,9 +1,10 @@
+import math { pi }
 import random
 import ../fresco { Counts, describe }
 import ../src/geometry { Placement, unmoved }
 import ../src/join { Join, Stretch }
 import ../src/layout { LaidFragment }
-import ../src/pieces { a_b_c, b_on_a, decided, in_notch, p_q_r, q_on_p, shift }
+import ../src/pieces { a_b_c, b_on_a, decided, in_notch, p_q_r, q_on_p, shift, squares }
 import ../src/rubble { Pile, any_contact }
 import ../src/settings { Settings }
 import ../src/slabs { Shard, broken_slab, somewhere_on_a_tray }
@@ -42,6 +43,34 @@ test "a confirmed row makes a group, and isn't proposed again" {
   expect round.layout.all(each => each.group == 0) and round.layout[0].placement == unmoved
   expect round.layout[1].placement.distance_to(row.placement, a_b[1].outline) < 1e-12
   expect round.misfits is [misfit] and misfit < 1e-12 and round.rows.is_empty()
+}
+
+fn is_within_rounding(placement: Placement, wanted: Placement) -> Bool {
+  (placement.shift - wanted.shift).length() <= 1e-6
+    and placement.rotation.is_near(wanted.rotation, 1e-6)
+}
+
+test "a row that's confirmed twice counts twice" {
+  round = round_of(squares(2), [40.0, 40.0, 43.0].map(x => decided(0, 1, shift(x, 0.0))))
+  expect is_within_rounding(round.layout[1].placement, shift(41.0, 0.0))
+  for at, misfit in [1.0, 1.0, 2.0] { expect round.misfits[at].is_near(misfit, 1e-6) }
+}
+
+test "a confirmed row may hold the higher fragment still, and turn more than once" {
+  round =
+    round_of(squares(2), [decided(1, 0, Placement { ..shift(80.0, 0.0), rotation: 4.5 * pi })])
+  expect round.layout[0].placement == unmoved and round.misfits[0].is_near(0.0, 1e-6)
+  expect is_within_rounding(round.layout[1].placement, Placement {
+    ..shift(0.0, 80.0),
+    rotation: -pi / 2.0,
+  })
+}
+
+test "confirmed rows may add up to a rejected placement" {
+  confirmed = [decided(0, 1, shift(40.0, 0.0)), decided(1, 2, shift(40.0, 0.0))]
+  round = round_of(squares(3), confirmed, [decided(0, 2, shift(80.0, 0.0))])
+  expect round.layout.all(each => each.group == 0) and round.layout[2].placement == shift(80.0, 0.0)
+  expect round.misfits == [0.0, 0.0] and round.rows.is_empty()
 }
 
 test "a rejected row doesn't come back, whichever way round it's written" {

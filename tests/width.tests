@@ -4,7 +4,9 @@ import random
 import ../fresco { describe, find_joins }
 import ../src/geometry { point, unmoved }
 import ../src/join { Join }
-import ../src/pieces { a_b_c, b_on_a, decided, in_notch, p_q_r, piece, q_on_p, shift }
+import ../src/pieces {
+  a_b_c, b_on_a, decided, halves_and_plug, in_notch, p_q_r, piece, q_on_p, shift,
+}
 import ../src/rubble { Pile, any_contact, polygon, ring }
 import ../src/settings { Settings }
 import ../src/shapes { clipped_area, distance_to }
@@ -240,14 +242,7 @@ test "a group that's drawn further apart than the width stays as it is" {
 }
 
 test "a piece in a group's hole hardly moves, even where overlap is allowed" {
-  left =
-    piece([(0, 0), (30, 0), (30, 12), (17, 16), (12, 30), (19, 43), (30, 47), (30, 60), (0, 60)])
-  right = piece([(30, 0), (60, 0), (60, 60), (30, 60), (30, 47), (45, 40), (47, 22), (30, 12)])
-  shards = [
-    left,
-    right,
-    piece([(30, 12), (47, 22), (45, 40), (30, 47), (19, 43), (12, 30), (17, 16)]),
-  ]
+  shards = halves_and_plug()
   [[closest], [row]] = [0.0, 0.8].map(seam_width => {
     settings = Settings { seam_width, overlap_allowance: 50.0, min_contact_length: 95.0 }
     rows_putting(round_of(shards, [decided(0, 1, unmoved)], [], settings), 2, unmoved, shards)
@@ -269,4 +264,25 @@ test "a group's row is finite under a huge width" {
   width = each(1e6, 1e17, 1e300, F64.max_value())
   rows = round_of(p_q_r(), [q_on_p], [], Settings { max_gap: width, seam_width: width }).rows
   expect not rows.is_empty() and rows.all(row => row.is_finite() and row.overlap <= 5.0)
+}
+
+test "a new width brings a rejected row back only if it moves it to a new placement" {
+  a_b = a_b_c()[..2]
+  rejected = [copy first_call(a_b)[0]]
+  (settings, distance) = each((Settings { same_placement_distance: 0.5 }, 2.0), (wide, 5.0))
+  expect round_of(a_b, [], rejected, settings).rows.all(row => {
+    row.placement.distance_to(rejected[0].placement, a_b[1].outline) > distance
+  })
+
+  round = round_of(a_b, [], rejected, Settings { ..wide, same_placement_distance: 0.5 })
+  expect round.rows[0] == first_call(a_b, wide)[0] and is_only_shifted(round.rows[0], rejected[0])
+}
+
+test "a hooked break turns much of the width into a slide" {
+  edge = [(0, 0), (50, 0), (42, 5), (100, 5)]
+  shards = [piece(edge[..] + [(93, -40), (13, -54)]), piece(edge[..] + [(83, 65), (4, 55)])]
+  (closest, row) = (first_call(shards)[0], first_call(shards, wide)[0])
+  expect closest.placement.distance_to(unmoved, shards[1].outline) < 0.5
+  expect is_only_shifted(row, closest)
+  expect (row.placement.shift - closest.placement.shift - point(-0.71, 0.37)).length() <= 0.02
 }
