@@ -10,8 +10,8 @@ import ./rim { Rim, max_index }
 import ./room { shifts_back }
 import ./score { rate }
 import ./seam { Clearance, Pair, Seam, max_clearance }
-import ./seeds { Signature, find_seeds }
 import ./settings { Settings }
+import ./signature { Signature, find_seeds }
 
 // The closest fit of two worn edges has as much overlap as gap. So the pieces are drawn apart by
 // each of these shares of max_gap in turn, until the overlap is allowed.
@@ -70,7 +70,7 @@ pub fn Matcher.new(fragments: Fragments, settings: Settings) -> Matcher {
     Rim(fragments.outline(fragment), fragments.edge_colors(fragment), settings.sample_spacing)
   })
 
-  signatures = parallel.map(rims, rim => Signature(rim, settings))
+  signatures = parallel.map(rims, rim => Signature(rim.samples, settings))
   Matcher { fragments, settings, rims, signatures }
 }
 

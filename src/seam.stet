@@ -5,7 +5,7 @@ import vectors { Vec3, vec3 }
 import ./geometry { Placement, Point }
 import ./rim { Rim, max_index, max_rim_size }
 import ./score { rate }
-import ./seeds { Seed }
+import ./seed { Seed, SeedIndex }
 import ./settings { Settings }
 
 // There's a round of fitting for each of these. Most seeds are false, so after each round, a seam
@@ -70,15 +70,10 @@ pub data Pair { first: read Rim, second: read Rim, settings: Settings }
 pub fn Pair.fit(self, seed: Seed) -> Seam? {
   claim if result is some(seam) { @is_long_enough(seam) and seam.is_within(max_index) }
 
-  middle = Contact {
-    first: seed.first + seed.length / 2,
-    second: seed.second - seed.length / 2,
-    gap: 0.0,
-  }
-
-  var seam = @follow(seed.placement else @align(seed), middle)
+  (placement, near) = @starting_point(seed)
+  var seam = @follow(placement, near)
   for round, share in hopeful_shares {
-    invariant seam.is_within(middle.reach() + (round + 1) * max_drift)
+    invariant seam.is_within(near.reach() + (round + 1) * max_drift)
 
     if seam.contacts.size < min_contacts { return none }
     next = @follow(@tighten(seam), seam.middle())
@@ -88,6 +83,16 @@ pub fn Pair.fit(self, seed: Seed) -> Seam? {
   }
 
   if @is_long_enough(seam) { seam } else { none }
+}
+
+// Returns a seed's placement, and two samples that should meet there.
+fn Pair.starting_point(self, seed: Seed) -> (Placement, Contact) {
+  (placement, along) = match seed.kind {
+    :run(length) => (@align(seed.first, seed.second, length), length / 2)
+    :spans(together) => (together, 0)
+  }
+
+  (placement, Contact { first: seed.first + along, second: seed.second - along, gap: 0.0 })
 }
 
 // Returns every seam that two rims have at a placement, however short. No sample is in two of them.
@@ -247,19 +252,19 @@ fn Seam.middle(self) -> Contact {
   @contacts[@contacts.size / 2]
 }
 
-// Returns the placement that brings a seed's pairs of samples closest, by least squares. Solving
+// Returns the placement that brings a run's pairs of samples closest, by least squares. Solving
 // for an angle, and not for a matrix, means that a mirror image can't come out as the better fit.
-fn Pair.align(self, seed: Seed) -> Placement {
+fn Pair.align(self, first: SeedIndex, second: SeedIndex, length: Size) -> Placement {
   var first_sum = Point.zero(), second_sum = Point.zero(), dot = 0.0, cross = 0.0
-  for k in 0..seed.length {
-    (target, source) = (@first.at(seed.first + k).position, @second.at(seed.second - k).position)
+  for k in 0..length {
+    (target, source) = (@first.at(first + k).position, @second.at(second - k).position)
     first_sum += target
     second_sum += source
     dot += source.dot(target)
     cross += source.cross(target)
   }
 
-  (first_center, second_center) = (first_sum / F64(seed.length), second_sum / F64(seed.length))
+  (first_center, second_center) = (first_sum / F64(length), second_sum / F64(length))
   rotation = (cross - second_sum.cross(first_center)).atan2(dot - second_sum.dot(first_center))
   Placement.taking(second_center, first_center, rotation)
 }

@@ -1,12 +1,12 @@
 import ./geometry { point }
 import ./rubble { Rubble, polygon, ring }
-import ./seeds { Signature, find_seeds }
 import ./shapes { rectangle }
+import ./signature { Signature, find_seeds }
 import ./slabs { Shard, broken_slab, ochre, somewhere_on_a_tray }
 
 fn best_seam(lower: Shard, upper: Shard, settings: Settings = Settings {}) -> Seam? {
   (first, second) = (lower.rim(), upper.rim())
-  seeds = find_seeds(Signature(first, settings), Signature(second, settings))
+  seeds = find_seeds(Signature(first.samples, settings), Signature(second.samples, settings))
   Pair { first, second, settings }.fit(seeds[0])
 }
 
@@ -184,7 +184,7 @@ test "a chip that's longer than max_chip_length ends the seam, in either rim" (
 fn expect_no_second_visits(one: Rubble, other: Rubble) {
   (first, second) = (one.shard().rim(), other.shard().rim())
   settings = Settings { min_score: 0.0, min_contact_length: 1.0, max_chip_length: each(15.0, 1e6) }
-  for seed in find_seeds(Signature(first, settings), Signature(second, settings)) {
+  for seed in find_seeds(Signature(first.samples, settings), Signature(second.samples, settings)) {
     seam = Pair { first, second, settings }.fit(seed) else continue
 
     // Where the samples are out of step, two neighbors may touch the same one.

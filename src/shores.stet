@@ -11,8 +11,9 @@ import ./matcher { Matcher }
 import ./paint { Lab }
 import ./rim { Rim, fits_in_rim, max_rim_size }
 import ./seam { Pair }
-import ./seeds { Seed, Signature, find_seeds }
+import ./seed { Seed }
 import ./settings { Settings }
+import ./signature { Signature, find_seeds }
 
 // An edge is filled if another faces it within this many times max_gap, which allows for misfit.
 const filled_widening = 2.0
@@ -128,7 +129,7 @@ fn Shore.new(take rim: Rim, settings: Settings) -> Shore {
   var sections = List<Section>()
   for start in 0..rim.size() by stride {
     samples = List.filled_by(length, k => copy rim.at(start + k))
-    sections.push(Section { start, signature: Signature.of(samples, settings) })
+    sections.push(Section { start, signature: Signature(samples, settings) })
   }
 
   Shore { rim, sections }

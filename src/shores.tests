@@ -56,9 +56,10 @@ test "a seed is found anywhere along a long shore" {
   [long] = shores_of([0, 1, 2, 3, 4, 5, 6, 7], matcher, layout) else panic("not one shore")
   [short] = shores_of([8 + at], matcher, layout) else panic("not one shore")
   expect long.sections.size == 2 and long.seeds(short).any(seed => {
-    middle = seed.length / 2
+    :run(length) = seed.kind else return false
+    middle = length / 2
     spot = long.rim.at(seed.first + middle).position + long.rim.origin
     facing = short.rim.at(seed.second - middle).position + short.rim.origin
-    seed.length > 30 and (spot - facing - point(80.0 * F64(at), 0.0)).length() < 1.5
+    length > 30 and (spot - facing - point(80.0 * F64(at), 0.0)).length() < 1.5
   })
 }

@@ -8,7 +8,7 @@
 import ./geometry { Placement, Point, angle_between, point }
 import ./paint { Lab, max_fading }
 import ./rim { Sample, max_rim_size, share_to_leave_circle }
-import ./seeds { Seed }
+import ./seed { Seed }
 import ./settings { Settings }
 
 // A span is as long as the least contact that a join needs, but at least this many samples.
@@ -187,7 +187,10 @@ pub fn Spans.seeds(self, other: Spans) -> List<Seed> {
     (chord, facing) = (@chords[first], other.chords[second])
     rotation = angle_between(facing.start - facing.end, chord.end - chord.start)
     placement = Placement.taking(facing.end, chord.start, rotation)
-    seeds.push(Seed { first: first + chord.count, second, length: 0, placement })
+
+    // The two sides of a break run opposite ways, so it's the sample at the end of the first chord
+    // that faces the one at the start of the second.
+    seeds.push(Seed { first: first + chord.count, second, kind: :spans(placement) })
 
     // The spans that overlap these two would give the same placement again.
     for step in -facing.count..facing.count {
@@ -208,10 +211,14 @@ fn Spans.partners(self, other: Spans) -> Partners {
   var best = Partners { totals: List.filled(size, F32(0)), probes: List.filled(size, u32(0)) }
   if size == 0 { return best }
 
+  // Going back along the first rim goes forward along the second. So a span carries on from the
+  // total that the last probe had with the span `stride` samples after it.
   var totals = List.filled(other.blocks.size * lanes + stride, F32(0)), before = copy totals
   for at, probe in @probes {
     compare(probe, other.blocks, before[stride..], edit totals)
     keep_best(u32(at), totals[..size], edit best.totals, edit best.probes)
+
+    // The rim is closed, so its last spans carry on from its first ones.
     for k in 0..stride { totals[size + k] = totals[k] }
     swap(edit totals, edit before)
   }

@@ -31,7 +31,7 @@ test "the best seed puts a chipped half back, wherever it lies and its outline b
   (first, second) = (lower.rim(), upper.moved(somewhere_on_a_tray(seed)).rim())
   best = Spans(first.samples, Settings {}).seeds(Spans(second.samples, Settings {}))[0]
 
-  placement = best.placement else panic("no placement")
+  :spans(placement) = best.kind else panic("no placement")
   here = first.at(best.first).position
   expect (placement.place(second.at(best.second).position) - here).length() < 1.5
   there = upper.rim().at(best.second).position + upper.outline[0]

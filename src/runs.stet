@@ -4,14 +4,11 @@
 // possible sum is an alignment. Each alignment is searched for its best run of samples, which is
 // the one with the greatest total gain. When a long run has become a seed, the alignments that it
 // led are searched again without it.
-//
-// A run ends at a nick or a sharp step, so spans.stet looks for the breaks that have those.
 
-import ./geometry { Placement }
 import ./paint { max_fading }
-import ./rim { Rim, Sample, max_rim_size }
+import ./rim { Sample, max_rim_size }
+import ./seed { Seed, SeedIndex }
 import ./settings { Settings }
-import ./spans { Spans }
 
 // Gains are in radians of turn. Two samples gain this much if they agree exactly.
 const agreement_gain: F32 = 0.11
@@ -41,23 +38,9 @@ const overshoot = 2
 // A shorter run seldom gains enough to hide a break, so searching behind it isn't worth the time.
 const min_hiding_length = 40
 
-// A seed's indexes may be past a rim's ends, but a run's end is a u32, so they're well within this.
-const max_seed_index = 1 << 33
-
-pub type SeedIndex = Int where -max_seed_index <= it <= max_seed_index
-
-// The first rim's sample `first + k` faces the second's `second - k`, for each k in `0..length`.
-pub data Seed {
-  first: SeedIndex,
-  second: SeedIndex,
-  length: Size,
-  // A seed that comes from two spans has no run of samples to be placed by, and gives this instead.
-  placement: Placement? = none,
-}
-
 // A rim's turns and paint in columns, so that many alignments can be compared at once. Each column
 // goes round twice, so that a whole lap from any sample is one slice.
-pub type Signature { turn: List<F32>, l: List<F32>, a: List<F32>, b: List<F32>, spans: Spans }
+pub type Marks { turn: List<F32>, l: List<F32>, a: List<F32>, b: List<F32> }
   claim @turn.size == @l.size == @a.size == @b.size and @turn.size <= 2 * max_rim_size
 
 // The paint is in units of max_color_difference.
@@ -67,31 +50,27 @@ type Mark { turn: F32, l: F32, a: F32, b: F32 }
 // sample.
 type BestRuns { gains: List<F32>, ends: List<u32> }
 
-pub fn Signature.new(rim: Rim, settings: Settings) -> Signature {
-  claim result.size() == rim.size()
+// The first rim's sample `first + k` faces the second's `second - k`, for each k in `0..length`.
+type Run { first: SeedIndex, second: SeedIndex, length: Size }
 
-  Signature.of(rim.samples, settings)
-}
-
-pub fn Signature.of(samples: [Sample], settings: Settings) -> Signature {
+pub fn Marks.new(samples: [Sample], settings: Settings) -> Marks {
   proved require samples.size <= max_rim_size
 
   claim result.size() == samples.size
 
   paint_weight = 1.0 / settings.max_color_difference
   twice = samples + samples
-  Signature {
+  Marks {
     turn: twice.map(sample => F32(sample.turn)),
     l: twice.map(sample => F32(sample.paint.x * paint_weight)),
     a: twice.map(sample => F32(sample.paint.y * paint_weight)),
     b: twice.map(sample => F32(sample.paint.z * paint_weight)),
-    spans: Spans(samples, settings),
   }
 }
 
-pub fn Signature.size(self) -> Size { @turn.size / 2 }
+pub fn Marks.size(self) -> Size { @turn.size / 2 }
 
-fn Signature.mark(self, index: Int) -> Mark {
+fn Marks.mark(self, index: Int) -> Mark {
   proved require @size() > 0
 
   at = index.floor_mod(@size())
@@ -113,54 +92,96 @@ inline fn paint_loss(first: Mark, second: Mark) -> F32 {
   if l * l + a * a + b * b <= F32(max_fading * max_fading) { 0.0 } else { loss }
 }
 
-// Returns the most promising runs, best first, and then the most promising spans.
-pub fn find_seeds(first: Signature, second: Signature, min_quota: u8 = 0) -> List<Seed> {
-  claim result.is_empty() or (first.size() > 0 and second.size() > 0)
+// Returns the most promising runs, best first.
+pub fn Marks.seeds(self, other: Marks, min_quota: u8) -> List<Seed> {
+  proved require @size() > 0 and other.size() > 0
 
-  if first.size() == 0 or second.size() == 0 { return [] }
-
-  var is_seeded = List.filled(first.size(), false), seeds = List<Seed>()
-  var runs = best_runs(first, second, 0, second.size(), is_seeded)
-  quota = max((first.size() + second.size()) / samples_per_seed + 1, Int(min_quota))
-  var short_count = 0
+  quota = max((@size() + other.size()) / samples_per_seed + 1, Int(min_quota))
+  var search = Search(self, other), seeds = List<Seed>(), short_count = 0
   for _ in 0..max_quotas * quota {
-    best = runs.gains.find_max_by(each => each) else never
-    if runs.gains[best] == 0.0 or short_count == quota { break }
-    seed = run_ending_at(first, second, best, runs.ends[best], runs.gains[best])
-    seeds.push(seed)
-    is_short = seed.length < min_hiding_length
-    if is_short { short_count += 1 }
-    span = seed.length + overshoot
-    for k in 0..span { is_seeded[(seed.first + k).floor_mod(first.size())] = true }
-
-    // Two straight sides that start at one end of a break have the same alignment as the break, and
-    // may gain more. So each alignment that passes through the seed gets its next best run.
-    lowest = best - span
-    count = if is_short { 0 } else { min(2 * span, second.size()) }
-    next = best_runs(first, second, lowest, count, is_seeded)
-
-    // Other alignments slide the same two stretches along each other, until one of them ends. If
-    // those runs were kept, one pair of straight edges would use up all the seeds.
-    for alignment in 0..second.size() {
-      end: Int = runs.ends[alignment]
-      along_first = (end - seed.first).floor_mod(first.size())
-      along_second = (seed.second - (alignment - end)).floor_mod(second.size())
-      if min(along_first, along_second) < span and (along_first - along_second).abs() < span {
-        at = (alignment - lowest).floor_mod(second.size())
-        runs.gains[alignment] = if at < count { next.gains[at] } else { 0.0 }
-        if at < count { runs.ends[alignment] = next.ends[at] }
-      }
-    }
+    run = search.best_run() else break
+    seeds.push(Seed { first: run.first, second: run.second, kind: :run(run.length) })
+    if run.is_short() { short_count += 1 }
+    if short_count == quota { break }
+    search.rule_out(run)
   }
 
-  seeds + first.spans.seeds(second.spans)
+  seeds
+}
+
+fn Run.is_short(self) -> Bool { @length < min_hiding_length }
+
+// Counts the samples from its start that it rules out once it's a seed.
+fn Run.reach(self) -> Int { @length + overshoot }
+
+// The runs of two rims that may still become seeds.
+type Search {
+  first: read Marks,
+  second: read Marks,
+  // For each of the first rim's samples, whether it's already in a seed.
+  is_seeded: List<Bool>,
+  runs: BestRuns,
+}
+  claim @is_seeded.size == @first.size() > 0
+  claim @runs.gains.size == @runs.ends.size == @second.size() and @second.size() > 0
+
+fn Search.new(first: Marks, second: Marks) -> Search {
+  proved require first.size() > 0 and second.size() > 0
+
+  is_seeded = List.filled(first.size(), false)
+  runs = best_runs(first, second, 0, second.size(), is_seeded)
+  Search { first, second, is_seeded, runs }
+}
+
+// Returns none if no run that's left gains anything.
+fn Search.best_run(self) -> Run? {
+  claim if result is some(run) { @has_room_for(run) }
+
+  best = @runs.gains.find_max_by(each => each) else never
+  if @runs.gains[best] == 0.0 { return none }
+  run_ending_at(@first, @second, best, @runs.ends[best], @runs.gains[best])
+}
+
+spec fn Search.has_room_for(self, run: Run) -> Bool {
+  0 <= run.first + run.second < @second.size() and run.length <= @second.size()
+}
+
+// Drops a run that has become a seed, and the others that only slide along it.
+fn Search.rule_out(edit self, run: Run) {
+  proved require @has_room_for(run)
+
+  for k in 0..run.reach() { @is_seeded[(run.first + k).floor_mod(@first.size())] = true }
+
+  // Two straight sides that start at one end of a break have the same alignment as the break, and
+  // may gain more. So each alignment that passes through a long run gets its next best run.
+  lowest = run.first + run.second - run.reach()
+  count = if run.is_short() { 0 } else { min(2 * run.reach(), @second.size()) }
+  next = best_runs(@first, @second, lowest, count, @is_seeded)
+
+  for alignment in 0..@second.size() {
+    if not @slides_along(run, alignment) { continue }
+    at = (alignment - lowest).floor_mod(@second.size())
+    @runs.gains[alignment] = if at < count { next.gains[at] } else { 0.0 }
+    if at < count { @runs.ends[alignment] = next.ends[at] }
+  }
+}
+
+// Says whether an alignment's best run slides this run's two stretches along each other, until one
+// of them ends. If those were kept, one pair of straight edges would use up all the seeds.
+inline fn Search.slides_along(self, run: Run, alignment: Int) -> Bool {
+  proved require 0 <= alignment < @second.size()
+
+  end: Int = @runs.ends[alignment]
+  along_first = (end - run.first).floor_mod(@first.size())
+  along_second = (run.second - (alignment - end)).floor_mod(@second.size())
+  min(along_first, along_second) < run.reach() and (along_first - along_second).abs() < run.reach()
 }
 
 // Searches `count` alignments, from `lowest` up, for runs that have none of the first rim's samples
 // that are already in a seed.
 fn best_runs(
-  first: Signature,
-  second: Signature,
+  first: Marks,
+  second: Marks,
   lowest: SeedIndex,
   count: Size,
   is_seeded: [Bool],
@@ -196,7 +217,7 @@ fn best_runs(
 simd fn extend_runs(
   mark: Mark,
   index: u32,
-  second: Signature,
+  second: Marks,
   lowest: SeedIndex,
   edit current: [F32],
   edit gains: [F32],
@@ -218,13 +239,7 @@ simd fn extend_runs(
 }
 
 // Walks back from a run's end until its gain is accounted for, apart from rounding.
-fn run_ending_at(
-  first: Signature,
-  second: Signature,
-  alignment: Int,
-  end: Int,
-  run_gain: F32,
-) -> Seed {
+fn run_ending_at(first: Marks, second: Marks, alignment: Int, end: Int, run_gain: F32) -> Run {
   proved require 0 <= alignment < second.size() and 0 <= end <= u32.max_value()
 
   claim result.length <= second.size()
@@ -236,5 +251,5 @@ fn run_ending_at(
   }
 
   start = end + 1 - length
-  Seed { first: start, second: alignment - start, length }
+  Run { first: start, second: alignment - start, length }
 }

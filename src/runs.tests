@@ -1,7 +1,9 @@
 import ./paint { Color, color_difference }
+import ./rim { Rim }
+import ./signature { Signature, find_seeds }
 import ./slabs { Shard, broken_slab, ochre, somewhere_on_a_tray }
 
-fn signature_of(shard: Shard) -> Signature { Signature(shard.rim(), Settings {}) }
+fn signature_of(shard: Shard) -> Signature { Signature(shard.rim().samples, Settings {}) }
 
 test "a seed pairs samples that faced each other, wherever the outline begins" (
   seed: u32,
@@ -12,8 +14,9 @@ test "a seed pairs samples that faced each other, wherever the outline begins" (
   seeds = find_seeds(signature_of(lower), signature_of(upper.moved(somewhere_on_a_tray(seed))))
 
   (best, first, second) = (seeds[0], lower.rim(), upper.rim())
-  expect best.length >= 30
-  middle = best.length / 2
+  :run(length) = best.kind else panic("not a run")
+  expect length >= 30
+  middle = length / 2
   here = first.at(best.first + middle).position + first.origin
   there = second.at(best.second - middle).position + second.origin
   expect (here - there).length() < 1.5
@@ -21,8 +24,8 @@ test "a seed pairs samples that faced each other, wherever the outline begins" (
 
 test "each alignment's best run is the one that trying every run finds" {
   (lower, upper) = broken_slab(each(1, 2))
-  first = Signature(Rim(lower.outline, lower.colors, 4.0), Settings {})
-  second = Signature(Rim(upper.outline, upper.colors, 4.0), Settings {})
+  first = Marks(Rim(lower.outline, lower.colors, 4.0).samples, Settings {})
+  second = Marks(Rim(upper.outline, upper.colors, 4.0).samples, Settings {})
   (lowest, count) = each((0, second.size()), (-9, 20))
   is_seeded = each(List.filled(first.size(), false), List.filled_by(first.size(), k => 5 <= k < 12))
   runs = best_runs(first, second, lowest, count, is_seeded)
@@ -56,10 +59,10 @@ test "fading by up to half of the limit changes no seed" (seed: u32, fading: [Fa
   difference = color_difference(faded.lab(), ochre.lab())
   settings = Settings { max_color_difference: max(2.0 * difference, 1.0) * each(1.0, 1.5) }
   (lower, upper) = broken_slab(seed)
-  first = Signature(lower.sawn(40.0).rim(), settings)
+  first = Signature(lower.sawn(40.0).rim().samples, settings)
   seeds = [ochre, faded].map(color => {
     second = Shard { ..upper, colors: upper.colors.map(_ => color) }.rim()
-    find_seeds(first, Signature(second, settings))
+    find_seeds(first, Signature(second.samples, settings))
   })
 
   expect seeds[1] == seeds[0]
