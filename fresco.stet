@@ -6,11 +6,12 @@ must not panic
 
 import parallel
 import ./src/assembler { Assembler, is_allowed_in }
-import ./src/decisions { Decisions, Link }
+import ./src/decisions { Decisions }
 import ./src/fragments { Fragments, Problem }
 import ./src/geometry { Placement, Point, unmoved }
 import ./src/join { Join, has_no_repeats, has_ties_in_order, is_ranked, rank }
 import ./src/layout { LaidFragment, Layout }
+import ./src/link { Link }
 import ./src/matcher { Matcher, is_allowed }
 import ./src/settings { Settings }
 

@@ -2,11 +2,13 @@
 // each one is checked here as the workstation would read it: by its placement and the layout.
 
 import parallel
-import ./decisions { Decisions, Link }
+import ./decisions { Decisions }
 import ./fragments { Fragments }
 import ./geometry { Placement }
 import ./join { Join, has_no_repeats, has_ties_in_order, is_ranked, rank, without_repeats }
-import ./layout { Layout, lists_group, members_of }
+import ./labels { are_those_labeled, items_labeled }
+import ./layout { Layout }
+import ./link { Link }
 import ./matcher { Matcher, clearances, could_meet, keeps_limits }
 import ./meeting { Fit, Meeting }
 import ./score { rate }
@@ -27,7 +29,7 @@ pub type Assembler {
   groups: List<Group>,
 }
   claim identical(@matcher.fragments, @layout.fragments) and @groups.size == @layout.groups.size
-  claim every name, group in @groups { lists_group(group.members, name, @layout.groups) }
+  claim every name, group in @groups { are_those_labeled(group.members, name, @layout.groups) }
   claim @matcher.settings.is_in_range(:overlap_allowance)
   claim every link in @rejected { link.is_within(@groups.size) }
 
@@ -108,7 +110,7 @@ pub fn Assembler.new(fragments: Fragments, settings: Settings, decisions: Decisi
   matcher = Matcher(fragments, settings)
   layout = Layout(fragments, decisions.confirmed.map(Link.decided))
   groups = parallel.filled_by(fragments.count(), group => {
-    members = members_of(group, layout.groups)
+    members = items_labeled(group, layout.groups)
     Group { shores: shores_of(members, matcher, layout), members }
   })
 

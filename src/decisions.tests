@@ -1,5 +1,5 @@
-import math { tau }
-import ./geometry { point }
+import math { pi, tau }
+import ./geometry { Placement, point }
 import ./pieces { a_b_c, decided, shift }
 import ./slabs { pack }
 

@@ -3,9 +3,9 @@
 // Knots meet only at single fragments, so no strain passes from one to another. A link that's in no
 // ring is a knot by itself.
 
-import ./decisions { Link }
 import ./geometry { Disc, Placement }
-import ./layout { members_of }
+import ./labels { items_labeled }
+import ./link { Link }
 import ./rings { spread_errors }
 
 // Returns the same links, with each ring's error spread over its placements so that it closes. A
@@ -22,7 +22,7 @@ pub fn reconciled(links: [Link], discs: [Disc]) -> List<Link> {
   var placements = links.map(link => link.placement)
   for at, knot in knots {
     if at != knot { continue }
-    members = members_of(knot, knots)
+    members = items_labeled(knot, knots)
     if members.size == 1 { continue }
     spread = spread_in_knot(members.map(member => links[member]), discs)
     for k, member in members { placements[member] = spread[k] }

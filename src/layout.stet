@@ -1,9 +1,10 @@
 // Links fragments into groups by the confirmed rows, and lays each group out.
 
-import ./decisions { Link }
+import ./chain { are_named_by_lowest, chained, keep_names_still, motion_of }
 import ./fragments { Fragments }
 import ./geometry { Disc, Placement, unmoved }
 import ./knots { reconciled }
+import ./link { Link }
 import ./settings { Settings }
 
 // Where a fragment lies.
@@ -27,16 +28,6 @@ pub type Layout {
   claim @fragments.is_packed()
   claim @groups.size == @placements.size == @discs.size == @fragments.count()
   claim are_named_by_lowest(@groups)
-
-pub spec fn are_named_by_lowest(groups: [Int]) -> Bool {
-  every fragment, group in groups { 0 <= group <= fragment and groups[group] == group }
-}
-
-spec fn keep_names_still(groups: [Int], placements: [Placement]) -> Bool {
-  groups.size == placements.size and every fragment, group in groups {
-    group != fragment or identical(placements[fragment], unmoved)
-  }
-}
 
 pub spec fn Layout.has(self, fragment: Int) -> Bool { 0 <= fragment < @groups.size }
 
@@ -95,55 +86,6 @@ fn comes_before(one: Link, other: Link) -> Bool { sort_key(one) < sort_key(other
 fn sort_key(link: Link) -> (Int, Int, u64, u64, u64) {
   Placement { rotation, shift } = link.placement
   (link.fixed, link.moved, rotation.bits(), shift.x.bits(), shift.y.bits())
-}
-
-pub spec fn lists_group(members: [Int], group: Int, groups: [Int]) -> Bool {
-  (every member in members { 0 <= member < groups.size and groups[member] == group })
-    and every fragment, each in groups { each != group or members.has(fragment) }
-}
-
-pub fn members_of(group: Int, groups: [Int]) -> List<Int> {
-  claim lists_group(result, group, groups)
-
-  var members = List<Int>()
-  for fragment, each in groups {
-    if each == group { members.push(fragment) }
-  }
-
-  members
-}
-
-// Returns each fragment's group and placement, by the links that don't close a ring.
-pub fn chained(count: Size, links: [Link]) -> (List<Int>, List<Placement>) {
-  proved require every link in links { link.is_within(count) }
-
-  claim result.0.size == count and are_named_by_lowest(result.0)
-  claim keep_names_still(result.0, result.1)
-  claim every link in links { result.0[link.fixed] == result.0[link.moved] }
-
-  var groups = List.filled_by(count, fragment => fragment)
-  var placements = List.filled(count, unmoved)
-  for written in links {
-    if groups[written.fixed] == groups[written.moved] { continue }
-    link = if groups[written.fixed] < groups[written.moved] { written } else { written.reversed() }
-    (kept, absorbed) = (groups[link.fixed], groups[link.moved])
-    motion = motion_of(link, placements)
-    for fragment in 0..count {
-      if groups[fragment] == absorbed {
-        groups[fragment] = kept
-        placements[fragment] = placements[fragment].then(motion)
-      }
-    }
-  }
-
-  (groups, placements)
-}
-
-// Returns how the moved fragment's whole group has to move to make a link.
-fn motion_of(link: Link, placements: [Placement]) -> Placement {
-  proved require link.is_within(placements.size)
-
-  placements[link.moved].inverse().then(link.placement).then(placements[link.fixed])
 }
 
 // Returns how two fragments lie when the moved one's group has made a motion.

@@ -1,5 +1,5 @@
-import ./decisions { Link }
 import ./geometry { point }
+import ./link { Link }
 import ./paint { Color, color_difference }
 import ./pieces { p_q_r, shift }
 import ./slabs { Shard, broken_slab, ochre, pack, somewhere_on_a_tray }

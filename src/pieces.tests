@@ -1,8 +1,8 @@
 // Small pieces with known joins, and rows that decide them, for the other tests to use.
 
-import ./decisions { Link }
 import ./geometry { Placement, point }
 import ./join { Join, Stretch }
+import ./link { Link }
 import ./slabs { Shard, ochre }
 
 pub fn piece(corners: [(Int, Int)]) -> Shard {

@@ -6,9 +6,9 @@
 // would take thousands of rounds to pass an error along a long ring.
 
 import vectors { Vec3, vec3 }
-import ./decisions { Link }
+import ./chain { chained }
 import ./geometry { Disc, Placement, Point }
-import ./layout { chained }
+import ./link { Link }
 
 // Links that nearly agree settle in three or four rounds. A wrong one takes more.
 const max_rounds = 30

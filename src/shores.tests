@@ -1,5 +1,5 @@
-import ./decisions { Link }
 import ./geometry { point }
+import ./link { Link }
 import ./pieces { p_q_r, piece, shift, squares }
 import ./shapes { distance_to, rectangle }
 import ./slabs { Shard, broken_slab, pack, somewhere_on_a_tray }
