@@ -44,19 +44,13 @@ pub fn Layout.new(fragments: Fragments, confirmed: [Link]) -> Layout {
   claim identical(result.fragments, fragments)
   claim every link in confirmed { result.groups[link.fixed] == result.groups[link.moved] }
   claim keep_names_still(result.groups, result.placements)
-  claim identical(result, laid_out(fragments, in_fixed_order(confirmed)))
-
-  laid_out(fragments, in_fixed_order(confirmed))
-}
-
-fn laid_out(fragments: Fragments, links: [Link]) -> Layout {
-  from fragments
-  proved require fragments.is_packed()
-  proved require every link in links { link.is_within(fragments.count()) }
 
   count = fragments.count()
   discs = List.filled_by(count, fragment => Disc.around(fragments.outline(fragment)))
-  (groups, placements) = chained(count, reconciled(links, discs))
+
+  // Once the links agree, it doesn't matter which of a ring's the chain passes over.
+  links = reconciled(sorted_links(confirmed), discs)
+  (groups, placements) = chained(count, links)
   laid_discs = List.filled_by(count, fragment => discs[fragment].placed(placements[fragment]))
   Layout { fragments, groups, placements, discs: laid_discs }
 }
@@ -71,8 +65,9 @@ pub proof fn order_is_ignored(fragments: Fragments, one: [Link], other: [Link]) 
   }
 }
 
-// Where a group settles depends on where it starts, and so on the order of its links.
-fn in_fixed_order(links: [Link]) -> List<Link> {
+// Where a group settles depends on where it starts, and so on the order of its links. Sorting them
+// keeps the caller's order out of it.
+fn sorted_links(links: [Link]) -> List<Link> {
   claim is_permutation(result, links) and result.sorted(comes_before)
 
   var sorted = copy links

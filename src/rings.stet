@@ -28,8 +28,7 @@ const tolerance = 1e-12
 type Step = Vec3<F64>
 
 type Spring {
-  fixed: Int,
-  moved: Int,
+  link: Link,
   // From each fragment's center to the spring's end, which is halfway to the other's center.
   fixed_arm: Point,
   moved_arm: Point,
@@ -37,10 +36,6 @@ type Spring {
   radius: F64,
   // How far the link is from being kept, in x, in y and in rotation times the radius.
   strain: Vec3<F64>,
-}
-
-pub spec fn has_ends(fixed: Int, moved: Int, count: Int) -> Bool {
-  0 <= fixed < count and 0 <= moved < count
 }
 
 // Returns placements that come closest to keeping all the links, which must connect all the
@@ -76,7 +71,7 @@ fn settled(links: [Link], discs: [Disc]) -> List<Placement> {
 
 fn energy_of(links: [Link], discs: [Disc], placements: [Placement]) -> F64 {
   proved require placements.size == discs.size
-  proved require every link in links { has_ends(link.fixed, link.moved, discs.size) }
+  proved require every link in links { link.is_within(discs.size) }
 
   links.sum(link => Spring(link, discs, placements).energy())
 }
@@ -84,7 +79,7 @@ fn energy_of(links: [Link], discs: [Disc], placements: [Placement]) -> F64 {
 // Returns placements that strain the links less, by a step of Gauss and Newton's method.
 fn improved(links: [Link], discs: [Disc], placements: [Placement]) -> List<Placement>? {
   proved require placements.size == discs.size
-  proved require every link in links { has_ends(link.fixed, link.moved, discs.size) }
+  proved require every link in links { link.is_within(discs.size) }
 
   claim if result is some(next) { next.size == discs.size }
 
@@ -104,9 +99,9 @@ fn improved(links: [Link], discs: [Disc], placements: [Placement]) -> List<Place
 }
 
 fn Spring.new(link: Link, discs: [Disc], placements: [Placement]) -> Spring {
-  proved require placements.size == discs.size and has_ends(link.fixed, link.moved, discs.size)
+  proved require placements.size == discs.size and link.is_within(discs.size)
 
-  claim result.fixed == link.fixed and result.moved == link.moved
+  claim identical(result.link, link)
 
   (fixed, moved) = (discs[link.fixed], discs[link.moved])
   (to_fixed, to_moved) = (placements[link.fixed], placements[link.moved])
@@ -118,8 +113,7 @@ fn Spring.new(link: Link, discs: [Disc], placements: [Placement]) -> Spring {
   end = fixed.center + half_way
   (fixed_end, moved_end) = (to_fixed.place(end), from_moved.place(end))
   Spring {
-    fixed: link.fixed,
-    moved: link.moved,
+    link,
     fixed_arm: fixed_end - to_fixed.place(fixed.center),
     moved_arm: moved_end - to_moved.place(moved.center),
     radius,
@@ -131,24 +125,24 @@ fn Spring.energy(self) -> F64 { @strain.length_squared() }
 
 // Returns the strain that these steps would add.
 fn Spring.stretch(self, steps: [Step]) -> Vec3<F64> {
-  proved require has_ends(@fixed, @moved, steps.size)
+  proved require @link.is_within(steps.size)
 
-  (fixed, moved) = (steps[@fixed], steps[@moved])
+  (fixed, moved) = (steps[@link.fixed], steps[@link.moved])
   turning = @moved_arm.perpendicular() * moved.z - @fixed_arm.perpendicular() * fixed.z
   Vec3.of(moved.xy() - fixed.xy() + turning, @radius * (moved.z - fixed.z))
 }
 
 // Adds the force and the torque with which a strain pulls on each of the two fragments.
 fn Spring.pull(self, strain: Vec3<F64>, edit forces: [Step]) {
-  proved require has_ends(@fixed, @moved, forces.size)
+  proved require @link.is_within(forces.size)
 
-  forces[@fixed] += Vec3.of(strain.xy(), @fixed_arm.cross(strain.xy()) + @radius * strain.z)
-  forces[@moved] -= Vec3.of(strain.xy(), @moved_arm.cross(strain.xy()) + @radius * strain.z)
+  forces[@link.fixed] += Vec3.of(strain.xy(), @fixed_arm.cross(strain.xy()) + @radius * strain.z)
+  forces[@link.moved] -= Vec3.of(strain.xy(), @moved_arm.cross(strain.xy()) + @radius * strain.z)
 }
 
 // Returns the steps that would balance all the forces, by conjugate gradients.
 fn relaxing_steps(springs: [Spring], count: Size) -> List<Step> {
-  proved require every spring in springs { has_ends(spring.fixed, spring.moved, count) }
+  proved require every spring in springs { spring.link.is_within(count) }
 
   claim result.size == count
 
@@ -156,8 +150,8 @@ fn relaxing_steps(springs: [Spring], count: Size) -> List<Step> {
   for spring in springs {
     spring.pull(spring.strain, edit forces)
     twist = spring.radius * spring.radius
-    stiffness[spring.fixed] += vec3(1.0, 1.0, twist + spring.fixed_arm.length_squared())
-    stiffness[spring.moved] += vec3(1.0, 1.0, twist + spring.moved_arm.length_squared())
+    stiffness[spring.link.fixed] += vec3(1.0, 1.0, twist + spring.fixed_arm.length_squared())
+    stiffness[spring.link.moved] += vec3(1.0, 1.0, twist + spring.moved_arm.length_squared())
   }
 
   var direction = List.filled_by(count, at => forces[at].over(stiffness[at]))
