@@ -9,10 +9,11 @@ import ./join { Join, has_no_repeats, has_ties_in_order, is_ranked, rank, withou
 import ./labels { are_those_labeled, items_labeled }
 import ./layout { Layout }
 import ./link { Link }
-import ./matcher { Matcher, clearances, could_meet, keeps_limits }
+import ./matcher { Matcher, could_meet, keeps_limits }
 import ./meeting { Fit, Meeting }
+import ./room { Clearance, clearances }
 import ./score { rate }
-import ./seam { Clearance, Pair }
+import ./seam { Pair }
 import ./settings { Settings }
 import ./shores { Shore, shores_of }
 

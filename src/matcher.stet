@@ -7,15 +7,11 @@ import ./geometry { Placement }
 import ./join { Join, Stretch, has_no_repeats, is_in_fragment_order, without_repeats }
 import ./overlap { shared_area, swept_area }
 import ./rim { Rim, max_index }
-import ./room { shifts_back }
+import ./room { Clearance, clearances, draw_apart, max_clearance, shifts_back }
 import ./score { rate }
-import ./seam { Clearance, Pair, Seam, max_clearance }
+import ./seam { Pair, Seam }
 import ./settings { Settings }
 import ./signature { Signature, find_seeds }
-
-// The closest fit of two worn edges has as much overlap as gap. So the pieces are drawn apart by
-// each of these shares of max_gap in turn, until the overlap is allowed.
-pub const clearances: List<Clearance> = [0.0, 0.03, 0.06, 0.12, 0.2, 0.3, max_clearance]
 
 pub type Matcher {
   pub readonly fragments: Fragments,
@@ -230,12 +226,12 @@ fn Matcher.propose(self, fixed: Int, moved: Int, closest: Seam) -> Join? {
   // A score is negative beyond this limit, but the rule mustn't depend on how scores are tuned.
   if not rating.color_difference <= @settings.max_color_difference { return none }
 
-  furthest = pair.draw_apart(closest, max_clearance).placement.shift - closest.placement.shift
+  furthest = draw_apart(pair, closest, max_clearance).placement.shift - closest.placement.shift
   most_relief = swept_area(@fragments.outline(fixed), furthest)
   var least_clearance = 0.0
   for clearance in clearances {
     if clearance < least_clearance { continue }
-    seam = pair.draw_apart(closest, clearance)
+    seam = draw_apart(pair, closest, clearance)
     placement = pair.placement(seam)
     overlap = overlap_of(@fragments, fixed, moved, placement)
     if overlap <= @settings.overlap_allowance {

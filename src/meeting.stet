@@ -3,15 +3,17 @@
 // The first group stays as it's laid out. The second makes a motion, and everything here is
 // measured in the first one's layout.
 
+import ./balance { Balance }
 import ./geometry { Placement, Point, unmoved }
 import ./join { Join }
 import ./layout { Layout }
 import ./matcher { Matcher, is_as_thick, could_meet }
 import ./rim { max_index }
-import ./room { shifts_back }
+import ./room { Clearance, shifts_back }
 import ./score { Tally }
-import ./seam { Balance, Clearance, Pair, Seam, min_contacts }
+import ./seam { Pair, Seam, min_contacts }
 import ./settings { Settings }
+import ./survey { seams_at }
 
 // A motion that came from one short seam may miss the others by more than max_gap. So the rounds of
 // fitting take contact to be this many times as wide.
@@ -150,7 +152,7 @@ fn Meeting.seams_between(
   laid = Placement { ..unmoved, shift: pair.first.origin }.then(@layout.placements[fixed])
   frame = if is_fixed_first { laid } else { laid.then(motion) }
   counts = @matcher.are_as_thick(fixed, moved)
-  pair.seams_at(pair.rim_placement(link.placement)).map(seam => {
+  seams_at(pair, pair.rim_placement(link.placement)).map(seam => {
     GroupSeam { fixed, moved, pair, seam, frame, is_fixed_first, counts }
   })
 }

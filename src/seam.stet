@@ -1,7 +1,7 @@
 // Grows a seed into a seam: places the second rim against the first, follows their contact as far
 // as it goes, and fits the placement to that contact again.
 
-import vectors { Vec3, vec3 }
+import ./balance { Balance }
 import ./geometry { Placement, Point }
 import ./rim { Rim, max_index, max_rim_size }
 import ./score { rate }
@@ -19,19 +19,9 @@ pub const min_contacts = 3
 // Edges are in contact only if they face each other to within about 45 degrees. This is its cosine.
 const min_facing = 0.7
 
-// How strongly a fit resists moving. Nothing else stops a straight seam from sliding along itself.
-const damping = 0.005
-
 // The furthest that following a seam can move an index. It takes at most a lap of the second rim,
 // and its start and each step slide at most a lap of the first.
 const max_drift = (max_rim_size + 1) * max_rim_size
-
-// Looking for seams passes over this many samples at once, where they're far from the other rim.
-const block_size = 18
-
-// How far two pieces are drawn apart from their closest fit, as a share of max_gap.
-pub type Clearance = F64 where 0.0 <= it <= max_clearance
-pub const max_clearance = 0.5
 
 // Two samples that face each other. The gap is negative where one piece is inside the other.
 pub data Contact { first: Int, second: Int, gap: F64 }
@@ -44,7 +34,7 @@ pub data Seam {
 }
 
 // How far a contact's indexes are from 0.
-spec fn Contact.reach(self) -> Int { max(@first.abs(), @second.abs()) }
+pub spec fn Contact.reach(self) -> Int { max(@first.abs(), @second.abs()) }
 
 // Counts the samples between two contacts on the rim that has fewer, which is the one with no chip.
 fn Contact.samples_between(self, other: Contact) -> Int {
@@ -60,7 +50,7 @@ pub spec fn Seam.is_within(self, limit: Int) -> Bool {
 }
 
 // A sample of the second rim, where a placement puts it.
-data Probe { second: Int, position: Point, normal: Point }
+pub data Probe { second: Int, position: Point, normal: Point }
 
 // Two rims that are being tried against each other.
 pub data Pair { first: read Rim, second: read Rim, settings: Settings }
@@ -95,117 +85,13 @@ fn Pair.starting_point(self, seed: Seed) -> (Placement, Contact) {
   (placement, Contact { first: seed.first + along, second: seed.second - along, gap: 0.0 })
 }
 
-// Returns every seam that two rims have at a placement, however short. No sample is in two of them.
-pub fn Pair.seams_at(self, placement: Placement) -> List<Seam> {
-  claim every seam in result {
-    seam.contacts.size >= min_contacts and seam.is_within(max_index)
-  }
-
-  var seams = List<Seam>()
-  var first_is_used = List.filled(@first.size(), false)
-  var second_is_used = List.filled(@second.size(), false)
-  cos_sin = placement.cos_sin()
-  for second in @samples_to_try(placement) {
-    if second_is_used[second] { continue }
-    start = @contact_anywhere(@probe(second, cos_sin, placement.shift)) else continue
-    if first_is_used[start.first] { continue }
-
-    // The start may be a chance touch, which following from the middle leaves out.
-    rough = @follow(placement, start)
-    if rough.contacts.is_empty() { continue }
-    contacts = @follow(placement, rough.middle()).contacts.filter(contact => {
-      not first_is_used[contact.first.floor_mod(@first.size())]
-        and not second_is_used[contact.second.floor_mod(@second.size())]
-    })
-
-    if contacts.size < min_contacts { continue }
-    for contact in contacts {
-      first_is_used[contact.first.floor_mod(@first.size())] = true
-      second_is_used[contact.second.floor_mod(@second.size())] = true
-    }
-
-    seams.push(Seam { placement, contacts })
-  }
-
-  seams
-}
-
-// Returns enough of the second rim's samples that any seam has one of them.
-fn Pair.samples_to_try(self, placement: Placement) -> List<Int> {
-  claim every second in result { 0 <= second < @second.size() }
-
-  cos_sin = placement.cos_sin()
-  reach = @settings.max_gap + F64(block_size / 2 + 1) * @settings.sample_spacing
-  var samples = List<Int>()
-  for start in 0..@second.size() by block_size {
-    middle = @probe(start + block_size / 2, cos_sin, placement.shift).position
-    if @sample_within(reach, middle, 0) is none { continue }
-    for second in start..min(start + block_size, @second.size()) by min_contacts {
-      samples.push(second)
-    }
-  }
-
-  samples
-}
-
-// Marks each sample of the second rim that's in contact with the first at a placement.
-pub fn Pair.mark_contacts(self, placement: Placement, edit marks: [Bool]) {
-  cos_sin = placement.cos_sin()
-  for second, edit mark in marks {
-    mark = mark or @contact_anywhere(@probe(second, cos_sin, placement.shift)) is not none
-  }
-}
-
-inline fn Pair.probe(self, second: Int, cos_sin: Point, shift: Point) -> Probe {
+pub inline fn Pair.probe(self, second: Int, cos_sin: Point, shift: Point) -> Probe {
   sample = @second.at(second)
   Probe {
     second,
     position: sample.position.rotate(cos_sin) + shift,
     normal: sample.normal.rotate(cos_sin),
   }
-}
-
-fn Pair.contact_anywhere(self, probe: Probe) -> Contact? {
-  claim if result is some(contact) {
-    0 <= contact.first < @first.size() and contact.second == probe.second
-  }
-
-  reach = @settings.max_gap + 2.0 * @settings.sample_spacing
-  var from = 0
-  while @sample_within(reach, probe.position, from) is some(first) {
-    decreases @first.size() - from
-
-    if @contact_at(first, probe) is some(contact) { return contact }
-    from = first + 1
-  }
-
-  none
-}
-
-// Returns the first rim's next sample that's within reach of a spot.
-fn Pair.sample_within(self, reach: F64, spot: Point, from: Size) -> Int? {
-  claim if result is some(first) { from <= first < @first.size() }
-
-  per_millimeter = 1.0 / @settings.sample_spacing
-  var first: Int = from
-  while first < @first.size() {
-    decreases @first.size() - first
-
-    excess = (@first.samples[first].position - spot).length() - reach
-    if excess <= 0.0 { return first }
-
-    // The samples in between can't be near enough.
-    first += 1 + (excess * per_millimeter).to_int_clamped(0, @first.size())
-  }
-
-  none
-}
-
-// Draws the second rim straight back from a seam.
-pub fn Pair.draw_apart(self, seam: Seam, clearance: Clearance) -> Seam {
-  var outward = Point.zero()
-  for contact in seam.contacts { outward += @first.at(contact.first).normal }
-  @shifted(seam, outward.normalize_or_zero() * (clearance * @settings.max_gap))
 }
 
 // Returns the same contacts, with the gaps that they have once the second rim has taken a step.
@@ -246,7 +132,7 @@ pub fn Seam.mean_gap(self) -> F64 {
   @contacts.sum(contact => contact.gap.abs() / F64(@contacts.size))
 }
 
-fn Seam.middle(self) -> Contact {
+pub fn Seam.middle(self) -> Contact {
   proved require @contacts.size > 0
 
   @contacts[@contacts.size / 2]
@@ -270,7 +156,7 @@ fn Pair.align(self, first: SeedIndex, second: SeedIndex, length: Size) -> Placem
 }
 
 // Follows the contact both ways from a place where the rims are thought to meet.
-fn Pair.follow(self, placement: Placement, near: Contact) -> Seam {
+pub fn Pair.follow(self, placement: Placement, near: Contact) -> Seam {
   proved require near.reach() < max_index - max_rim_size
 
   claim result.is_within(near.reach() + max_drift)
@@ -392,7 +278,7 @@ fn Pair.is_past_any_chip(self, rim: Rim, lip: Int, index: Int) -> Bool {
 }
 
 // Returns none if this sample of the first rim isn't in contact with the probe.
-fn Pair.contact_at(self, first: Int, probe: Probe) -> Contact? {
+pub fn Pair.contact_at(self, first: Int, probe: Probe) -> Contact? {
   sample = @first.at(first)
   offset = probe.position - sample.position
 
@@ -436,33 +322,4 @@ fn Pair.tighten(self, seam: Seam) -> Placement {
   }
 
   seam.placement.then(balance.step(1.0))
-}
-
-// The equations for the step that best closes some gaps. The unknowns are a shift in x, a shift in
-// y and a small rotation about the pivot.
-pub data Balance {
-  pivot: Point,
-  rows: [Vec3<F64>; 3] = [Vec3<F64>.zero(); 3],
-  pull: Vec3<F64> = Vec3<F64>.zero(),
-}
-
-pub inline fn Balance.add(edit self, position: Point, normal: Point, gap: F64, weight: F64) {
-  arm = position - @pivot
-  slope = vec3(normal.x, normal.y, arm.cross(normal))
-  @rows[0] += (slope * slope.x + vec3(damping, 0.0, 0.0)) * weight
-  @rows[1] += (slope * slope.y + vec3(0.0, damping, 0.0)) * weight
-  @rows[2] += (slope * slope.z + vec3(0.0, 0.0, damping * arm.length_squared())) * weight
-  @pull -= slope * (gap * weight)
-}
-
-// Returns this share of the step.
-pub fn Balance.step(self, share: F64) -> Placement {
-  step = solve(@rows, @pull) * share
-  Placement.taking(@pivot, @pivot + step.xy(), step.z)
-}
-
-// Solves three linear equations by Cramer's rule.
-fn solve(rows: [Vec3<F64>; 3], right: Vec3<F64>) -> Vec3<F64> {
-  [a, b, c] = rows
-  (b.cross(c) * right.x + c.cross(a) * right.y + a.cross(b) * right.z) / a.dot(b.cross(c))
 }

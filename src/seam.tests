@@ -1,4 +1,5 @@
 import ./geometry { point }
+import ./room { draw_apart }
 import ./rubble { Rubble, polygon, ring }
 import ./shapes { rectangle }
 import ./signature { Signature, find_seeds }
@@ -44,7 +45,7 @@ test "drawing a seam apart widens each gap by as far as its edge moved outward" 
   on_tray = upper.worn().moved(somewhere_on_a_tray(1))
   (first, second) = (lower.rim(), on_tray.rim())
   close = best_seam(lower, on_tray) else panic("no seam")
-  apart = Pair { first, second, settings: Settings {} }.draw_apart(close, 0.3)
+  apart = draw_apart(Pair { first, second, settings: Settings {} }, close, 0.3)
   expect apart.contacts.size == close.contacts.size
   for at, contact in close.contacts {
     spots = [second.at(contact.second).position]
@@ -206,21 +207,4 @@ test "a spur doesn't lap a crumb, or step back along a rim" {
     Rubble { ..scattered, shape: :jagged, seed: 12, spur_tracings: 2 },
     Rubble { ..scattered, shape: :comb, seed: 8, spur_tracings: 4, repeats_a_point: true },
   )
-}
-
-test "every seam at a placement is found, once" {
-  (lower, whole) = broken_slab(each(0..5))
-  (max_chip_length, count) = each((15.0, 1), (3.0, 2))
-  tray = somewhere_on_a_tray(1)
-  upper = whole.chipped(37, 43).starting_at(each(0, 20, 60)).moved(tray)
-  (first, second) = (lower.rim(), upper.rim())
-  pair = Pair { first, second, settings: Settings { max_chip_length } }
-  seams = pair.seams_at(pair.rim_placement(tray.inverse()))
-  expect seams.size == count
-
-  contacts = seams.flat_map(seam => seam.contacts)
-  expect Set.of(contacts.map(contact => contact.second.floor_mod(second.size()))).size
-    == contacts.size
-  expect 70 <= contacts.size <= 100
-  expect pair.seams_at(pair.rim_placement(tray)).is_empty()
 }

@@ -14,6 +14,7 @@ import ./seam { Pair }
 import ./seed { Seed }
 import ./settings { Settings }
 import ./signature { Signature, find_seeds }
+import ./survey { mark_contacts }
 
 // An edge is filled if another faces it within this many times max_gap, which allows for misfit.
 const filled_widening = 2.0
@@ -75,7 +76,7 @@ fn free_arcs(member: Int, members: [Int], matcher: Matcher, layout: Layout) -> L
     if layout.discs[other].is_clear_of(layout.discs[member], settings.max_gap) { continue }
     pair = Pair { first: matcher.rims[other], second: rim, settings }
     placement = layout.link(other, member, unmoved).placement
-    pair.mark_contacts(pair.rim_placement(placement), edit is_filled)
+    mark_contacts(pair, pair.rim_placement(placement), edit is_filled)
   }
 
   // Starting at a filled sample keeps an arc that spans the rim's start in one piece.
