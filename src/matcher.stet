@@ -3,9 +3,9 @@
 
 import parallel
 import ./fragments { Fragments }
-import ./geometry { Placement }
 import ./join { Join, Stretch, has_no_repeats, is_in_fragment_order, without_repeats }
-import ./overlap { shared_area, swept_area }
+import ./link { Link }
+import ./overlap { swept_area }
 import ./rim { Rim, max_index }
 import ./room { Clearance, clearances, draw_apart, max_clearance, shifts_back }
 import ./score { rate }
@@ -26,8 +26,7 @@ pub type Matcher {
 // The rules that each proposed join keeps.
 pub spec fn is_allowed(join: Join, fragments: Fragments, settings: Settings) -> Bool {
   could_meet(join, fragments, settings)
-    and join.overlap
-      == overlap_of(fragments, join.fixed.fragment, join.moved.fragment, join.placement)
+    and join.overlap == Link.of(join).overlap(fragments)
     and keeps_limits(join, settings)
 }
 
@@ -51,12 +50,6 @@ pub spec fn is_as_thick(fragments: Fragments, fixed: Int, moved: Int, settings: 
   fragments.thicknesses.get(fixed) is some(one)
     and fragments.thicknesses.get(moved) is some(other)
     and (one - other).abs() <= settings.max_thickness_difference
-}
-
-fn overlap_of(fragments: Fragments, fixed: Int, moved: Int, placement: Placement) -> F64 {
-  proved require fragments.is_packed() and 0 <= fixed < moved < fragments.count()
-
-  shared_area(fragments.outline(fixed), placement.apply(fragments.outline(moved)))
 }
 
 pub fn Matcher.new(fragments: Fragments, settings: Settings) -> Matcher {
@@ -233,7 +226,7 @@ fn Matcher.propose(self, fixed: Int, moved: Int, closest: Seam) -> Join? {
     if clearance < least_clearance { continue }
     seam = draw_apart(pair, closest, clearance)
     placement = pair.placement(seam)
-    overlap = overlap_of(@fragments, fixed, moved, placement)
+    overlap = Link { fixed, moved, placement }.overlap(@fragments)
     if overlap <= @settings.overlap_allowance {
       tightest = Join {
         fixed: @stretch(fixed, seam.contacts.map(contact => contact.first)),
@@ -271,7 +264,7 @@ fn Matcher.stand_back(self, join: Join, closest: Seam, clearance: Clearance) -> 
   for shift in shifts_back(normals, @settings.seam_width, clearance * @settings.max_gap) {
     seam = pair.shifted(closest, shift)
     placement = pair.placement(seam)
-    overlap = overlap_of(@fragments, fixed, moved, placement)
+    overlap = Link { fixed, moved, placement }.overlap(@fragments)
     wider = Join { ..join, placement, mean_gap: seam.mean_gap(), overlap }
     if wider.is_finite() and overlap <= @settings.overlap_allowance { return wider }
   }

@@ -1,5 +1,5 @@
 import random
-import ./geometry { point }
+import ./geometry { Placement, point }
 import ./paint { Color, color_difference }
 import ./shapes { distance_to }
 import ./slabs { Shard, blue, broken_slab, ochre, pack, slab_width, somewhere_on_a_tray }
