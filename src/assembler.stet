@@ -4,14 +4,15 @@
 import parallel
 import ./decisions { Decisions }
 import ./fragments { Fragments }
-import ./geometry { Placement }
+import ./geometry { Placement, Point, unmoved }
 import ./join { Join, has_no_repeats, has_ties_in_order, is_ranked, rank, without_repeats }
 import ./labels { are_those_labeled, items_labeled }
 import ./layout { Layout }
 import ./link { Link }
-import ./matcher { Matcher, could_meet, keeps_limits }
+import ./matcher { Matcher, could_meet }
 import ./meeting { Fit, Meeting }
-import ./room { Clearance, clearances }
+import ./proposal { Candidate, Pose, keeps_limits, propose }
+import ./room { Clearance }
 import ./score { rate }
 import ./seam { Pair }
 import ./settings { Settings }
@@ -47,7 +48,7 @@ pub spec fn is_allowed_in(
 }
 
 spec fn is_sound(layout: Layout, join: Join, settings: Settings) -> Bool {
-  could_meet(join, layout.fragments, settings)
+  could_meet(join.fixed, join.moved, layout.fragments, settings)
     and keeps_limits(join, settings)
     and layout.is_bridged_by(Link.of(join))
     and overlaps_at_most(layout, Link.of(join), join.overlap)
@@ -260,7 +261,7 @@ fn Assembler.proposals(self, first: Int, second: Int) -> List<Join> {
     second: other.members,
   }
 
-  parallel.map(motions, motion => @propose(meeting, motion)).filter_map(join => join)
+  parallel.map(motions, motion => @join_near(meeting, motion)).filter_map(join => join)
 }
 
 // Returns the motions that bring the second shore into promising contact with the first.
@@ -281,8 +282,8 @@ fn Assembler.motions(self, first: Shore, second: Shore) -> List<Placement> {
     .filter_map(motion => motion)
 }
 
-// Returns the tightest join near a motion that's allowed, if there is one, stood back by the width.
-fn Assembler.propose(self, meeting: Meeting, motion: Placement) -> Join? {
+// Returns the join that's proposed for the closest fit near a motion, if there is one.
+fn Assembler.join_near(self, meeting: Meeting, motion: Placement) -> Join? {
   proved require meeting.is_valid() and identical(meeting.matcher, @matcher)
   proved require every one in meeting.first {
     every other in meeting.second { @layout.groups[one] != @layout.groups[other] }
@@ -293,58 +294,55 @@ fn Assembler.propose(self, meeting: Meeting, motion: Placement) -> Join? {
       and meeting.has_pair(join.fixed.fragment, join.moved.fragment)
   }
 
-  settings = @matcher.settings
   fit = try meeting.fit(motion)
-  for clearance in clearances {
-    join = try meeting.row(fit, clearance)
-    is_good = join.score >= settings.min_score
-      and join.contact_length >= settings.min_contact_length
-      and join.color_difference <= settings.max_color_difference
-    if not is_good { return none }
-
-    // A confirmed row may put a fragment so far away that rounding leaves nothing to fit.
-    if not join.is_finite() { return none }
-    if @allowed_overlap(Link.of(join)) is some(overlap) {
-      return @stand_back(Join { ..join, overlap }, meeting, fit, clearance)
-    }
-  }
-
-  none
+  figures = try meeting.figures(fit)
+  (fixed, moved) = (figures.fixed.fragment, figures.moved.fragment)
+  candidate = GroupCandidate { assembler: self, meeting, fit, fixed, moved }
+  propose(figures, candidate, @matcher.settings)
 }
 
-// Stands a join back from its closest fit by as much of the seam width as is allowed.
-fn Assembler.stand_back(
-  self,
-  join: Join,
+// Two groups may have several seams, and are drawn apart along all of them at once, which may take
+// a turn. Their row names these two fragments.
+type GroupCandidate {
+  assembler: read Assembler,
   meeting: Meeting,
-  fit: Fit,
-  clearance: Clearance,
-) -> Join {
-  proved require meeting.is_valid() and meeting.has_fit(fit)
-  proved require identical(meeting.matcher, @matcher)
-  proved require is_sound(@layout, join, @matcher.settings)
+  fit: read Fit,
+  fixed: Int,
+  moved: Int,
+}
+  claim @meeting.layout.has(@fixed) and @meeting.layout.has(@moved)
+  claim @assembler.layout.is_bridged_by(Link { fixed: @fixed, moved: @moved, placement: unmoved })
 
-  claim is_sound(@layout, result, @matcher.settings) and result.is_moved_from(join)
-  claim if @matcher.settings.seam_width == 0.0 { identical(result, join) }
-
-  for step in meeting.steps_back(fit, clearance) {
-    row = meeting.row_after(fit, step) else continue
-    wider = Join { ..join, placement: row.placement, mean_gap: row.mean_gap }
-    if wider.is_finite() and @allowed_overlap(Link.of(wider)) is some(overlap) {
-      return Join { ..wider, overlap }
-    }
+GroupCandidate is Candidate {
+  fn drawn_apart(self, clearance: Clearance) -> Pose {
+    @meeting.pose(@fit, @fixed, @moved, @retreat(clearance))
   }
 
-  join
+  fn distance_drawn(self, clearance: Clearance) -> F64 { @fit.distance_moved(@retreat(clearance)) }
+
+  // Each clearance takes a step in its own direction, so one overlap says little about the next.
+  fn most_relief(self) -> F64? { none }
+
+  fn normals(self) -> List<Point> { @fit.normals() }
+
+  fn shifted(self, shift: Point) -> Pose {
+    @meeting.pose(@fit, @fixed, @moved, Placement { ..unmoved, shift })
+  }
+
+  fn overlap(self, placement: Placement) -> F64 {
+    @assembler.largest_overlap(Link { fixed: @fixed, moved: @moved, placement })
+  }
 }
 
-// Returns the largest overlap that a link makes between its groups, or none if that's too much.
-fn Assembler.allowed_overlap(self, link: Link) -> F64? {
+fn GroupCandidate.retreat(self, clearance: Clearance) -> Placement {
+  @fit.retreat(clearance * @assembler.matcher.settings.max_gap)
+}
+
+// Returns the largest overlap that a link makes between its groups, or the first that's too much.
+fn Assembler.largest_overlap(self, link: Link) -> F64 {
   proved require @layout.is_bridged_by(link) and 0.0 <= @matcher.settings.overlap_allowance
 
-  claim if result is some(area) {
-    overlaps_at_most(@layout, link, area) and area <= @matcher.settings.overlap_allowance
-  }
+  claim if result <= @matcher.settings.overlap_allowance { overlaps_at_most(@layout, link, result) }
 
   motion = @layout.motion(link)
   (first, second) = (@layout.groups[link.fixed], @layout.groups[link.moved])
@@ -353,7 +351,7 @@ fn Assembler.allowed_overlap(self, link: Link) -> F64? {
     invariant largest <= @matcher.settings.overlap_allowance
 
     overlap = @overlap_with_group(link, motion, other)
-    if not overlap <= @matcher.settings.overlap_allowance { return none }
+    if not overlap <= @matcher.settings.overlap_allowance { return overlap }
     if overlap > largest { largest = overlap }
   }
 

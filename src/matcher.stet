@@ -3,13 +3,15 @@
 
 import parallel
 import ./fragments { Fragments }
+import ./geometry { Placement, Point }
 import ./join { Join, Stretch, has_no_repeats, is_in_fragment_order, without_repeats }
 import ./link { Link }
 import ./overlap { swept_area }
+import ./proposal { Candidate, Figures, Pose, keeps_limits, propose }
 import ./rim { Rim, max_index }
-import ./room { Clearance, clearances, draw_apart, max_clearance, shifts_back }
-import ./score { rate }
-import ./seam { Pair, Seam }
+import ./room { Clearance, draw_apart, max_clearance }
+import ./score { Tally }
+import ./seam { Pair, Seam, min_contacts }
 import ./settings { Settings }
 import ./signature { Signature, find_seeds }
 
@@ -25,25 +27,23 @@ pub type Matcher {
 
 // The rules that each proposed join keeps.
 pub spec fn is_allowed(join: Join, fragments: Fragments, settings: Settings) -> Bool {
-  could_meet(join, fragments, settings)
+  could_meet(join.fixed, join.moved, fragments, settings)
     and join.overlap == Link.of(join).overlap(fragments)
     and keeps_limits(join, settings)
 }
 
-// The row names edges that two different fragments have, and those are alike in thickness.
-pub spec fn could_meet(join: Join, fragments: Fragments, settings: Settings) -> Bool {
+// The stretches name edges that two different fragments have, and those are alike in thickness.
+pub spec fn could_meet(
+  fixed: Stretch,
+  moved: Stretch,
+  fragments: Fragments,
+  settings: Settings,
+) -> Bool {
   fragments.is_packed()
-    and 0 <= join.fixed.fragment < join.moved.fragment < fragments.count()
-    and join.fixed.is_within(fragments.edge_count(join.fixed.fragment))
-    and join.moved.is_within(fragments.edge_count(join.moved.fragment))
-    and is_as_thick(fragments, join.fixed.fragment, join.moved.fragment, settings)
-}
-
-pub spec fn keeps_limits(join: Join, settings: Settings) -> Bool {
-  join.overlap <= settings.overlap_allowance
-    and join.score >= settings.min_score
-    and join.contact_length >= settings.min_contact_length
-    and join.color_difference <= settings.max_color_difference
+    and 0 <= fixed.fragment < moved.fragment < fragments.count()
+    and fixed.is_within(fragments.edge_count(fixed.fragment))
+    and moved.is_within(fragments.edge_count(moved.fragment))
+    and is_as_thick(fragments, fixed.fragment, moved.fragment, settings)
 }
 
 pub spec fn is_as_thick(fragments: Fragments, fixed: Int, moved: Int, settings: Settings) -> Bool {
@@ -134,7 +134,7 @@ fn Matcher.joins_between(self, fixed: Int, moved: Int) -> List<Join> {
   claim if is_as_thick(@fragments, fixed, moved, @settings) {
     every seed in find_seeds(@signatures[fixed], @signatures[moved]) {
       if @pair(fixed, moved).fit(seed) is some(seam)
-          and @propose(fixed, moved, seam) is some(join) {
+          and @join_along(fixed, moved, seam) is some(join) {
         any row in result { row.repeats(join) and row.score >= join.score }
       }
     }
@@ -156,7 +156,7 @@ pub fn Matcher.proposals(self, fixed: Int, moved: Int) -> List<Join> {
   claim if is_as_thick(@fragments, fixed, moved, @settings) {
     every seed in find_seeds(@signatures[fixed], @signatures[moved]) {
       if @pair(fixed, moved).fit(seed) is some(seam)
-          and @propose(fixed, moved, seam) is some(join) {
+          and @join_along(fixed, moved, seam) is some(join) {
         any row in result { identical(row, join) }
       }
     }
@@ -169,13 +169,13 @@ pub fn Matcher.proposals(self, fixed: Int, moved: Int) -> List<Join> {
   for at, seed in seeds {
     invariant every done in seeds[..at] {
       if @pair(fixed, moved).fit(done) is some(seam)
-          and @propose(fixed, moved, seam) is some(join) {
+          and @join_along(fixed, moved, seam) is some(join) {
         any row in joins { identical(row, join) }
       }
     }
 
     seam = @pair(fixed, moved).fit(seed) else continue
-    if @propose(fixed, moved, seam) is some(join) { joins.push(join) }
+    if @join_along(fixed, moved, seam) is some(join) { joins.push(join) }
   }
 
   joins
@@ -198,8 +198,8 @@ fn Matcher.pair(self, fixed: Int, moved: Int) -> Pair {
   Pair { first: @rims[fixed], second: @rims[moved], settings: @settings }
 }
 
-// Returns the tightest join along a seam that's allowed, if there is one, stood back by the width.
-fn Matcher.propose(self, fixed: Int, moved: Int, closest: Seam) -> Join? {
+// Returns the join that's proposed for a seam, if there is one.
+fn Matcher.join_along(self, fixed: Int, moved: Int, closest: Seam) -> Join? {
   proved require fixed < moved and @has_samples(fixed) and @has_samples(moved)
   proved require is_as_thick(@fragments, fixed, moved, @settings)
   proved require @pair(fixed, moved).is_long_enough(closest) and closest.is_within(max_index)
@@ -211,68 +211,30 @@ fn Matcher.propose(self, fixed: Int, moved: Int, closest: Seam) -> Join? {
   }
 
   pair = @pair(fixed, moved)
-
-  // It's the closest fit that's rated, or a strict allowance would mark down every true join.
-  rating = rate(pair, closest)
-  if not rating.score >= @settings.min_score { return none }
-
-  // A score is negative beyond this limit, but the rule mustn't depend on how scores are tuned.
-  if not rating.color_difference <= @settings.max_color_difference { return none }
-
-  furthest = draw_apart(pair, closest, max_clearance).placement.shift - closest.placement.shift
-  most_relief = swept_area(@fragments.outline(fixed), furthest)
-  var least_clearance = 0.0
-  for clearance in clearances {
-    if clearance < least_clearance { continue }
-    seam = draw_apart(pair, closest, clearance)
-    placement = pair.placement(seam)
-    overlap = Link { fixed, moved, placement }.overlap(@fragments)
-    if overlap <= @settings.overlap_allowance {
-      tightest = Join {
-        fixed: @stretch(fixed, seam.contacts.map(contact => contact.first)),
-        moved: @stretch(moved, seam.contacts.map(contact => contact.second)),
-        placement,
-        score: rating.score,
-        contact_length: pair.contact_length(seam),
-        mean_gap: seam.mean_gap(),
-        color_difference: rating.color_difference,
-        overlap,
-      }
-
-      return @stand_back(tightest, closest, clearance)
-    }
-
-    // Drawing apart by less than this couldn't mend the overlap, so it needn't be measured.
-    least_clearance =
-      clearance + max_clearance * (overlap - @settings.overlap_allowance) / most_relief
-  }
-
-  none
+  figures = @figures(fixed, moved, closest, Tally.of(pair, closest))
+  propose(figures, LooseCandidate { fragments: @fragments, fixed, moved, pair, closest }, @settings)
 }
 
-// Stands a join back from its closest fit by as much of the seam width as is allowed.
-fn Matcher.stand_back(self, join: Join, closest: Seam, clearance: Clearance) -> Join {
-  proved require @has_samples(join.fixed.fragment) and @has_samples(join.moved.fragment)
-  proved require is_allowed(join, @fragments, @settings)
+// Returns the figures of a row that names this seam. The tally may cover other seams too.
+pub fn Matcher.figures(self, fixed: Int, moved: Int, seam: Seam, tally: Tally) -> Figures {
+  proved require fixed < moved and @has_samples(fixed) and @has_samples(moved)
+  proved require is_as_thick(@fragments, fixed, moved, @settings)
+  proved require seam.contacts.size >= min_contacts and seam.is_within(max_index)
 
-  claim is_allowed(result, @fragments, @settings) and result.is_moved_from(join)
-  claim if @settings.seam_width == 0.0 { identical(result, join) }
+  claim result.fixed.fragment == fixed and result.moved.fragment == moved
+  claim could_meet(result.fixed, result.moved, @fragments, @settings)
 
-  (fixed, moved) = (join.fixed.fragment, join.moved.fragment)
-  pair = @pair(fixed, moved)
-  normals = closest.contacts.map(contact => pair.first.at(contact.first).normal)
-  for shift in shifts_back(normals, @settings.seam_width, clearance * @settings.max_gap) {
-    seam = pair.shifted(closest, shift)
-    placement = pair.placement(seam)
-    overlap = Link { fixed, moved, placement }.overlap(@fragments)
-    wider = Join { ..join, placement, mean_gap: seam.mean_gap(), overlap }
-    if wider.is_finite() and overlap <= @settings.overlap_allowance { return wider }
+  rating = tally.rating(@settings)
+  Figures {
+    fixed: @stretch(fixed, seam.contacts.map(contact => contact.first)),
+    moved: @stretch(moved, seam.contacts.map(contact => contact.second)),
+    score: rating.score,
+    contact_length: tally.contact_length(@settings),
+    color_difference: rating.color_difference,
   }
-
-  join
 }
 
-pub fn Matcher.stretch(self, fragment: Int, samples: [Int]) -> Stretch {
+fn Matcher.stretch(self, fragment: Int, samples: [Int]) -> Stretch {
   proved require @has_samples(fragment) and samples.size >= 3
   proved require every index in samples { -max_index <= index <= max_index }
 
@@ -280,4 +242,36 @@ pub fn Matcher.stretch(self, fragment: Int, samples: [Int]) -> Stretch {
   // would count as a repeat of this one.
   (first_edge, last_edge) = @rims[fragment].edges_under(samples[1..samples.size - 1])
   Stretch { fragment, first_edge, last_edge }
+}
+
+// Two loose fragments have one seam, so the moved one is drawn straight back from it, without a
+// turn.
+type LooseCandidate { fragments: Fragments, fixed: Int, moved: Int, pair: Pair, closest: read Seam }
+  claim @fragments.is_packed() and 0 <= @fixed < @moved < @fragments.count()
+
+LooseCandidate is Candidate {
+  fn drawn_apart(self, clearance: Clearance) -> Pose {
+    @pose_of(draw_apart(@pair, @closest, clearance))
+  }
+
+  fn distance_drawn(self, clearance: Clearance) -> F64 { clearance * @pair.settings.max_gap }
+
+  fn most_relief(self) -> F64? {
+    furthest = draw_apart(@pair, @closest, max_clearance)
+    swept_area(@fragments.outline(@fixed), furthest.placement.shift - @closest.placement.shift)
+  }
+
+  fn normals(self) -> List<Point> {
+    @closest.contacts.map(contact => @pair.first.at(contact.first).normal)
+  }
+
+  fn shifted(self, shift: Point) -> Pose { @pose_of(@pair.shifted(@closest, shift)) }
+
+  fn overlap(self, placement: Placement) -> F64 {
+    Link { fixed: @fixed, moved: @moved, placement }.overlap(@fragments)
+  }
+}
+
+fn LooseCandidate.pose_of(self, seam: Seam) -> Pose {
+  Pose { placement: @pair.placement(seam), mean_gap: seam.mean_gap() }
 }

@@ -158,7 +158,8 @@ test "a join that just meets a limit is kept, and one that just misses it isn't"
   usual = Matcher(packed.fragments(), whole_break)
   seed = find_seeds(usual.signatures[0], usual.signatures[1])[0]
   matcher = Matcher(packed.fragments(), settings)
-  is_kept = matcher.pair(0, 1).fit(seed) is some(seam) and matcher.propose(0, 1, seam) is not none
+  is_kept =
+    matcher.pair(0, 1).fit(seed) is some(seam) and matcher.join_along(0, 1, seam) is not none
   expect is_kept == (excess == 0.0)
 }
 

@@ -5,11 +5,10 @@
 
 import ./balance { Balance }
 import ./geometry { Placement, Point, unmoved }
-import ./join { Join }
 import ./layout { Layout }
 import ./matcher { Matcher, is_as_thick, could_meet }
+import ./proposal { Figures, Pose }
 import ./rim { max_index }
-import ./room { Clearance, shifts_back }
 import ./score { Tally }
 import ./seam { Pair, Seam, min_contacts }
 import ./settings { Settings }
@@ -196,7 +195,7 @@ pub fn Fit.tally(self) -> Tally {
 
 // Returns the step that draws the second group back from a fit. A piece in a notch or a hole can't
 // go straight back, so it's the step that comes closest to opening every contact by this much.
-fn Fit.retreat(self, distance: F64) -> Placement {
+pub fn Fit.retreat(self, distance: F64) -> Placement {
   if distance == 0.0 { return unmoved }
   touches = @touches()
   var balance = Balance { pivot: middle_of(touches) }
@@ -210,61 +209,41 @@ fn Fit.retreat(self, distance: F64) -> Placement {
   balance.step(min(1.0, distance / furthest))
 }
 
-// Returns the steps that stand the second group back from all of a fit's seams, longest first. Each
-// goes further than drawing apart by this clearance has taken any contact.
-pub fn Meeting.steps_back(self, fit: Fit, clearance: Clearance) -> List<Placement> {
-  settings = @matcher.settings
-  touches = fit.touches()
-  retreat = fit.retreat(clearance * settings.max_gap)
-  drawn = retreat.distance_to(unmoved, touches.map(touch => touch.position))
-  shifts = shifts_back(touches.map(touch => touch.normal), settings.seam_width, drawn)
-  shifts.map(shift => Placement { ..unmoved, shift })
+// Returns the furthest that a step of the second group moves any contact.
+pub fn Fit.distance_moved(self, step: Placement) -> F64 {
+  step.distance_to(unmoved, @touches().map(touch => touch.position))
 }
 
-// Returns a fit's row, with the groups drawn apart. Its overlap is still to be measured.
-pub fn Meeting.row(self, fit: Fit, clearance: Clearance) -> Join? {
+pub fn Fit.normals(self) -> List<Point> { @touches().map(touch => touch.normal) }
+
+// Returns a fit's figures, which name its longest seam, or none if no seam counts.
+pub fn Meeting.figures(self, fit: Fit) -> Figures? {
   proved require @is_valid() and @has_fit(fit)
 
-  claim if result is some(join) {
-    @has_pair(join.fixed.fragment, join.moved.fragment)
-      and could_meet(join, @matcher.fragments, @matcher.settings)
+  claim if result is some(figures) {
+    @has_pair(figures.fixed.fragment, figures.moved.fragment)
+      and could_meet(figures.fixed, figures.moved, @matcher.fragments, @matcher.settings)
   }
 
-  @row_after(fit, fit.retreat(clearance * @matcher.settings.max_gap))
-}
-
-// Returns a fit's row once the second group has taken a step, which changes its placement and gap.
-pub fn Meeting.row_after(self, fit: Fit, step: Placement) -> Join? {
-  proved require @is_valid() and @has_fit(fit)
-
-  claim if result is some(join) {
-    @has_pair(join.fixed.fragment, join.moved.fragment)
-      and could_meet(join, @matcher.fragments, @matcher.settings)
-  }
-
-  settings = @matcher.settings
   counted = fit.seams.filter(each => each.counts)
   longest = try counted.max_by(each => each.seam.contacts.size)
+  @matcher.figures(longest.fixed, longest.moved, longest.seam, fit.tally())
+}
 
-  (fixed, moved, motion) = (longest.fixed, longest.moved, fit.motion.then(step))
-  link = @layout.link(fixed, moved, if longest.is_fixed_first { motion } else { motion.inverse() })
+// Returns the pose of a row that names these two fragments, once the second group has taken a step
+// from a fit.
+pub fn Meeting.pose(self, fit: Fit, fixed: Int, moved: Int, step: Placement) -> Pose {
+  proved require @layout.has(fixed) and @layout.has(moved)
 
-  tally = fit.tally()
+  motion = fit.motion.then(step)
+  link = @layout.link(fixed, moved, if @first.has(fixed) { motion } else { motion.inverse() })
+
+  touches = fit.seams.filter(each => each.counts).flat_map(each => each.touches())
   var mean_gap = 0.0
-  for touch in counted.flat_map(each => each.touches()) {
+  for touch in touches {
     gap = touch.gap + (step.place(touch.position) - touch.position).dot(touch.normal)
-    mean_gap += gap.abs() / tally.count
+    mean_gap += gap.abs() / F64(touches.size)
   }
 
-  rating = tally.rating(settings)
-  Join {
-    fixed: @matcher.stretch(fixed, longest.seam.contacts.map(contact => contact.first)),
-    moved: @matcher.stretch(moved, longest.seam.contacts.map(contact => contact.second)),
-    placement: link.placement,
-    score: rating.score,
-    contact_length: tally.contact_length(settings),
-    mean_gap,
-    color_difference: rating.color_difference,
-    overlap: F64.nan(),
-  }
+  Pose { placement: link.placement, mean_gap }
 }

@@ -1,8 +1,17 @@
 import ./geometry { point }
+import ./join { Join }
 import ./link { Link }
 import ./paint { Color, color_difference }
 import ./pieces { p_q_r, shift }
+import ./room { Clearance }
 import ./slabs { Shard, broken_slab, ochre, pack, somewhere_on_a_tray }
+
+// Returns a fit's row, with the groups drawn apart. No test here reads its overlap.
+fn row_of(meeting: Meeting, fit: Fit, clearance: Clearance) -> Join {
+  figures = meeting.figures(fit) else panic("no row")
+  step = fit.retreat(clearance * meeting.matcher.settings.max_gap)
+  figures.row(meeting.pose(fit, figures.fixed.fragment, figures.moved.fragment, step), 0.0)
+}
 
 // Fits R to the notch between P and Q, from a start that's a little off.
 fn notch_row(shards: [Shard], clearance: Clearance = 0.0, is_r_first: Bool = false) -> Join {
@@ -18,7 +27,7 @@ fn notch_row(shards: [Shard], clearance: Clearance = 0.0, is_r_first: Bool = fal
   }
 
   fit = meeting.fit(if is_r_first { start.inverse() } else { start }) else panic("no fit")
-  meeting.row(fit, clearance) else panic("no row")
+  row_of(meeting, fit, clearance)
 }
 
 fn miss(row: Join) -> F64 {
@@ -67,7 +76,7 @@ test "one seam alone gets the figures that the first call gives it" (seed: u32) 
   usual = matcher.proposals(0, 1)[0]
   (first, second) = ([0], [1])
   meeting = Meeting { matcher, layout, first, second }
-  row = meeting.row(meeting.fit_at(usual.placement, settings), 0.0) else panic("no row")
+  row = row_of(meeting, meeting.fit_at(usual.placement, settings), 0.0)
   expect row.fixed == usual.fixed and row.moved == usual.moved
   expect row.contact_length == usual.contact_length and row.score.is_near(usual.score, 1e-6)
   expect row.mean_gap.is_near(usual.mean_gap, 1e-6)
