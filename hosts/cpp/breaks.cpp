@@ -152,7 +152,7 @@ static void a_step_doesnt_hide_a_break() {
 }
 
 static void a_ceiling_with_faded_pieces_keeps_its_joins() {
-  Ceiling ceiling(10, 10, 3, {.noise = 0, .wear = 0, .chip_depth = 0});
+  Ceiling ceiling(10, 10, 3, no_damage);
   for (size_t at = 1; at < ceiling.pieces.size(); at += 2) {
     for (fresco_Color &color : ceiling.pieces[at].colors) color.red -= 5, color.green -= 12;
   }

@@ -23,6 +23,9 @@ struct Damage {
   bool is_plain = false;  // Whether the paint is all one color.
 };
 
+constexpr Damage no_damage = {.noise = 0, .wear = 0, .chip_depth = 0};
+constexpr Damage heavy_damage = {.noise = 0.2, .wear = 1, .chip_depth = 4};
+
 struct Piece {
   Outline outline;  // On its tray.
   std::vector<fresco_Color> colors;

@@ -3,82 +3,7 @@
 #include <cstring>
 #include <future>
 
-#include "checks.hpp"
-
-constexpr Damage heavy_damage = {.noise = 0.2, .wear = 1, .chip_depth = 4};
-
-static fresco_Placement then(const fresco_Placement &first, const fresco_Placement &next) {
-  return {first.rotation + next.rotation, placed({first.shift}, next)[0]};
-}
-
-static fresco_Placement inverse(const fresco_Placement &placement) {
-  const Point back = {-placement.shift.x, -placement.shift.y};
-  return {-placement.rotation, placed({back}, {-placement.rotation, {0, 0}})[0]};
-}
-
-static bool may_overlap(const Outline &first, const Outline &second) {
-  for (double Point::*axis : {&Point::x, &Point::y}) {
-    const auto [low, high] = std::ranges::minmax(first, {}, axis);
-    const auto [other_low, other_high] = std::ranges::minmax(second, {}, axis);
-    if (high.*axis < other_low.*axis || other_high.*axis < low.*axis) return false;
-  }
-  return true;
-}
-
-// Returns where a row puts each fragment of its two groups, in the fixed one's layout.
-static std::map<int64_t, fresco_Placement> glued(const Round &round, const fresco_Join &join) {
-  const fresco_LaidFragment &fixed = round.layout.at(join.fixed.fragment);
-  const fresco_LaidFragment &moved = round.layout.at(join.moved.fragment);
-  const fresco_Placement motion = then(then(inverse(moved.placement), join.placement), fixed.placement);
-  std::map<int64_t, fresco_Placement> placements;
-  for (int64_t at = 0; at < std::ssize(round.layout); at++) {
-    const fresco_LaidFragment &laid = round.layout[at];
-    if (laid.group == fixed.group) placements[at] = laid.placement;
-    if (laid.group == moved.group) placements[at] = then(laid.placement, motion);
-  }
-  return placements;
-}
-
-static void check_join(const Ceiling &ceiling, const fresco_Settings &settings, const Decisions &decisions,
-                       const Round &round, const fresco_Join &join) {
-  const auto group = [&](int64_t fragment) { return round.layout.at(fragment).group; };
-  expect(group(join.fixed.fragment) != group(join.moved.fragment), "no group is joined to itself");
-
-  const std::map<int64_t, fresco_Placement> placements = glued(round, join);
-  std::vector<Outline> fixed, moved;
-  for (const auto &[fragment, placement] : placements) {
-    (group(fragment) == group(join.fixed.fragment) ? fixed : moved)
-        .push_back(placed(ceiling.pieces[fragment].outline, placement));
-  }
-  double overlap = 0;
-  for (const Outline &one : fixed) {
-    for (const Outline &other : moved) {
-      if (may_overlap(one, other)) overlap = std::max(overlap, scanned_overlap(one, other));
-    }
-  }
-  expect(join.overlap <= settings.overlap_allowance, "the overlap is within the allowance");
-  expect(std::abs(overlap - join.overlap) < scan_error, "the overlap is the groups' largest");
-
-  for (const fresco_Join &rejected : decisions.rejected) {
-    const int64_t one = rejected.fixed.fragment, other = rejected.moved.fragment;
-    if (!placements.contains(one) || !placements.contains(other) || group(one) == group(other)) continue;
-    const fresco_Placement implied = then(placements.at(other), inverse(placements.at(one)));
-    expect(distance(ceiling.pieces[other].outline, implied, rejected.placement) > settings.same_placement_distance,
-           "a rejected join doesn't come back");
-  }
-}
-
-static Round checked_round(const Ceiling &ceiling, const fresco_Settings &settings, const Decisions &decisions) {
-  const Round round = ceiling.trays().assemble(settings, decisions, plenty_of_rows);
-  for (const fresco_Join &join : round.joins) check_join(ceiling, settings, decisions, round, join);
-  return round;
-}
-
-static Joins true_joins(const Ceiling &ceiling, const fresco_Settings &settings) {
-  Joins joins = ceiling.trays().find_joins(settings, plenty_of_rows);
-  std::erase_if(joins, [&](auto &join) { return !ceiling.is_true(join); });
-  return joins;
-}
+#include "rounds.hpp"
 
 // Counts the true joins whose two pieces are in one group, and lie there as they did on the ceiling.
 static size_t joins_made(const Ceiling &ceiling, const Round &round) {
@@ -126,38 +51,9 @@ static void later_rounds_find_more() {
          "pieces that mostly touch too briefly are put together");
 }
 
-// Confirms the first call's true rows, but for those of pieces that are left out here and there.
-// Returns the share of those pieces whose best row puts them in their hole.
-static double share_of_holes(const char *name, const Ceiling &ceiling, const fresco_Settings &settings) {
-  constexpr int side = 14;
-  const Joins joins = true_joins(ceiling, settings);
-  int found = 0, holes = 0;
-  for (int offset = 0; offset < 3; offset++) {
-    std::set<int64_t> left_out;
-    for (int y = 1 + offset; y < side - 1; y += 3) {
-      for (int x = 1 + offset; x < side - 1; x += 3) left_out.insert(y * side + x);
-    }
-    Decisions decisions = {joins, {}};
-    std::erase_if(decisions.confirmed, [&](auto &join) {
-      return left_out.contains(join.fixed.fragment) || left_out.contains(join.moved.fragment);
-    });
-
-    const Round round = checked_round(ceiling, settings, decisions);
-    for (int64_t piece : left_out) {
-      const auto best = std::ranges::find_if(round.joins, [&](auto &join) {
-        return join.fixed.fragment == piece || join.moved.fragment == piece;
-      });
-      found += best != round.joins.end() && ceiling.is_true(*best);
-      holes++;
-    }
-  }
-  std::printf("%s: %d of %d pieces found for their holes\n", name, found, holes);
-  return double(found) / holes;
-}
-
 static void pieces_are_found_for_their_holes() {
   const fresco_Settings usual = fresco_default_settings();
-  const Ceiling unworn(14, 14, 21, {.noise = 0, .wear = 0, .chip_depth = 0});
+  const Ceiling unworn(14, 14, 21, no_damage);
   const Ceiling worn(14, 14, 22), badly_worn(14, 14, 23, heavy_damage);
   expect(share_of_holes("unworn", unworn, usual) > 0.95, "clean holes are filled");
   expect(share_of_holes("worn", worn, usual) > 0.7, "most worn holes are filled");
@@ -172,38 +68,6 @@ static void pieces_are_found_for_their_holes() {
   loose.overlap_allowance = 30;
   expect(share_of_holes("badly worn, gap 2, allowance 30", badly_worn, loose) > 0.8,
          "a large allowance fills most badly worn holes");
-}
-
-static void a_seam_width_leaves_room_in_the_holes() {
-  fresco_Settings settings = fresco_default_settings();
-  settings.seam_width = 0.4;
-  expect(share_of_holes("worn, width 0.4", Ceiling(14, 14, 22), settings) > 0.95, "worn holes are filled");
-
-  settings.max_gap = 2;
-  settings.seam_width = 1;
-  expect(share_of_holes("badly worn, gap 2, width 1", Ceiling(14, 14, 23, heavy_damage), settings) > 0.9,
-         "badly worn holes are filled, with the usual allowance");
-}
-
-// Returns how far a ceiling's true rows put their pieces from where they lay, on average.
-static double mean_miss(const Ceiling &ceiling, double seam_width) {
-  fresco_Settings settings = fresco_default_settings();
-  settings.seam_width = seam_width;
-  const Joins joins = true_joins(ceiling, settings);
-  double total = 0;
-  for (const fresco_Join &join : joins) {
-    const fresco_Placement truth = ceiling.true_join(join.fixed.fragment, join.moved.fragment).placement;
-    total += distance(ceiling.pieces[join.moved.fragment].outline, join.placement, truth);
-  }
-  std::printf("width %.1f: rows miss by %.2f mm\n", seam_width, total / double(joins.size()));
-  return total / double(joins.size());
-}
-
-static void the_width_that_wore_away_is_truest() {
-  // Each edge has lost 0.2 mm on average.
-  const Ceiling ceiling(6, 6, 19);
-  const double miss = mean_miss(ceiling, 0.4);
-  expect(miss < mean_miss(ceiling, 0) && miss < mean_miss(ceiling, 0.8), "the width that wore away misses by least");
 }
 
 static void five_hundred_pieces_take_seconds() {
@@ -259,14 +123,7 @@ static void a_bad_row_is_refused_with_a_reason() {
   expect(reason == "rejected row 0 names one fragment twice", "a bad row is refused");
 }
 
-// `rounds width` runs just the tests of the seam width, so that each script takes under a minute.
-int main(int argc, char **argv) {
-  if (argc > 1 && std::strcmp(argv[1], "width") == 0) {
-    a_seam_width_leaves_room_in_the_holes();
-    the_width_that_wore_away_is_truest();
-    return 0;
-  }
-
+int main() {
   later_rounds_find_more();
   pieces_are_found_for_their_holes();
   five_hundred_pieces_take_seconds();

@@ -84,16 +84,14 @@ static double share_found(const char *name, const Ceiling &ceiling, const fresco
 
 static void true_joins_head_the_table() {
   const fresco_Settings usual = fresco_default_settings();
-  const Damage unworn = {.noise = 0, .wear = 0, .chip_depth = 0};
-  expect(share_found("unworn", Ceiling(10, 10, 11, unworn), usual) == 1, "clean breaks are found");
+  expect(share_found("unworn", Ceiling(10, 10, 11, no_damage), usual) == 1, "clean breaks are found");
   expect(share_found("worn", Ceiling(25, 20, 12), usual) > 0.93, "worn breaks are found");
   expect(share_found("one color", Ceiling(10, 10, 13, {.is_plain = true}), usual) > 0.75,
          "most breaks are found by shape alone");
 
   fresco_Settings loose = usual;
   loose.max_gap = 2;
-  const Damage heavy = {.noise = 0.2, .wear = 1, .chip_depth = 4};
-  expect(share_found("badly worn", Ceiling(10, 10, 14, heavy), loose) > 0.8,
+  expect(share_found("badly worn", Ceiling(10, 10, 14, heavy_damage), loose) > 0.8,
          "badly worn breaks are found with a wider gap");
 
   fresco_Settings strict = usual;
@@ -161,7 +159,7 @@ static void a_rows_gap_is_the_one_at_its_placement() {
 
 static void a_mirrored_piece_loses_its_joins() {
   const fresco_Settings settings = fresco_default_settings();
-  Ceiling ceiling(3, 3, 17, {.noise = 0, .wear = 0, .chip_depth = 0});
+  Ceiling ceiling(3, 3, 17, no_damage);
   const int64_t middle = 4;
   const auto has_middle = [](const fresco_Join &join) {
     return join.fixed.fragment == middle || join.moved.fragment == middle;
