@@ -65,11 +65,9 @@ static bool is_found(const Halves &halves, bool is_in_group) {
     joins = trays.find_joins(fresco_default_settings(), 100);
   }
 
+  const fresco_Placement unmoved = {};
   return std::ranges::any_of(joins, [&](const fresco_Join &join) {
-    return join.moved.fragment == 1 && std::ranges::all_of(outlines[1], [&](Point point) {
-             const Point moved = placed({point}, join.placement)[0];
-             return std::hypot(moved.x - point.x, moved.y - point.y) <= 3;
-           });
+    return join.moved.fragment == 1 && distance(outlines[1], join.placement, unmoved) <= 3;
   });
 }
 

@@ -69,36 +69,47 @@ static Joins checked_joins(const Ceiling &ceiling, const fresco_Settings &settin
   return joins;
 }
 
-static ptrdiff_t found_in_all = 0;
+// How many of a ceiling's n true joins are in the table's first n rows.
+struct Found {
+  size_t count;
+  double share;
+};
 
-// Returns the share of a ceiling's n true joins that are in the table's first n rows.
-static double share_found(const char *name, const Ceiling &ceiling, const fresco_Settings &settings) {
+static Found true_joins_found(const char *name, const Ceiling &ceiling, const fresco_Settings &settings) {
   Joins joins = checked_joins(ceiling, settings);
   const size_t wanted = ceiling.neighbors.size();
   joins.resize(std::min(joins.size(), wanted));
-  const auto found = std::ranges::count_if(joins, [&](auto &join) { return ceiling.is_true(join); });
-  std::printf("%s: %zu pieces, %td of %zu true joins\n", name, ceiling.pieces.size(), found, wanted);
-  found_in_all += found;
-  return double(found) / double(wanted);
+  const size_t found = std::ranges::count_if(joins, [&](auto &join) { return ceiling.is_true(join); });
+  std::printf("%s: %zu pieces, %zu of %zu true joins\n", name, ceiling.pieces.size(), found, wanted);
+  return {found, double(found) / double(wanted)};
 }
 
 static void true_joins_head_the_table() {
   const fresco_Settings usual = fresco_default_settings();
-  expect(share_found("unworn", Ceiling(10, 10, 11, no_damage), usual) == 1, "clean breaks are found");
-  expect(share_found("worn", Ceiling(25, 20, 12), usual) > 0.93, "worn breaks are found");
-  expect(share_found("one color", Ceiling(10, 10, 13, {.is_plain = true}), usual) > 0.75,
-         "most breaks are found by shape alone");
+  const Found unworn = true_joins_found("unworn", Ceiling(10, 10, 11, no_damage), usual);
+  expect(unworn.share == 1, "clean breaks are found");
+
+  const Found worn = true_joins_found("worn", Ceiling(25, 20, 12), usual);
+  expect(worn.share > 0.93, "worn breaks are found");
+
+  const Found plain = true_joins_found("one color", Ceiling(10, 10, 13, {.is_plain = true}), usual);
+  expect(plain.share > 0.75, "most breaks are found by shape alone");
 
   fresco_Settings loose = usual;
   loose.max_gap = 2;
-  expect(share_found("badly worn", Ceiling(10, 10, 14, heavy_damage), loose) > 0.8,
-         "badly worn breaks are found with a wider gap");
+  const Found badly_worn = true_joins_found("badly worn", Ceiling(10, 10, 14, heavy_damage), loose);
+  expect(badly_worn.share > 0.8, "badly worn breaks are found with a wider gap");
 
   fresco_Settings strict = usual;
   strict.overlap_allowance = 0;
-  expect(share_found("no overlap", Ceiling(10, 10, 15), strict) > 0.9,
-         "worn breaks are found with no overlap at all");
-  expect(found_in_all >= 2334, "a change to the search may trade joins between ceilings, but not lose them");
+  const Found apart = true_joins_found("no overlap", Ceiling(10, 10, 15), strict);
+  expect(apart.share > 0.9, "worn breaks are found with no overlap at all");
+
+  // These five ceilings got this many from the search by runs of turns, before spans were added for
+  // nicks and steps. Finding such breaks mustn't lower the total.
+  constexpr size_t found_by_runs_alone = 2334;
+  expect(unworn.count + worn.count + plain.count + badly_worn.count + apart.count >= found_by_runs_alone,
+         "a change to the search may trade joins between ceilings, but not lose them");
 }
 
 static void poor_joins_keep_the_rules_too() {
