@@ -26,22 +26,18 @@
 - The fragment with the lower number stays fixed, and the rotation is from -pi to pi.
 - Contact is counted along the moved fragment's outline, and a spur that's traced several times counts once. A seam needs three samples to count toward a total, and one sample at a junction may be counted in both of its seams.
 - A chip's length is the straight line from where contact was lost to the chip's furthest point. So a narrow crack that's deeper than `max_chip_length` may end a seam too.
-- A straight seam earns half of its score. So two long sawn edges of one color may still outrank a short true break.
 - Gaps are measured between samples, so even a clean break shows one of up to about a twentieth of `sample_spacing`.
-- The overlap allowance is an area, so a thin spike may reach further into its neighbor than a broad edge may.
 - An overlap is rounded to a square micrometer, so pieces that only touch keep an allowance of 0.
 
 ### Where a row lies
 A row starts at its closest fit, and may move back from it in two steps. Its score, contact, color and stretches are the closest fit's. Its gap and overlap, and whether it's rejected or a repeat, are judged where it finally lies.
 1. If it overlaps too much, it's drawn apart along all its seams at once, and no contact moves by more than half of `max_gap`. If that isn't enough, it's dropped, even if a wider `seam_width` would have cleared it.
-2. It then stands back from the closest fit by up to `seam_width`, if that takes it further. Where it would overlap too much, it goes three quarters, a half or a quarter of the way, or else stays. So the width costs no row.
+2. It then stands back from the closest fit by up to `seam_width`, if that takes it further. No point moves by more than the width, so a width of 0 changes nothing. Where it would overlap too much, it goes three quarters, a half or a quarter of the way, or else stays. So the width costs no row.
 
 ### The table
 - Two joins are repeats if they share an edge on both fragments. Two rows fit their groups together in the same way if either puts the other's two fragments in the same placement. In both cases, the one with the higher score is kept. So a false join can displace a true one that it barely overlaps, until it's rejected.
 - A row's stretches leave out the last sample at each end of the seam, so joins on the two sides of a corner aren't taken for repeats.
 - Two loose fragments may be listed twice in one placement, once for each stretch where they meet. Their seams are only added up once either is in a larger group.
-- Each join is judged alone, so a stretch may appear with several rival partners, and two rows may contradict each other.
-- Changing `seam_width` by more than `same_placement_distance` may bring a rejected pair back, in what counts as a new placement.
 - The table is the same on any number of cores.
 
 ### The layout

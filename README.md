@@ -1,15 +1,19 @@
 # fresco
-A library, called from C++, that proposes joins between the fragments of a broken fresco. You give it each fragment's outline, edge colors and thickness. It resamples the outlines, finds stretches that turn in opposite ways, fits a rotation and a shift across any chips, and fills your table with the best joins first. Once the conservator has tried some, a second call lays out the groups that they make, and proposes joins between those.
+This library proposes joins between the fragments of a broken fresco, for a program in C++ to call. You give it each fragment's outline, edge colors and thickness. It looks for edges that fit each other, even if they have crumbled a little, and fills your table with the best joins first. Each row of the table names two fragments, and gives the rotation and the shift that bring one to the other.
+
+Once the conservator has tried some rows, a second call lays out the groups that the confirmed ones make, and proposes joins between those. A row is only a suggestion, and the search has [limits](#limits).
 
 ## Build it
+You need `stet` and a compiler for C++20. These commands build the library and a small caller, and run it:
+
     stet build --lib c fresco.stet -o dist/c
     c++ -std=c++20 -O2 -fvisibility=hidden -iquote dist/c hosts/cpp/workstation.cpp dist/c/libfresco.a -pthread -o dist/workstation
     dist/workstation
 
 That caller breaks a simulated ceiling into nine pieces, and prints their best joins, each marked true or false by where its pieces really lay. It confirms or rejects them, goes on until none is left, and prints the layout.
 
-## Call it
-`fresco_find_joins` takes packed arrays, settings and a table that you own. dist/c/fresco.h explains every field, and hosts/cpp/trays.hpp is a small wrapper that does the packing. Build this as above, adding `-iquote hosts/cpp`:
+## Find joins
+`fresco_find_joins` takes packed arrays, settings and a table that you own. dist/c/fresco.h explains every field, and hosts/cpp/trays.hpp is a small wrapper that does the packing. This program asks for the best join between two pieces:
 ```cpp
 #include <cstdio>
 #include "trays.hpp"
@@ -25,23 +29,30 @@ int main() {
   }
 }
 ```
+Save it as example.cpp, and once the library is built, run:
+
+    c++ -std=c++20 -O2 -fvisibility=hidden -iquote dist/c -iquote hosts/cpp example.cpp dist/c/libfresco.a -pthread -o dist/example
+    dist/example
+
 It prints `Move fragment 1 by -100 mm`.
 
-- Lengths are in millimeters. Outlines in meters would pass for crumbs, and give an empty table.
-- Trace outlines to within about a quarter of a millimeter. With pixels of 1 mm, most joins were missed.
+- Lengths are in millimeters.
 - Every outline is seen from the painted side, with the same axes, and may run either way round.
 - A join rotates the moved fragment's points about the origin, and then shifts them. `fresco_place` does that to one point.
 - Bad input, such as a NaN or an outline that crosses itself, fails the whole call. `fresco_describe` says which fragment or setting it was, and why.
 - A call keeps no state, and uses every core. Several threads may call at once, each with its own table.
 
+### Settings
+Start from `fresco_default_settings()`, and change what you need.
+
 | Setting | Default | Meaning |
 |-|-|-|
-| `sample_spacing` | 1 | The step between samples. Halving it takes up to four times as long. On worn edges, 0.5 found the most joins, and 0.25 or less found fewer, as the turns drown in the camera's noise |
+| `sample_spacing` | 1 | The step between samples. Halving it takes up to four times as long, and 0.5 suits worn edges best |
 | `overlap_allowance` | 5 | The most area that two joined pieces may share, in mm² |
 | `max_gap` | 1 | The widest gap that counts as contact. Raise it for badly worn edges |
 | `max_chip_length` | 15 | The longest chip that a seam may pass over, in either piece, measured in a straight line |
 | `min_contact_length` | 25 | The least contact that a join needs |
-| `max_color_difference` | 20 | The most that the paint may differ on average, as a CIE 1976 ΔE. Up to half of this, the search finds a break as readily as in matching paint, though its score is marked down. It can miss a gentle break whose paint differs by more, so raise it for faded or sooty pieces |
+| `max_color_difference` | 20 | The most that the paint may differ on average, as a CIE 1976 ΔE |
 | `max_thickness_difference` | 3 | The most that two thicknesses may differ |
 | `min_score` | 12 | The lowest score that's proposed. A score is the contact length, marked down for gaps, color and straightness |
 | `max_samples` | 20,000 | The most samples that an outline may need, which catches units that make the pieces too large. Anything over ten million counts as ten million |
@@ -51,7 +62,7 @@ It prints `Move fragment 1 by -100 mm`.
 ### Choosing a seam width
 The closest fit pushes two worn edges together, so a group that's glued that way has holes that are too small. Set `seam_width` to what a seam's two edges have lost between them, on average and leaving out chips. Edges that have each lost from 0 to 0.4 mm need 0.4, and clean breaks need 0. If you can't measure that, start at 0.3, and raise it while pieces aren't offered for their holes. Raise `max_gap` with it if need be.
 
-A rough width will do for holes: on the worn ceiling below, each that was tried from 0.2 to 1 filled all 48. But too much is as untrue as too little. On such a ceiling, rows missed where their pieces really lay by 0.6 mm on average with a width of 0, by 0.3 with 0.4, and by 0.6 with 0.8.
+A rough width will do for holes, but too much puts a piece as far from where it lay as too little does.
 
 - Choose it before you confirm rows. A confirmed row is laid out as it's given, and isn't widened again.
 - A row is shifted, without turning, in the direction that opens its seams most evenly. An ordinary break opens by about the whole width, the sides of a notch by less, and a piece with seams all round it hardly moves. A group moves as one.
@@ -89,7 +100,7 @@ int main() {
 It prints `Glue 1 to 0 along 43 mm`, `Glue 2 to 1 along 35 mm` and `Fragment 2 is in group 0`.
 
 - **The layout** gives each fragment its group, its placement there, and the largest area that it shares with another member. A group is named by its lowest fragment, which stays where it is.
-- **A misfit,** for each confirmed row, is the furthest that any point of its moved fragment lies from where the row puts it. It's 0, but for rounding, unless the row is in a ring, whose error is spread over its joins. No confirmed row is refused for its misfit or its overlap, so look where those are greatest. The greatest misfit isn't always the wrong row's, so check the rows around it too. On a ceiling of 64 with one false row confirmed, it was a true row's for 26 of 542 false rows.
+- **A misfit,** for each confirmed row, is the furthest that any point of its moved fragment lies from where the row puts it. It's 0, but for rounding, unless the row is in a ring, which is a closed loop of confirmed rows. A ring's error is spread over its joins. No confirmed row is refused for its misfit or its overlap, so look where those are greatest.
 - The confirmed rows may be in any order.
 - **A row** moves one whole group against another. Its contact, gap, color and score cover all the seams that this makes, and its overlap is the largest between any two of their fragments. It names the two with the longest seam, and can be confirmed as it stands. Two loose fragments get the first call's rows, less the rejected ones.
 - Only a decided row's two fragments, in either order, and its placement are read. The call is refused if those are missing, the same or not finite, or if a confirmed row has a rejected one's placement. `fresco_describe` names the list and the row.
@@ -98,7 +109,7 @@ It prints `Glue 1 to 0 along 43 mm`, `Glue 2 to 1 along 35 mm` and `Fragment 2 i
 ## What's proved
 These hold for any input, as long as its pointers and sizes are true, and no output shares memory with another argument. They assume the claims of Stet's own library, and that a parallel loop gives a plain loop's result.
 
-No proof says that a row is a true join, or that a true join gets a row. The search is [only tested](#whats-only-tested), and it misses some. Where a rule is "checked on every call", the library tests each row, and the proof is that no row escapes the test.
+No proof says that a row is a true join, or that a true join gets a row. The search is [only tested](#whats-only-tested), and it [misses some](#limits). Where a rule is "checked on every call", the library tests each row, and the proof is that no row escapes the test.
 
 ### Both calls
 | Proved | Where the proof stops |
@@ -142,59 +153,33 @@ It's only tested that this call searches every two groups, and that with no deci
 - **Drawing apart by at most half of `max_gap`.** A type rules out any larger share, and tests check how far the piece really moves.
 - **Standing back by up to `seam_width`** is tested on worn breaks, notches, holes, and pieces and groups that would run into each other. On generated rubble, the first call gives the same rows in the same order with a width as without, and none moves further than it.
 - **The layout with wrong rows** is tested with generated rows that disagree wildly, and with each of a ceiling's false rows among its true ones.
-- **Finding the true joins.** The search tries only each pair's most promising stretches, so it can miss some. It has been tried on simulated ceilings and on slabs with long straight sides, and not on real fragments. This is how many of a ceiling's n true joins were in the first n rows:
+- **Finding the true joins** is tested on simulated ceilings, on drawn breaks with nicks, steps and faded paint, and on slabs with long straight sides. [MEASUREMENTS.md](MEASUREMENTS.md) has the figures, and the times.
 
-| Ceiling | Pieces | Found |
-|-|-|-|
-| Clean breaks | 100 | 261 of 261 |
-| Wear up to 0.4 mm, and chips up to 3 mm deep | 500 | 1,384 of 1,411 |
-| The same, with no overlap allowed | 100 | 257 of 261 |
-| The same wear, all in one color | 100 | 222 of 261 |
-| Wear up to 1 mm and chips up to 4 mm, with a `max_gap` of 2 | 100 | 216 of 261 |
+## Limits
+The library hasn't been tried on real fragments. On simulated ceilings with varied paint and a little wear, it finds about 98 in 100 true joins, and 500 pieces take seconds.
 
-On four cores, 500 pieces of about 90 by 60 mm take 6 seconds, and 900 take 19 seconds and under 150 MB. Pieces of one color give many false rows, most of them weak: the table for that ceiling of 100 has 3,900 rows.
+### Joins that it may miss
+- The search tries only each pair's most promising stretches. It misses more when the pieces are badly worn or all of one color.
+- It starts to miss once nicks take about a third of a break. It mostly misses a nicked break that's dead straight, which has no shape to show where along it the pieces meet.
+- Paint that differs by up to half of `max_color_difference` is searched as readily as matching paint, but its score is marked down, which may take a short break under `min_score`. A gentle break whose paint differs by more can be missed, so raise the limit for faded or sooty pieces.
+- `min_score` also cuts the search short, so raising it now and then loses a join that would have scored a little more than it.
+- Thicknesses that differ by just the limit may be refused by rounding, as 13.1 and 16.1 are. Set the limit a little higher.
+- Coarse tracing loses most joins, so trace outlines to within about a quarter of a millimeter. Outlines in meters would pass for crumbs, and give an empty table.
 
-### Nicks, steps and faded paint
-hosts/cpp/breaks.cpp draws breaks between two pieces of one color, whose other sides are long and straight, and traces them from any corner and either way round. Its nicks are pointed or square, 1.5 to 3 mm deep, and in either piece. This is how many of 200 breaks got their true row at the default settings:
+### Rows that may mislead
+- Pieces of one color give many false rows, most of them weak.
+- A straight seam still earns half of its score, so two long sawn edges of one color may outrank a short true break.
+- Each join is judged alone, so a stretch may appear with several rival partners, and two rows may contradict each other.
+- The overlap allowance is an area, so a thin spike may reach much further into its neighbor than a broad edge may.
+- A hooked break turns much of the seam width into a slide. Standing back from a dovetail can even make an overlap, though only within the allowance.
 
-| Break | Width of the nicks | One nick | Two | Three |
-|-|-|-|-|-|
-| Irregular, 60 mm | 4 mm | 200 | 200 | 200 |
-| The same, with one piece in a group | 4 mm | 200 | 200 | 200 |
-| Irregular, 60 mm | 8 mm | 200 | 198 | 172 |
-| Irregular, 40 mm | 4 mm | 200 | 198 | 191 |
-| Dead straight, 60 mm | 4 mm | 43 | 0 | 0 |
+### Groups and holes
+- Two well-glued worn halves may overlap by more than the allowance, and get no row. That happens on 2 of 24 simulated ceilings of 10 by 6, and an allowance of 10 finds both.
+- An allowance of 0 may fill no hole, even a perfect one, where 0.5 does.
+- With no seam width, each confirmed row closes the gap that wear left, so a worn group's holes come out a little too small. If such rows are already confirmed, raise the allowance to fill them.
+- A long strip with no rings bends, and may then not fit its neighbor, so confirm the rows that close rings too.
 
-So the search starts to miss once nicks take about a third of a break. It also misses a nicked break that's dead straight, which has no shape to show where along it the pieces meet.
-
-- Straight breaks of 50 mm with one step of 2 to 6 mm all got their rows, 1,000 loose and 1,000 in a group. With a step of 1 to 2 mm, one was missed. Such a break scores little more than a straight one, so a false row between longer straight sides may outrank it.
-- Fading one piece by up to half of `max_color_difference` lost none of the drawn breaks of 70 to 120 mm. A clean ceiling of 100 keeps all 261 joins with every other piece faded by a ΔE of about 7. A short break can still be marked down below `min_score`.
-
-### Later rounds
-Here every row of every table was tried, on ceilings of 100 pieces with 261 true joins and the default settings. A join is made once its two pieces are in one group, within 3 mm of how they lay. hosts/cpp/rounds.cpp prints these figures.
-
-| Ceiling | Joins made by the first round | By later rounds | Rounds | Groups after the first, and the last |
-|-|-|-|-|-|
-| Wear up to 0.4 mm | 261, from 256 rows | 0 | 1 | 1, 1 |
-| The same, all in one color | 261, from 246 rows | 0 | 1 | 1, 1 |
-| Wear up to 1 mm | 259, from 191 rows | 0 | 1 | 1, 1 |
-| Worn pieces of 45 by 30 mm | 78, from 56 rows | 183 more, from 57 rows | 4 | 47, 1 |
-| Worn pieces of 36 by 24 mm | 13, from 13 rows | 237 more, from 87 rows | 6 | 87, 3 |
-
-So with large pieces, the layout alone supplies the joins that the first table missed. Later rounds matter where seams are near `min_contact_length` or under it.
-
-To measure holes, pieces were left out of a ceiling of 196, and the first call's true rows were confirmed for the rest. This is how often a piece's best row put it in its hole:
-
-| Ceiling | `overlap_allowance` | `seam_width` | Found |
-|-|-|-|-|
-| Clean breaks | 5 | 0 | 48 of 48 |
-| Wear up to 0.4 mm | 5 | 0 | 38 of 48 |
-| The same | 10 | 0 | 46 of 48 |
-| The same | 5 | 0.4 | 48 of 48 |
-| Wear up to 1 mm, with a `max_gap` of 2 | 5 | 0 | 15 of 48 |
-| The same | 30 | 0 | 48 of 48 |
-| The same | 5 | 1 | 48 of 48 |
-
-With no seam width, each confirmed row closes the gap that wear left, so a worn group's holes come out a little too small. If such rows are already confirmed, raise the allowance to fill them. A long strip with no rings also bends, and may then not fit its neighbor, so confirm the rows that close rings too.
-
-On four cores, 500 worn pieces take 9 seconds in 260 groups, 1.5 in five, and 0.3 in one, where the worst misfit is 1.2 mm. All in one color, they take 35 seconds in pairs, against 19 for the first call. The slowest case that was tried, at about 40 seconds, was two groups of 250 that interlock across the whole ceiling.
+### Decisions
+- Confirmed rows may add up to a rejected placement, with no warning.
+- Changing `seam_width` by more than `same_placement_distance` may bring a rejected pair back, in what counts as a new placement.
+- The greatest misfit isn't always the wrong row's, so check the rows around it too.

@@ -1,4 +1,4 @@
-// Draws breaks that are hard to find, and measures what README.md says of them.
+// Draws breaks that are hard to find, and measures what MEASUREMENTS.md says of them.
 #include "checks.hpp"
 
 constexpr fresco_Color ochre = {200, 150, 60};

@@ -1,4 +1,4 @@
-// Tests fresco_assemble on simulated ceilings, and measures what README.md says of it.
+// Tests fresco_assemble on simulated ceilings, and measures what MEASUREMENTS.md says of it.
 #include <chrono>
 #include <cstring>
 #include <future>

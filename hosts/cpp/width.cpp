@@ -1,4 +1,4 @@
-// Tests the seam width on simulated ceilings, and measures what README.md says of it.
+// Tests the seam width on simulated ceilings, and measures what MEASUREMENTS.md says of it.
 #include "rounds.hpp"
 
 static void a_seam_width_leaves_room_in_the_holes() {
